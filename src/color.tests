@@ -1,0 +1,54 @@
+fn named(name: Str) -> Color { of_screen(colors.parse(name) else panic("not a color")) }
+
+fn through(filter: spectrum.Spectrum) -> Color { of_light(spectrum.pass(spectrum.white, filter)) }
+
+test "an even spectrum is white or gray" {
+  expect "{of_light(spectrum.white).on_screen()}" == "#ffffff"
+  expect "{through([18; 8]).on_screen()}" == "#767676"
+  expect "{black.on_screen()}" == "#000000"
+}
+
+test "the observer follows the CIE's table" {
+  (nm, x, y, z) = each(
+    (450.0, 0.336, 0.038, 1.772),
+    (500.0, 0.005, 0.323, 0.272),
+    (550.0, 0.433, 0.995, 0.009),
+    (600.0, 1.062, 0.631, 0.001),
+    (650.0, 0.284, 0.107, 0.0),
+  )
+  seen = observer(nm)
+  expect seen.x.is_near(x, 0.02) and seen.y.is_near(y, 0.02) and seen.z.is_near(z, 0.02)
+}
+
+test "the screen's primaries have their published CIELAB values" {
+  (name, published) = each(
+    ("#ff0000", vec3(53.24, 80.09, 67.20)),
+    ("#00ff00", vec3(87.73, -86.18, 83.18)),
+    ("#0000ff", vec3(32.30, 79.19, -107.86)),
+    ("#0a0a0a", vec3(2.74, 0.0, 0.0)),
+  )
+  expect (named(name).lab() - published).length() < 0.02
+}
+
+test "short waves are blue, middle ones green and long ones red" {
+  expect "{through([100, 100, 0, 0, 0, 0, 0, 0]).on_screen()}".ends_with("00ff")
+  expect "{through([0, 0, 0, 100, 0, 0, 0, 0]).on_screen()}".starts_with("#00")
+  expect "{through([0, 0, 0, 0, 0, 100, 100, 0]).on_screen()}".ends_with("0000")
+}
+
+test "no band takes away from x, y or z" {
+  expect band_colors.all(band => band.x >= 0.0 and band.y >= 0.0 and band.z >= 0.0)
+}
+
+test "a screen's color comes back unchanged" (r: u8, g: u8, b: u8) {
+  shown = colors.rgb(r, g, b)
+  expect of_screen(shown).on_screen() == shown
+  expect not of_screen(shown).is_beyond_screen()
+}
+
+test "glare and very pure colors are beyond a screen" {
+  expect (named("white") * 2.0).is_beyond_screen()
+  expect through([0, 0, 100, 0, 0, 0, 0, 0]).is_beyond_screen()
+}
+
+expect difference(black, named("white")).is_near(100.0, 1e-6)
