@@ -1,0 +1,121 @@
+// The scenery and the actors, and what can be seen of them along a line.
+import vectors { vec3 }
+import ./solids { Ball, Box, Point, Ray, Solid, Taper }
+import ./spectrum { Spectrum }
+
+pub data Fabric { name: Text, reflects: Spectrum }
+
+data Part { solid: Solid, reflects: Spectrum, is_costume: Bool = false }
+
+pub type Role = scenery | actor(Actor)
+pub data Actor { costume: Text, face: Point }
+
+// A piece of scenery or an actor. A cue that names it is judged at its `middle`.
+pub type Thing {
+  pub readonly name: Text,
+  pub readonly role: Role,
+  pub readonly middle: Point,
+  pub readonly bounds: Box,
+  parts: List<Part>,
+}
+
+pub fn scenery(name: Str, solid: Solid, reflects: Spectrum) -> Thing {
+  bounds = solid.bounds()
+  Thing { name, role: :scenery, middle: bounds.center(), bounds, parts: [Part { solid, reflects }] }
+}
+
+pub type Cut = gown | suit
+
+pub data Figure { feet: Point, height: F64, cut: Cut, costume: Fabric, skin: Spectrum }
+
+pub fn actor(name: Str, figure: Figure) -> Thing {
+  face = figure.point(0.0, 0.925)
+  head = Solid.ball(Ball { center: face, radius: 0.075 * figure.height })
+  var parts: List<Part> = [Part { solid: head, reflects: figure.skin }], bounds = head.bounds()
+  for solid in figure.clothes() {
+    parts.push(Part { solid, reflects: figure.costume.reflects, is_costume: true })
+    bounds = bounds.joined_with(solid.bounds())
+  }
+
+  role = Role.actor(Actor { costume: figure.costume.name, face })
+  Thing { name, role, middle: figure.point(0.0, 0.68), bounds, parts }
+}
+
+// A figure's measures are all shares of its height.
+fn Figure.point(self, across: F64, up: F64) -> Point { @feet + vec3(across, up, 0.0) * @height }
+
+fn Figure.taper(self, across: F64, heights: (F64, F64), radii: (F64, F64)) -> Solid {
+  :taper(Taper {
+    base: @point(across, heights.0),
+    height: (heights.1 - heights.0) * @height,
+    bottom_radius: radii.0 * @height,
+    top_radius: radii.1 * @height,
+  })
+}
+
+fn Figure.clothes(self) -> List<Solid> {
+  var clothes: List<Solid> = [@taper(0.0, (0.8, 0.86), (0.115, 0.03))]  // The shoulders.
+  for side in [-1.0, 1.0] {
+    clothes.push(:ball(Ball { center: @point(side * 0.125, 0.785), radius: 0.036 * @height }))
+    clothes.push(@taper(side * 0.13, (0.48, 0.785), (0.022, 0.034)))
+  }
+
+  match @cut {
+    :gown => {
+      clothes.push(@taper(0.0, (0.57, 0.8), (0.07, 0.115)))
+      clothes.push(@taper(0.0, (0.0, 0.57), (0.22, 0.07)))
+    }
+    :suit => {
+      clothes.push(@taper(0.0, (0.44, 0.8), (0.102, 0.115)))
+      for side in [-1.0, 1.0] {
+        clothes.push(@taper(side * 0.052, (0.0, 0.44), (0.036, 0.049)))
+      }
+    }
+  }
+
+  clothes
+}
+
+// A point on a surface. The normal points to the side that it's seen from.
+pub data Patch { point: Point, normal: Point, distance: F64, reflects: Spectrum, is_costume: Bool }
+
+pub fn Thing.seen_along(self, ray: Ray) -> Patch? {
+  if @parts.size > 1 and @bounds.hit(ray) is none { return none }
+
+  var nearest: Patch? = none
+  for part in @parts {
+    hit = part.solid.hit(ray) else continue
+    if hit.distance < (nearest?.distance else F64.infinity()) {
+      nearest = Patch {
+        point: ray.at(hit.distance),
+        normal: if hit.normal.dot(ray.direction) > 0.0 { -hit.normal } else { hit.normal },
+        distance: hit.distance,
+        reflects: part.reflects,
+        is_costume: part.is_costume,
+      }
+    }
+  }
+
+  nearest
+}
+
+pub data Stage { things: List<Thing> }
+
+// `thing` is a position in the stage's list.
+pub data Sighting { thing: Size, patch: Patch }
+
+pub fn Stage.seen_along(self, ray: Ray) -> Sighting? {
+  var nearest: Sighting? = none
+  for at, thing in @things {
+    patch = thing.seen_along(ray) else continue
+    if patch.distance < (nearest?.patch.distance else F64.infinity()) {
+      nearest = Sighting { thing: at, patch }
+    }
+  }
+
+  nearest
+}
+
+pub fn Stage.blocks(self, ray: Ray, length: F64) -> Bool {
+  @things.any(thing => thing.seen_along(ray) is some(patch) and patch.distance < length)
+}
