@@ -65,10 +65,23 @@ pub fn curve(amount: F64) -> F64 {
   if amount > knee { amount.cbrt() } else { starting_slope * amount + 4.0 / 29.0 }
 }
 
+pub fn curve_slope(amount: F64) -> F64 {
+  if amount > knee { amount.cbrt() / (3.0 * amount) } else { starting_slope }
+}
+
+// CIELAB's L, a and b are this linear function of the curved x, y and z, apart from L's offset.
+pub fn opponents(x: F64, y: F64, z: F64) -> Vec3<F64> {
+  vec3(116.0 * y, 500.0 * (x - y), 200.0 * (y - z))
+}
+
 // Returns CIELAB's L, a and b, between which distance follows what people see.
 pub fn Color.lab(self) -> Vec3<F64> {
-  (x, y, z) = (curve(@x), curve(@y), curve(@z))
-  vec3(116.0 * y - 16.0, 500.0 * (x - y), 200.0 * (y - z))
+  opponents(curve(@x), curve(@y), curve(@z)) - vec3(16.0, 0.0, 0.0)
+}
+
+// Returns how fast `lab` changes as more of the light `added` is mixed in.
+pub fn Color.lab_change(self, added: Color) -> Vec3<F64> {
+  opponents(curve_slope(@x) * added.x, curve_slope(@y) * added.y, curve_slope(@z) * added.z)
 }
 
 // Returns ΔE (1976). Black and white are 100 apart.

@@ -1,0 +1,37 @@
+// Which levels a lamp may be given.
+
+// The finest lighting desks count to 65,535.
+pub type Level = u16
+
+pub data Span { low: Level, high: Level } where low <= high
+
+pub fn Span.only(level: Level) -> Span { Span { low: level, high: level } }
+
+pub fn Span.has(self, level: Level) -> Bool { @low <= level <= @high }
+
+pub fn Span.middle(self) -> Level { @low + (@high - @low) / 2 }
+
+// The lamp stays at `level` unless a cue has a reason to move it, and always if it's locked.
+pub data Dimmer { range: Span, level: Level, is_locked: Bool }
+  where range.low <= level <= range.high
+
+pub spec fn Dimmer.allows(self, level: Level) -> Bool {
+  @range.low <= level <= @range.high and (not @is_locked or level == @level)
+}
+
+pub fn Dimmer.choices(self) -> Span {
+  claim every level: Level { result.has(level) == @allows(level) }
+
+  if @is_locked { Span.only(@level) } else { @range }
+}
+
+// Returns none if the level is out of range, or the lamp is already locked at another one.
+pub fn Dimmer.locked_at(self, level: Level) -> Dimmer? {
+  claim (result is not none) == @allows(level)
+  claim if result is some(locked) {
+    locked.is_locked and locked.level == level and locked.range == @range
+  }
+
+  if not @choices().has(level) { return none }
+  Dimmer { range: @range, level, is_locked: true }
+}
