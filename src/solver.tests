@@ -1,0 +1,82 @@
+import colors
+import random
+import ./spectrum { Spectrum }
+
+fn step(filter: Spectrum, full: F64) -> Color {
+  color.of_light(spectrum.pass(spectrum.white, filter)) / full
+}
+
+fn shown(rgb: [u8; 3]) -> Color { color.of_screen(colors.rgb(rgb[0], rgb[1], rgb[2])) }
+
+// The plain model, which tries every mix.
+fn least_miss_of_all(mixer: Mixer, spans: [Span], chosen: [Level] = []) -> F64 {
+  span = spans.get(chosen.size) else return mixer.miss_at(chosen)
+  var least = F64.infinity()
+  for level in Int(span.low)..=Int(span.high) {
+    least = min(least, least_miss_of_all(mixer, spans, chosen + [Level(level)]))
+  }
+
+  least
+}
+
+type Few = Int where 0 <= it <= 7
+data SmallLamp { filter: Spectrum, low: Few, room: Few, dimness: Few }
+
+fn small_rig(lamps: [SmallLamp], wanted: [u8; 3]) -> (Mixer, List<Span>) {
+  steps = lamps.map(lamp => step(lamp.filter, F64(4 << lamp.dimness)))
+  spans =
+    lamps.map(lamp => Span { low: Level(lamp.low / 3), high: Level(lamp.low / 3 + lamp.room) })
+  (Mixer { steps, wanted: shown(wanted) }, spans)
+}
+
+test "no mix comes closer than the solution" (lamps: [SmallLamp; 4], wanted: [u8; 3]) {
+  (mixer, spans) = small_rig(lamps, wanted)
+  solution = solve(mixer, spans)
+  least = least_miss_of_all(mixer, spans)
+  expect mixer.miss_at(solution.levels).is_near(least, 1e-9)
+  expect solution.least_miss.is_near(least, 1e-9)
+}
+
+test "a search that's cut short never overstates the least miss" (
+  lamps: [SmallLamp; 4],
+  wanted: [u8; 3],
+  splits: Few,
+) {
+  (mixer, spans) = small_rig(lamps, wanted)
+  expect solve(mixer, spans, splits).least_miss <= least_miss_of_all(mixer, spans) + 1e-9
+}
+
+const gels: [Spectrum; 5] = [
+  [2, 1, 1, 1, 8, 78, 88, 90],
+  [2, 6, 55, 78, 22, 2, 1, 4],
+  [70, 80, 25, 3, 1, 1, 2, 10],
+  [5, 8, 22, 55, 82, 88, 90, 90],
+  [72, 70, 42, 28, 35, 62, 80, 85],
+]
+
+fn large_rig(count: Size, edit rng: random.Rng) -> Mixer {
+  steps =
+    List.filled_by(count, lamp => step(gels[lamp % 5], F64(count) * (20.0 + 60.0 * rng.float())))
+  Mixer { steps, wanted: shown([u8(rng.below(256)), u8(rng.below(256)), u8(rng.below(256))]) }
+}
+
+test "three lamps at full size match the plain model" {
+  var rng = random.new(each(1, 2, 3))
+  (mixer, spans) = (large_rig(3, edit rng), [Span { low: 0, high: 100 }; 3])
+  solution = solve(mixer, spans)
+  expect mixer.miss_at(solution.levels).is_near(least_miss_of_all(mixer, spans), 1e-9)
+  expect solution.least_miss == mixer.miss_at(solution.levels)
+}
+
+test "a large rig finds a color that it can make" {
+  var rng = random.new(each(1, 2, 3))
+  rig = large_rig(24, edit rng)
+  made = List.filled_by(24, _ => Level(rng.below(101)))
+  mixer = Mixer { ..rig, wanted: rig.color_at(made) }
+  expect mixer.miss_at(solve(mixer, [Span { low: 0, high: 100 }; 24], 1000).levels) < 0.1
+}
+
+test "with no lamps, the spot stays black" {
+  solution = solve(Mixer { steps: [], wanted: shown([255, 255, 255]) }, [])
+  expect solution.levels.is_empty() and solution.least_miss.is_near(100.0, 1e-3)
+}
