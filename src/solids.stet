@@ -7,6 +7,11 @@ pub type Point = Vec3<F64>
 // The direction's length is 1.
 pub data Ray { from: Point, direction: Point }
 
+// Returns none if the two points are the same.
+pub fn Ray.between(from: Point, toward: Point) -> Ray? {
+  Ray { from, direction: try (toward - from).normalize() }
+}
+
 pub fn Ray.at(self, distance: F64) -> Point { @from + @direction * distance }
 
 // The normal's length is 1, and it points out of the solid.
