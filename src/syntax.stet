@@ -1,0 +1,129 @@
+// The words of a show file. An entry starts at the left margin, and indented lines continue it.
+// It's made of phrases, such as `lamp left`, `at -3 4 -2` and `beam 40`.
+import scan
+
+pub data Mistake { line: Int, message: Text }
+
+data Word { text: Text, line: Int }
+
+pub type Entry { words: List<Word> } where words.size > 0
+
+pub fn entries(source: Str) -> List<Entry> {
+  var found = List<Entry>()
+  for index, text in source.trim_prefix("\u{feff}").lines() {
+    words = words_of(text, index + 1)
+    if words.is_empty() { continue }
+
+    if not blank.has(text[0]) {
+      found.push(Entry { words })
+    } else if found.is_empty() {
+      fail Mistake { line: index + 1, message: "the first entry can't be indented" }
+    } else {
+      found[found.size - 1].words.append(words)
+    }
+  }
+
+  found
+}
+
+const blank = ascii_set(" \t")
+
+fn words_of(text: Str, line: Int) -> List<Word> {
+  var scanner = scan.new(text), words = List<Word>()
+  loop {
+    scanner.skip_while(blank)
+
+    // A # starts a comment, except in `want #ffcc00`.
+    is_comment = scanner.peek() == '#' and words.last()?.text != "want"
+    if is_comment or scanner.is_at_end() { return words }
+
+    is_quoted = scanner.eat("\"")
+    word = if is_quoted { scanner.eat_until('"') } else { scanner.eat_until_one_of(blank) }
+    if is_quoted and not scanner.eat("\"") {
+      fail Mistake { line, message: "a quote isn't closed" }
+    }
+
+    if word.is_blank() { fail Mistake { line, message: "a name can't be blank" } }
+    if word.char_list().any(each => each.is_unsafe_to_print()) {
+      fail Mistake { line, message: "there's a control character in this line" }
+    }
+
+    words.push(Word { text: word, line })
+  }
+}
+
+pub fn Entry.keyword(self) -> Str { @words[0].text }
+
+pub fn Entry.mistake(self, message: Str) -> Mistake { Mistake { line: @words[0].line, message } }
+
+// A key, and the values that follow it.
+pub type Phrase { key: Text, pub readonly line: Int, values: List<Text> }
+
+// An entry's first phrase, and the rest, which may come in any order.
+pub type Phrases { pub readonly head: Phrase, rest: List<Phrase> }
+
+// Splits the entry by forms such as "at X Y Z", which are also shown to whoever gets one wrong.
+// NAME and COLOR stand for any word, and other capitals for a number.
+pub fn Entry.read(self, head_form: Str, forms: [Str] = []) -> Phrases {
+  head = phrase_at(@words, head_form)
+  var rest = List<Phrase>(), at = 1 + head.values.size
+  while @words.get(at) is some(word) {
+    form = forms.first_where(form => form.cut(' ').0 == word.text) else {
+      hint = if forms.is_empty() { "Write: {head_form}" } else { "It takes: {forms.join(", ")}" }
+      fail Mistake { line: word.line, message: "{head.key} has no place for '{word.text}'. {hint}" }
+    }
+
+    phrase = phrase_at(@words[at..], form)
+    at += 1 + phrase.values.size
+    rest.push(phrase)
+  }
+
+  Phrases { head, rest }
+}
+
+fn phrase_at(words: [Word], form: Str) -> Phrase {
+  var values = List<Text>()
+  for slot in form.words().list()[1..] {
+    word = words.get(1 + values.size)
+    if word is some(value) and (slot is "NAME" | "COLOR" or value.text.to_float() is not none) {
+      values.push(value.text)
+    } else {
+      fail Mistake { line: words[0].line, message: "{slot} is missing or wrong. Write: {form}" }
+    }
+  }
+
+  Phrase { key: words[0].text, line: words[0].line, values }
+}
+
+pub fn Phrases.each_of(self, key: Str) -> List<Phrase> { @rest.filter(phrase => phrase.key == key) }
+
+pub fn Phrases.optional(self, key: Str) -> Phrase? {
+  found = @each_of(key)
+  if found.get(1) is some(again) { fail again.mistake("'{key}' is given twice") }
+  found.first()
+}
+
+pub fn Phrases.required(self, key: Str) -> Phrase {
+  @optional(key) else fail @head.mistake("this {@head.key} needs '{key}'")
+}
+
+// Reads a phrase that has one number, and may be left out.
+pub fn Phrases.number_or(self, key: Str, usual: F64, low: F64, high: F64) -> F64 {
+  if @optional(key) is some(phrase) { phrase.number(0, low, high) } else { usual }
+}
+
+pub fn Phrase.mistake(self, message: Str) -> Mistake { Mistake { line: @line, message } }
+
+pub fn Phrase.name(self) -> Str { @values[0] }
+
+pub fn Phrase.number(self, at: Size, low: F64, high: F64) -> F64 {
+  if @values[at].to_float() is some(number) and low <= number <= high { return number }
+  fail @mistake("{@key} needs a number from {low} to {high}, not {@values[at]}")
+}
+
+pub fn Phrase.whole(self, at: Size, low: Int, high: Int) -> Int {
+  claim if succeeds { low <= result <= high }
+
+  if @values[at].to_int() is some(number) and low <= number <= high { return number }
+  fail @mistake("{@key} needs a whole number from {low} to {high}, not {@values[at]}")
+}

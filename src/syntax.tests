@@ -1,0 +1,50 @@
+fn texts(source: Str) -> List<List<Text>> {
+  entries(source).map(entry => entry.words.map(word => word.text))
+}
+
+fn lamp(source: Str) -> Phrases {
+  entries(source)[0].read("lamp NAME", ["at X Y", "filter NAME"])
+}
+
+fn mistake_of<T>(reading: fn() -> T fails Mistake) -> Text {
+  _ = reading() catch mistake { return "{mistake.line}: {mistake.message}" }
+  "none"
+}
+
+test "indented lines continue an entry, past comments and blank lines" {
+  expect texts("\u{feff}a b # note\r\n\n# note\n\tc\nd") == [["a", "b", "c"], ["d"]]
+}
+
+test "quotes hold spaces and a #, and so does a wanted color" {
+  expect texts(`cue "Ann's #1 song" want #fc0 # gold`) == [["cue", "Ann's #1 song", "want", "#fc0"]]
+}
+
+test "broken words are refused" {
+  expect mistake_of(() => texts("a\nb \"c")) == "2: a quote isn't closed"
+  expect mistake_of(() => texts(`a ""`)) == "1: a name can't be blank"
+  expect mistake_of(() => texts("a \u{1b}[2J")) == "1: there's a control character in this line"
+  expect mistake_of(() => texts("\n a")) == "2: the first entry can't be indented"
+}
+
+test "phrases come in any order, and a name may look like a key or a number" {
+  phrases = lamp("lamp 7 filter at\n  at 1 -2.5 filter red")
+  expect phrases.head.name() == "7"
+  expect phrases.required("at").number(1, -9.0, 9.0) == -2.5
+  expect phrases.each_of("filter").map(phrase => copy phrase.name()) == ["at", "red"]
+}
+
+test "a wrong phrase is refused on its own line" {
+  expect mistake_of(() => lamp("lamp a\n at 1 filter red"))
+    == "2: Y is missing or wrong. Write: at X Y"
+  expect mistake_of(() => lamp("lamp a\n at 1 2 3"))
+    == "2: lamp has no place for '3'. It takes: at X Y, filter NAME"
+  expect mistake_of(() => lamp("lamp a").required("at")) == "1: this lamp needs 'at'"
+  expect mistake_of(() => lamp("lamp a at 1 2\n at 1 2").required("at")) == "2: 'at' is given twice"
+}
+
+test "numbers are checked against their range" {
+  at = lamp("lamp a at 1.5 12").required("at")
+  expect mistake_of(() => at.number(1, 0.0, 10.0)) == "1: at needs a number from 0 to 10, not 12"
+  expect mistake_of(() => at.whole(0, 0, 10)) == "1: at needs a whole number from 0 to 10, not 1.5"
+  expect at.whole(1, 12, 12) == 12
+}
