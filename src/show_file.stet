@@ -1,0 +1,239 @@
+// Reads a show from its file. README.md describes the entries.
+import arrays
+import vectors { vec3 }
+import ./beam { Beam, Optics }
+import ./dimmer { Dimmer, Level, Span }
+import ./seat { Seat }
+import ./show { Lamp, Show }
+import ./solids { Ball, Box, Point, Ray, Solid, Taper }
+import ./spectrum { Percent, Spectrum }
+import ./stage { Cut, Fabric, Figure, Stage, Thing }
+import ./syntax { Entry, Mistake, Phrase, Phrases }
+
+// Entries may come in any order, so each kind is read in a round after those that it refers to.
+table Keyword | round: Int | is_single: Bool {
+  full        | 0          | true
+  bulb        | 0          | false
+  filter      | 0          | false
+  fabric      | 0          | false
+  stage       | 1          | true
+  seat        | 2          | true
+  box         | 2          | false
+  ball        | 2          | false
+  column      | 2          | false
+  cone        | 2          | false
+  actor       | 2          | false
+  lamp        | 2          | false
+}
+
+// These keep the geometry's rounding far below anything that shows in a picture.
+const min_meters = 0.001
+const max_meters = 1000.0
+
+const usual_skin: Spectrum = [18, 22, 27, 31, 38, 50, 55, 57]
+const usual_view_angle = 34.0
+
+// A show, as far as it's been read.
+type Draft {
+  full: Level = 100,
+  spectra: Map<(Keyword, Text), Spectrum> = Map(),
+  gaze: Ray? = none,
+  view_angle: F64 = usual_view_angle,
+  set: Stage = Stage { things: [] },
+  lamps: List<Lamp> = [],
+}
+
+pub fn parse(source: Str) -> Show {
+  entries = syntax.entries(source).map(entry => (keyword_of(entry), entry))
+  if not entries.any(((keyword, _)) => keyword is :stage) {
+    fail Mistake { line: 1, message: "the show needs a stage" }
+  }
+
+  var draft = Draft {}, seen = Set<Keyword>()
+  for (keyword, entry) in entries.sorted_by(((keyword, _)) => keyword.round) {
+    if keyword.is_single and seen.has(keyword) {
+      fail entry.mistake("'{keyword.name}' is given twice")
+    }
+
+    seen.add(keyword)
+    draft.add(keyword, entry)
+  }
+
+  if draft.lamps.is_empty() { fail Mistake { line: 1, message: "the show needs a lamp" } }
+  Show { set: draft.set, view: draft.view(), full: draft.full, lamps: draft.lamps }
+}
+
+fn keyword_of(entry: Entry) -> Keyword {
+  Keyword.from_name(entry.keyword()) else {
+    known = Keyword.all.map(keyword => keyword.name).join(", ")
+    fail entry.mistake("'{entry.keyword()}' doesn't start an entry. Indent it, or use: {known}")
+  }
+}
+
+fn Draft.add(edit self, keyword: Keyword, entry: Entry) {
+  match keyword {
+    :full => @full = Level(entry.read("full LEVEL").head.whole(0, 1, 65_535))
+    :bulb | :filter | :fabric => @add_spectrum(keyword, entry)
+    :stage => @add_stage(entry)
+    :seat => @add_seat(entry)
+    :box => @add_scenery(entry, "size WIDTH HEIGHT DEPTH", box_of)
+    :ball => @add_scenery(entry, "size WIDTH", ball_of)
+    :column => @add_scenery(entry, "size WIDTH HEIGHT", (base, size) => taper_of(base, size, 1.0))
+    :cone => @add_scenery(entry, "size WIDTH HEIGHT", (base, size) => taper_of(base, size, 0.0))
+    :actor => @add_actor(entry)
+    :lamp => @add_lamp(entry)
+  }
+}
+
+fn Draft.add_spectrum(edit self, kind: Keyword, entry: Entry) {
+  head = entry.read("{kind.name} NAME 420nm 460nm 500nm 540nm 580nm 620nm 660nm 700nm").head
+  if @spectra.has((kind, copy head.name())) { fail taken(head) }
+
+  var percents = spectrum.flat
+  for band in 0..spectrum.bands { percents[band] = Percent(head.whole(1 + band, 0, 100)) }
+  @spectra[(kind, copy head.name())] = percents
+}
+
+fn taken(head: Phrase) -> Mistake { head.mistake("the name '{head.name()}' is already taken") }
+
+fn Draft.spectrum_named(self, kind: Keyword, phrase: Phrase) -> Spectrum {
+  @spectra.get((kind, copy phrase.name()))
+    else fail phrase.mistake("there's no {kind.name} named '{phrase.name()}'")
+}
+
+fn point_of(phrase: Phrase) -> Point {
+  [x, y, z] = arrays.map([0, 1, 2], at => phrase.number(at, -max_meters, max_meters))
+  vec3(x, y, z)
+}
+
+fn length_of(phrase: Phrase, at: Size) -> F64 { phrase.number(at, min_meters, max_meters) }
+
+fn size_of(phrase: Phrase) -> Point {
+  vec3(length_of(phrase, 0), length_of(phrase, 1), length_of(phrase, 2))
+}
+
+fn aim_of(phrases: Phrases) -> Ray {
+  aim = phrases.required("aim")
+  Ray.between(point_of(phrases.required("at")), point_of(aim))
+    else fail aim.mistake("'at' and 'aim' are the same point")
+}
+
+fn Draft.add_stage(edit self, entry: Entry) {
+  phrases = entry.read("stage", ["size WIDTH HEIGHT DEPTH", "floor NAME", "backdrop NAME"])
+  size = size_of(phrases.required("size"))
+  (side, thickness) = (size.x / 2.0, 0.1)
+  floor = Box { low: vec3(-side, -thickness, 0.0), high: vec3(side, 0.0, size.z) }
+  backdrop = Box { low: vec3(-side, 0.0, size.z), high: vec3(side, size.y, size.z + thickness) }
+  for (name, box) in [("floor", floor), ("backdrop", backdrop)] {
+    reflects = @spectrum_named(:fabric, phrases.required(name))
+    @set.things.push(stage.scenery(name, :box(box), reflects))
+  }
+
+  // Unless the show has a seat, it's seen from far enough back to take in the stage.
+  distance = 1.5 * max(size.x, size.y / seat.aspect)
+  @gaze = Ray.between(vec3(0.0, 0.7 * size.y, -distance), vec3(0.0, 0.38 * size.y, size.z / 2.0))
+}
+
+fn Draft.add_seat(edit self, entry: Entry) {
+  phrases = entry.read("seat", ["at X Y Z", "aim X Y Z", "angle DEGREES"])
+  @gaze = aim_of(phrases)
+  @view_angle = phrases.number_or("angle", usual_view_angle, 1.0, 179.0)
+}
+
+fn Draft.view(self) -> Seat {
+  Seat.new(@gaze else panic("the stage is read first"), @view_angle)
+}
+
+fn box_of(base: Point, size: Phrase) -> Solid { :box(Box.standing_on(base, size_of(size))) }
+
+fn ball_of(base: Point, size: Phrase) -> Solid {
+  radius = length_of(size, 0) / 2.0
+  :ball(Ball { center: base + vec3(0.0, radius, 0.0), radius })
+}
+
+fn taper_of(base: Point, size: Phrase, top_share: F64) -> Solid {
+  (radius, height) = (length_of(size, 0) / 2.0, length_of(size, 1))
+  :taper(Taper { base, height, bottom_radius: radius, top_radius: radius * top_share })
+}
+
+fn Draft.add_scenery(
+  edit self,
+  entry: Entry,
+  size_form: Str,
+  solid_of: fn(Point, Phrase) -> Solid fails Mistake,
+) {
+  phrases = entry.read("{entry.keyword()} NAME", ["at X Y Z", size_form, "fabric NAME"])
+  solid = solid_of(point_of(phrases.required("at")), phrases.required("size"))
+  reflects = @spectrum_named(:fabric, phrases.required("fabric"))
+  @add_thing(phrases.head, stage.scenery(phrases.head.name(), solid, reflects))
+}
+
+fn Draft.add_actor(edit self, entry: Entry) {
+  phrases =
+    entry.read("actor NAME", ["at X Y Z", "wears NAME", "cut NAME", "height METERS", "skin NAME"])
+  wears = phrases.required("wears")
+  var figure = Figure {
+    feet: point_of(phrases.required("at")),
+    height: phrases.number_or("height", 1.7, min_meters, max_meters),
+    cut: :suit,
+    costume: Fabric { name: wears.name(), reflects: @spectrum_named(:fabric, wears) },
+    skin: usual_skin,
+  }
+
+  if phrases.optional("skin") is some(skin) { figure.skin = @spectrum_named(:fabric, skin) }
+  if phrases.optional("cut") is some(cut) {
+    figure.cut = Cut.from_name(cut.name()) else fail cut.mistake("a cut is gown or suit")
+  }
+
+  @add_thing(phrases.head, stage.actor(phrases.head.name(), figure))
+}
+
+fn Draft.add_thing(edit self, head: Phrase, take thing: Thing) {
+  if @set.things.any(other => other.name == thing.name) { fail taken(head) }
+  @set.things.push(thing)
+}
+
+fn Draft.add_lamp(edit self, entry: Entry) {
+  phrases = entry.read("lamp NAME", [
+    "at X Y Z", "aim X Y Z", "beam DEGREES", "soft PERCENT", "power PERCENT", "bulb NAME",
+    "filter NAME", "range LOW HIGH", "level LEVEL", "lock LEVEL",
+  ])
+  name = phrases.head.name()
+  if @lamps.any(other => other.name == name) { fail taken(phrases.head) }
+
+  optics = Optics {
+    axis: aim_of(phrases),
+    angle: phrases.required("beam").number(0, 0.1, 360.0),
+    softness: phrases.number_or("soft", 30.0, 0.0, 100.0) / 100.0,
+    power: phrases.number_or("power", 100.0, 0.001, 1e6) / 100.0,
+  }
+
+  bulb = if phrases.optional("bulb") is some(named) {
+    @spectrum_named(:bulb, named)
+  } else {
+    spectrum.flat
+  }
+
+  filters = phrases.each_of("filter").map(named => @spectrum_named(:filter, named))
+  @lamps.push(Lamp {
+    name,
+    beam: Beam.new(optics, bulb, filters),
+    dimmer: dimmer_of(phrases, @full),
+  })
+}
+
+fn dimmer_of(phrases: Phrases, full: Level) -> Dimmer {
+  var range = Span { low: 0, high: full }
+  if phrases.optional("range") is some(given) {
+    low = given.whole(0, 0, full)
+    range = Span { low: Level(low), high: Level(given.whole(1, low, full)) }
+  }
+
+  (lock, resting) = (phrases.optional("lock"), phrases.optional("level"))
+  if lock is not none and resting is some(extra) {
+    fail extra.mistake("'lock' already gives this lamp its level")
+  }
+
+  given = (lock else resting) else return Dimmer { range, level: range.low, is_locked: false }
+  Dimmer { range, level: Level(given.whole(0, range.low, range.high)), is_locked: lock is not none }
+}

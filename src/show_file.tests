@@ -1,0 +1,74 @@
+// Tests add their own entries to this, from line 5.
+const basics = """
+  lamp key at 0 4 -4 aim 0 1 2 beam 60
+  stage size 8 4 4 floor gray backdrop gray
+  fabric gray 50 50 50 50 50 50 50 50
+  filter half 50 50 50 50 50 50 50 50
+  """
+
+fn with_basics(more: Str) -> Show { parse("{basics}\n{more}") }
+
+fn mistake_in(more: Str) -> Text {
+  _ = with_basics(more) catch mistake { return "{mistake.line}: {mistake.message}" }
+  "none"
+}
+
+fn second_lamp(more: Str) -> Lamp {
+  with_basics("lamp fill at 0 4 0 aim 0 0 0 beam 9 {more}").lamps[1]
+}
+
+test "scenery stands on its point" {
+  kind = each("box a size 2 2 2", "ball a size 2", "column a size 2 2", "cone a size 2 2")
+  things = with_basics("{kind} at 1 0.5 2 fabric gray").set.things
+  expect things.map(thing => thing.name) == ["floor", "backdrop", "a"]
+  expect things[2].bounds == Box { low: vec3(0.0, 0.5, 1.0), high: vec3(2.0, 2.5, 3.0) }
+}
+
+test "an actor has a height and a costume" {
+  ann = with_basics("actor Ann at 0 0 2 wears gray cut gown height 1.5 skin gray").set.things[2]
+  expect ann.bounds.high.y.is_near(1.5, 1e-9)
+  expect ann.role is :actor(actor) and actor.costume == "gray"
+}
+
+test "the whole backdrop is in view, unless a seat says otherwise" {
+  corner = each(vec3(-4.0, 0.0, 4.0), vec3(4.0, 4.0, 4.0))
+  expect with_basics("").view.place_of(corner) is not none
+  expect with_basics("seat at 0 2 -4 aim 0 2 4 angle 10").view.place_of(corner) is none
+}
+
+test "a lamp's range, level and lock are read" {
+  expect second_lamp("\nfull 255").dimmer
+    == Dimmer { range: Span { low: 0, high: 255 }, level: 0, is_locked: false }
+  range = Span { low: 10, high: 80 }
+  expect second_lamp("range 10 80").dimmer == Dimmer { range, level: 10, is_locked: false }
+  expect second_lamp("range 10 80 level 30").dimmer == Dimmer { range, level: 30, is_locked: false }
+  expect second_lamp("lock 80 range 10 80").dimmer == Dimmer { range, level: 80, is_locked: true }
+}
+
+test "a lamp's light passes from its bulb through each filter" {
+  lamp = second_lamp("bulb warm filter half filter half\nbulb warm 20 20 40 40 80 80 100 100")
+  expect lamp.beam.light == spectrum.pass(spectrum.white, [5, 5, 10, 10, 20, 20, 25, 25])
+}
+
+test "mistakes are refused with their line" {
+  lamp = "lamp b at 0 4 0 aim 0 0 0 beam 9\n "
+  expect mistake_in("filter glow 1 2 3 4 5 6 7 101")
+    == "5: filter needs a whole number from 0 to 100, not 101"
+  expect mistake_in("filter short 1 2 3").starts_with("5: 540nm is missing")
+  expect mistake_in("fabric gray 1 2 3 4 5 6 7 8") == "5: the name 'gray' is already taken"
+  expect mistake_in("ball floor at 0 0 0 size 1 fabric gray")
+    == "5: the name 'floor' is already taken"
+  expect mistake_in("lamp key") == "5: the name 'key' is already taken"
+  expect mistake_in("actor Ann at 0 0 1 wears half") == "5: there's no fabric named 'half'"
+  expect mistake_in("actor Ann at 0 0 1 wears gray cut toga") == "5: a cut is gown or suit"
+  expect mistake_in("lamp b at 1 1 1 aim 1 1 1") == "5: 'at' and 'aim' are the same point"
+  expect mistake_in("{lamp}range 0 101") == "6: range needs a whole number from 0 to 100, not 101"
+  expect mistake_in("{lamp}range 60 40") == "6: range needs a whole number from 60 to 100, not 40"
+  expect mistake_in("{lamp}range 0 50 lock 51")
+    == "6: lock needs a whole number from 0 to 50, not 51"
+  expect mistake_in("{lamp}level 5 lock 5") == "6: 'lock' already gives this lamp its level"
+  expect mistake_in("full 100\nfull 255") == "6: 'full' is given twice"
+  expect mistake_in("beam 40").starts_with("5: 'beam' doesn't start an entry")
+  expect parse("") fails Mistake { message: "the show needs a stage", .. }
+  expect parse(basics.replace("lamp", "#")) fails Mistake { message: "the show needs a lamp", .. }
+}
