@@ -1,10 +1,20 @@
 // Everything that the volunteer enters.
+import colors
 import ./beam { Beam }
 import ./dimmer { Dimmer, Level }
 import ./seat { Seat }
-import ./stage { Stage }
+import ./stage { Patch, Stage }
 
 pub data Lamp { name: Text, beam: Beam, dimmer: Dimmer }
 
+// Holds one of the show's lamps at a level for one cue. `line` is where the show file asks for it.
+pub data Lock { lamp: Size, level: Level, line: Int }
+
+// The label says what the spot is on, as in "Puck's costume".
+pub data Spot { patch: Patch, label: Text }
+pub data Goal { spot: Spot, wanted: colors.Color }
+
+pub data Cue { name: Text, locks: List<Lock>, goal: Goal? }
+
 // `full` is the level at which a lamp gives all its light.
-pub data Show { set: Stage, view: Seat, full: Level, lamps: List<Lamp> }
+pub data Show { set: Stage, view: Seat, full: Level, lamps: List<Lamp>, cues: List<Cue> }

@@ -1,13 +1,14 @@
 // Reads a show from its file. README.md describes the entries.
 import arrays
+import colors
 import vectors { vec3 }
 import ./beam { Beam, Optics }
 import ./dimmer { Dimmer, Level, Span }
 import ./seat { Seat }
-import ./show { Lamp, Show }
+import ./show { Cue, Goal, Lamp, Lock, Show, Spot }
 import ./solids { Ball, Box, Point, Ray, Solid, Taper }
 import ./spectrum { Percent, Spectrum }
-import ./stage { Cut, Fabric, Figure, Stage, Thing }
+import ./stage { Cut, Fabric, Figure, Sighting, Stage, Thing }
 import ./syntax { Entry, Mistake, Phrase, Phrases }
 
 // Entries may come in any order, so each kind is read in a round after those that it refers to.
@@ -24,6 +25,7 @@ table Keyword | round: Int | is_single: Bool {
   cone        | 2          | false
   actor       | 2          | false
   lamp        | 2          | false
+  cue         | 3          | false
 }
 
 // These keep the geometry's rounding far below anything that shows in a picture.
@@ -41,6 +43,7 @@ type Draft {
   view_angle: F64 = usual_view_angle,
   set: Stage = Stage { things: [] },
   lamps: List<Lamp> = [],
+  cues: List<Cue> = [],
 }
 
 pub fn parse(source: Str) -> Show {
@@ -60,7 +63,13 @@ pub fn parse(source: Str) -> Show {
   }
 
   if draft.lamps.is_empty() { fail Mistake { line: 1, message: "the show needs a lamp" } }
-  Show { set: draft.set, view: draft.view(), full: draft.full, lamps: draft.lamps }
+  Show {
+    set: draft.set,
+    view: draft.view(),
+    full: draft.full,
+    lamps: draft.lamps,
+    cues: draft.cues,
+  }
 }
 
 fn keyword_of(entry: Entry) -> Keyword {
@@ -82,6 +91,7 @@ fn Draft.add(edit self, keyword: Keyword, entry: Entry) {
     :cone => @add_scenery(entry, "size WIDTH HEIGHT", (base, size) => taper_of(base, size, 0.0))
     :actor => @add_actor(entry)
     :lamp => @add_lamp(entry)
+    :cue => @add_cue(entry)
   }
 }
 
@@ -236,4 +246,58 @@ fn dimmer_of(phrases: Phrases, full: Level) -> Dimmer {
 
   given = (lock else resting) else return Dimmer { range, level: range.low, is_locked: false }
   Dimmer { range, level: Level(given.whole(0, range.low, range.high)), is_locked: lock is not none }
+}
+
+fn Draft.add_cue(edit self, entry: Entry) {
+  phrases =
+    entry.read("cue NAME", ["want COLOR", "on NAME", "face NAME", "spot X Y Z", "lock NAME LEVEL"])
+  locks = phrases.each_of("lock").map(lock => {
+    lamp = @lamps.find_where(lamp => lamp.name == lock.name())
+      else fail lock.mistake("there's no lamp named '{lock.name()}'")
+    Lock { lamp, level: Level(lock.whole(1, 0, @full)), line: lock.line }
+  })
+
+  @cues.push(Cue { name: phrases.head.name(), locks, goal: @goal_of(phrases) })
+}
+
+fn Draft.goal_of(self, phrases: Phrases) -> Goal? {
+  places = phrases.each_of("on") + phrases.each_of("face") + phrases.each_of("spot")
+  if places.is_empty() and phrases.optional("want") is none { return none }
+
+  want = phrases.required("want")
+  wanted = colors.parse(want.name())
+    else fail want.mistake("write a color as #ffd700, or by a name such as gold")
+  if wanted.alpha() != 255 { fail want.mistake("a wanted color can't be transparent") }
+
+  [place] = places else fail want.mistake("'want' needs just one of 'on', 'face' and 'spot'")
+  seen = @sighting_of(place)
+  Goal { spot: Spot { patch: seen.patch, label: @set.describe(seen) }, wanted }
+}
+
+// A spot is always something that the seat sees, so that the picture shows its color.
+fn Draft.sighting_of(self, place: Phrase) -> Sighting {
+  if place.key == "spot" { return @seen_toward(point_of(place), place) }
+
+  at = @set.things.find_where(thing => thing.name == place.name())
+    else fail place.mistake("there's no actor or scenery named '{place.name()}'")
+  thing = @set.things[at]
+  point = match thing.role {
+    :actor(actor) if place.key == "face" => actor.face
+    :scenery if place.key == "face" => fail place.mistake("'{thing.name}' isn't an actor")
+    else => thing.middle
+  }
+
+  seen = @seen_toward(point, place)
+  if seen.thing != at {
+    fail place.mistake(
+      "that spot is hidden by {@set.describe(seen)}. Pick another with: spot X Y Z"
+    )
+  }
+
+  seen
+}
+
+fn Draft.seen_toward(self, point: Point, place: Phrase) -> Sighting {
+  if @view().ray_toward(point) is some(ray) and @set.seen_along(ray) is some(seen) { return seen }
+  fail place.mistake("the seat sees nothing at that spot")
 }

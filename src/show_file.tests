@@ -72,3 +72,39 @@ test "mistakes are refused with their line" {
   expect parse("") fails Mistake { message: "the show needs a stage", .. }
   expect parse(basics.replace("lamp", "#")) fails Mistake { message: "the show needs a lamp", .. }
 }
+
+fn cue_with(more: Str) -> Cue {
+  with_basics("cue a {more}\nactor Ann at 1 0 1 wears gray").cues[0]
+}
+
+test "a cue's spot is on a costume, a face, scenery or whatever is seen toward a point" {
+  (place, label) = each(
+    ("on Ann", "Ann's costume"),
+    ("face Ann", "Ann's face"),
+    ("on backdrop", "backdrop"),
+    ("spot -2 0 2", "floor"),
+    ("spot 1 1 1.5", "Ann's costume"),
+  )
+  goal = cue_with("want gold {place}").goal else panic("no goal")
+  expect goal.spot.label == label and goal.wanted == colors.rgb(255, 215, 0)
+}
+
+test "a cue may only lock lamps" {
+  expect cue_with("lock key 40")
+    == Cue { name: "a", locks: [Lock { lamp: 0, level: 40, line: 5 }], goal: none }
+}
+
+test "mistakes in a cue are refused" {
+  expect mistake_in("cue a lock fill 3") == "5: there's no lamp named 'fill'"
+  expect mistake_in("cue a lock key 2.5") == "5: lock needs a whole number from 0 to 100, not 2.5"
+  expect mistake_in("cue a on floor") == "5: this cue needs 'want'"
+  expect mistake_in("cue a want red {each("", "on floor spot 0 0 1")}")
+    == "5: 'want' needs just one of 'on', 'face' and 'spot'"
+  expect mistake_in("cue a want #ff on floor").starts_with("5: write a color as")
+  expect mistake_in("cue a want #f008 on floor") == "5: a wanted color can't be transparent"
+  expect mistake_in("cue a want red on Bob") == "5: there's no actor or scenery named 'Bob'"
+  expect mistake_in("cue a want red face floor") == "5: 'floor' isn't an actor"
+  expect mistake_in("cue a want red spot 0 50 0") == "5: the seat sees nothing at that spot"
+  expect mistake_in("cue a want red on backdrop\nbox flat at 0 0 1 size 2 3 0.1 fabric gray")
+    .starts_with("5: that spot is hidden by flat")
+}

@@ -119,3 +119,11 @@ pub fn Stage.seen_along(self, ray: Ray) -> Sighting? {
 pub fn Stage.blocks(self, ray: Ray, length: F64) -> Bool {
   @things.any(thing => thing.seen_along(ray) is some(patch) and patch.distance < length)
 }
+
+pub fn Stage.describe(self, seen: Sighting) -> Text {
+  thing = @things[seen.thing]
+  match thing.role {
+    :scenery => thing.name
+    :actor(_) => "{thing.name}'s {if seen.patch.is_costume { "costume" } else { "face" }}"
+  }
+}

@@ -57,7 +57,7 @@ pub fn Entry.keyword(self) -> Str { @words[0].text }
 pub fn Entry.mistake(self, message: Str) -> Mistake { Mistake { line: @words[0].line, message } }
 
 // A key, and the values that follow it.
-pub type Phrase { key: Text, pub readonly line: Int, values: List<Text> }
+pub type Phrase { pub readonly key: Text, pub readonly line: Int, values: List<Text> }
 
 // An entry's first phrase, and the rest, which may come in any order.
 pub type Phrases { pub readonly head: Phrase, rest: List<Phrase> }
