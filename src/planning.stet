@@ -1,0 +1,135 @@
+// Works out a cue's levels, and what they achieve.
+import ./color { Color }
+import ./dimmer { Dimmer, Level, Span }
+import ./mixing { Mixer }
+import ./show { Cue, Goal, Lamp, Lock, Show }
+import ./solver
+import ./stage { Patch }
+import ./syntax { Mistake }
+
+// No levels that the cue allows miss by less than `least_miss`.
+pub data Outcome { goal: Goal, achieved: Color, miss: F64, least_miss: F64 }
+
+pub data Setting { level: Level, is_locked: Bool }
+
+// There's a setting for each of the show's lamps, and an outcome if the cue wants a color.
+pub data Plan { settings: List<Setting>, outcome: Outcome? }
+
+pub fn Plan.levels(self) -> List<Level> { @settings.map(setting => setting.level) }
+
+// Returns the color that one level of each lamp adds to the patch.
+pub fn steps_at(entered: Show, patch: Patch) -> List<Color> {
+  claim result.size == entered.lamps.size
+
+  entered.lamps.map(lamp => lamp.beam.color_of(patch, entered.set) / F64(entered.full))
+}
+
+spec fn can_all_hold(lamps: [Lamp], locks: [Lock]) -> Bool {
+  every lock in locks {
+    lock.lamp < lamps.size
+      and lamps[lock.lamp].dimmer.allows(lock.level)
+      and every other in locks { other.lamp != lock.lamp or other.level == lock.level }
+  }
+}
+
+pub fn plan(entered: Show, cue: Cue) -> Plan {
+  // A cue is refused only if its locks ask for the impossible.
+  claim succeeds == can_all_hold(entered.lamps, cue.locks)
+  claim if succeeds { result.settings.size == entered.lamps.size }
+
+  // Each level is within its lamp's range, and a lamp that's locked for the show keeps its level.
+  claim if succeeds {
+    every at, lamp in entered.lamps {
+      lamp.dimmer.range.low <= result.settings[at].level <= lamp.dimmer.range.high
+        and (not lamp.dimmer.is_locked or result.settings[at].level == lamp.dimmer.level)
+    }
+  }
+
+  // So does a lamp that the cue locks.
+  claim if succeeds {
+    every lock in cue.locks { result.settings[lock.lamp].level == lock.level }
+  }
+
+  dimmers = with_locks(entered.lamps, cue.locks)
+  goal = cue.goal else return Plan {
+    settings: settings_of(dimmers, dimmers.map(each => each.level)),
+    outcome: none,
+  }
+
+  mixer = Mixer { steps: steps_at(entered, goal.spot.patch), wanted: color.of_screen(goal.wanted) }
+  solution = solver.solve(mixer, spans_to_search(dimmers, mixer.steps))
+  outcome = Outcome {
+    goal,
+    achieved: mixer.color_at(solution.levels),
+    miss: mixer.miss_at(solution.levels),
+    least_miss: solution.least_miss,
+  }
+
+  Plan { settings: settings_of(dimmers, solution.levels), outcome }
+}
+
+// Says that these are the lamps' own dimmers, changed only by the locks.
+spec fn are_locked(dimmers: [Dimmer], lamps: [Lamp], locks: [Lock]) -> Bool {
+  dimmers.size == lamps.size
+    and (every at in 0..lamps.size {
+      dimmers[at].range == lamps[at].dimmer.range
+        and (dimmers[at] == lamps[at].dimmer
+          or not lamps[at].dimmer.is_locked and any lock in locks { lock.lamp == at })
+    })
+    and every lock in locks {
+      lock.lamp < lamps.size
+        and dimmers[lock.lamp].is_locked
+        and dimmers[lock.lamp].level == lock.level
+    }
+}
+
+fn with_locks(lamps: [Lamp], locks: [Lock]) -> List<Dimmer> {
+  claim succeeds == can_all_hold(lamps, locks)
+  claim if succeeds { are_locked(result, lamps, locks) }
+
+  var dimmers = lamps.map(lamp => lamp.dimmer)
+  for done, lock in locks {
+    invariant are_locked(dimmers, lamps, locks[..done])
+
+    dimmers[lock.lamp] = dimmers[lock.lamp].locked_at(lock.level)
+      else fail refusal(lock, lamps[lock.lamp].name, dimmers[lock.lamp])
+  }
+
+  dimmers
+}
+
+fn refusal(lock: Lock, name: Str, held: Dimmer) -> Mistake {
+  reason = if held.is_locked {
+    "is already locked at {held.level}"
+  } else {
+    "only goes from {held.range.low} to {held.range.high}"
+  }
+
+  Mistake { line: lock.line, message: "lamp '{name}' {reason}" }
+}
+
+// A lamp that adds nothing to the spot is there to light something else, so it isn't moved.
+fn spans_to_search(dimmers: [Dimmer], steps: [Color]) -> List<Span> {
+  List.filled_by(dimmers.size, at => {
+    if steps[at] == color.black { Span.only(dimmers[at].level) } else { dimmers[at].choices() }
+  })
+}
+
+fn settings_of(dimmers: [Dimmer], levels: [Level]) -> List<Setting> {
+  List.filled_by(dimmers.size, at => Setting {
+    level: levels[at],
+    is_locked: dimmers[at].is_locked,
+  })
+}
+
+// A search that was cut short may leave it unknown whether the color can be reached.
+pub table Verdict | words: Str {
+  reached         | "reached"
+  not_reached     | "not reached"
+  out_of_reach    | "out of reach"
+}
+
+pub fn Outcome.verdict(self) -> Verdict {
+  if @miss <= color.just_noticeable { return :reached }
+  if @least_miss > color.just_noticeable { :out_of_reach } else { :not_reached }
+}

@@ -1,0 +1,78 @@
+import ./render
+import ./show_file
+
+// Tests add their own entries to this, from line 10.
+const rig = """
+  fabric white 90 90 90 90 90 90 90 90
+  filter red 0 0 0 0 10 90 90 90
+  filter green 0 0 40 90 30 0 0 0
+  filter blue 90 90 10 0 0 0 0 0
+  stage size 8 4 4 floor white backdrop white
+  lamp red at -2 2 -2 aim 0 2 4 beam 60 filter red power 150
+  lamp green at 0 2 -2 aim 0 2 4 beam 60 filter green power 150
+  lamp blue at 2 2 -2 aim 0 2 4 beam 60 filter blue power 150 range 5 80
+  lamp exit at 4 3 0 aim 4 0 0 beam 20 level 33
+  """
+
+fn planned(more: Str) -> Plan {
+  entered = show_file.parse("{rig}\n{more}")
+  plan(entered, entered.cues[0])
+}
+
+fn outcome_of(more: Str) -> Outcome { planned(more).outcome else panic("no outcome") }
+
+test "a cue that wants no color has its locks, and the other lamps rest" {
+  expect planned("cue a lock green 70").levels() == [0, 70, 5, 33]
+}
+
+test "a color in reach is reached" {
+  outcome = outcome_of("cue a want {each("tan", "gray", "steelblue")} on backdrop")
+  expect outcome.miss < 1.0 and outcome.verdict() == :reached
+}
+
+test "a lamp that doesn't light the spot rests" {
+  // Blue can't go below 5, and a dim gray is nearer to black than a dim blue is.
+  expect planned("cue a want black on backdrop").levels() == [2, 3, 5, 33]
+}
+
+test "locks hold, even when they put the color out of reach" {
+  more = "cue a want black on backdrop lock red 60\nlamp work at 0 3 0 aim 0 2 4 beam 90 lock 12"
+  expect planned(more).levels()[0] == 60 and planned(more).levels()[4] == 12
+  expect planned(more).settings.map(each => each.is_locked) == [true, false, false, false, true]
+  expect outcome_of(more).verdict() == :out_of_reach
+}
+
+test "a spot that no lamp lights is black, and misses white by 100" {
+  outcome = outcome_of("cue a want white spot -3.9 0 0.1")
+  expect outcome.achieved == color.black and outcome.miss.is_near(100.0, 1e-3)
+}
+
+test "a color is out of reach only if the search made sure" {
+  outcome = outcome_of("cue a want white spot -3.9 0 0.1")
+  expect Outcome { ..outcome, least_miss: 1.0 }.verdict() == :not_reached
+}
+
+test "an impossible lock is refused" {
+  expect planned("cue a lock blue 81") fails Mistake {
+    line: 10,
+    message: "lamp 'blue' only goes from 5 to 80",
+  }
+
+  expect planned("cue a lock red 1\n lock red 2") fails Mistake {
+    line: 11,
+    message: "lamp 'red' is already locked at 1",
+  }
+}
+
+test "the picture shows the achieved color at the spot" {
+  entered =
+    show_file.parse("{rig}\nfull 255\ncue a want {each("tan", "cyan", "navy")} spot 0.5 2.5 4")
+  made = plan(entered, entered.cues[0])
+  outcome = made.outcome else panic("no outcome")
+  layers = entered.lamps.map(lamp => render.layer(entered.set, entered.view, lamp.beam, 64))
+  picture = render.blend(layers, made.levels().map(level => F64(level) / 255.0), 64)
+  place = entered.view.place_of(outcome.goal.spot.patch.point) else panic("out of view")
+  pixel = picture.pixels[(place.y * 36.0).to_int_clamped() * 64 + (place.x * 64.0).to_int_clamped()]
+  expect color.difference(color.of_screen(pixel), color.of_screen(outcome.achieved.on_screen()))
+    < 1.0
+}
