@@ -30,3 +30,19 @@ actor Oberon   at  1.7 0 2    wears teal     height 1.85
 lamp red    at -3.2 1.2 -4    aim 0 1.4 3  beam 70  soft 45  power 210  filter red
 lamp green  at  0   0.9 -4.6  aim 0 1.4 3  beam 70  soft 45  power 200  filter green
 lamp blue   at  3.2 1.2 -4    aim 0 1.4 3  beam 70  soft 45  power 210  filter blue  range 0 90
+
+cue "Three shadows"
+  want #b8b8b8  spot 0 3 4
+
+cue "Moonlight"
+  want #7088d8  on Titania
+
+cue "The spell"
+  lock red 70  lock green 0  lock blue 15
+
+cue "Puck turns blue"
+  want royalblue  on Puck
+
+cue "Dawn"
+  want #c88848  face Hermia
+  lock blue 35

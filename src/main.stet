@@ -1,15 +1,18 @@
 // lamps SHOW FOLDER
 //
-// Reads a show, and writes its pictures to the folder.
+// Reads a show, writes its pictures to the folder and prints its cue sheet.
 import cli
 import io
+import parallel
 import system
+import ./planning { Plan }
 import ./render { Width }
+import ./sheet
 import ./show { Show }
 import ./show_file
 import ./syntax { Mistake }
 
-// Renders each lamp of a show by itself.
+// Finds the dimmer levels for a show's cues, and draws each lamp and each cue.
 data Options {
   show: cli.File,      // the show file to read
   folder: cli.File,    // where to write the pictures
@@ -26,22 +29,39 @@ fn save(options: Options, name: Str, contents: [u8]) {
   io.save(path, contents, durable: false)
 }
 
-fn write_pictures(options: Options, entered: Show) {
+fn picture_name(kind: Str, index: Size) -> Text { "{kind}-{(index + 1).zero_pad(2)}.ppm" }
+
+fn write_pictures(options: Options, entered: Show, plans: [Plan]) {
   io.make_folders(options.folder.path())
-  for index, lamp in entered.lamps {
-    layer = render.layer(entered.set, entered.view, lamp.beam, options.width)
-    save(
-      options,
-      "lamp-{(index + 1).zero_pad(2)}.ppm",
-      render.blend([layer], [1.0], options.width).ppm(),
-    )
+  layers =
+    entered.lamps.map(lamp => render.layer(entered.set, entered.view, lamp.beam, options.width))
+  for index in 0..layers.size {
+    picture = render.blend(layers[index..index + 1], [1.0], options.width)
+    save(options, picture_name("lamp", index), picture.ppm())
   }
+
+  for index, made in plans {
+    picture = render.blend(layers, made.shares(entered.full), options.width)
+    save(options, picture_name("cue", index), picture.ppm())
+  }
+}
+
+fn print_sheet(entered: Show, plans: [Plan]) {
+  io.write_stdout(List.filled_by(plans.size, at => sheet.of_cue(entered, at, plans[at])).join("\n"))
 }
 
 fn run(options: Options) {
   source = io.read_text(options.show.path()) catch e { fail Failure.unreadable(e) }
   entered = show_file.parse(source)
-  write_pictures(options, entered) catch io.Error(e) { fail Failure.unwritable(e) }
+
+  // Every cue is planned before anything is written, since planning can still find a mistake.
+  plans = parallel.map(entered.cues, cue => planning.plan(entered, cue))
+  {
+    write_pictures(options, entered, plans)
+    print_sheet(entered, plans)
+  } catch io.Error(e) {
+    fail Failure.unwritable(e)
+  }
 }
 
 fn report(exit_code: u8, message: Str) -> u8 {

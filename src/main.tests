@@ -11,10 +11,11 @@ fn is_picture(path: Str) -> Bool {
   read_file_bytes(path) is some(file) and file.starts_with("P6\n32 18\n255\n")
 }
 
-test "each lamp gets a picture" with scenarios {
+test "each lamp and each cue gets a picture" with scenarios {
   with_tool(() => {
     expect run_command("dream.show out -w 32").exit_code == 0
     expect ["01", "02", "03"].all(number => is_picture("out/lamp-{number}.ppm"))
+    expect ["01", "02", "03", "04", "05"].all(number => is_picture("out/cue-{number}.ppm"))
   })
 }
 
@@ -45,5 +46,17 @@ test "a picture never replaces the show file" with scenarios {
     write_file("lamp-01.ppm", dream)
     expect run_command("lamp-01.ppm . -w 32").exit_code == 2
     expect read_file("lamp-01.ppm") == dream
+  })
+}
+
+test "an impossible lock in the last cue stops every picture" with scenarios {
+  with_tool(() => {
+    write_file("bad.show", dream.replace("lock blue 35", "lock blue 95"))
+    expect run_command("bad.show out -w 32") == CommandResult {
+      exit_code: 1,
+      stderr: "lamps: bad.show:48: lamp 'blue' only goes from 0 to 90\n",
+    }
+
+    expect read_file_bytes("out/lamp-01.ppm") is none
   })
 }

@@ -17,6 +17,11 @@ pub data Plan { settings: List<Setting>, outcome: Outcome? }
 
 pub fn Plan.levels(self) -> List<Level> { @settings.map(setting => setting.level) }
 
+// Returns how far up each dimmer is, from 0 to 1.
+pub fn Plan.shares(self, full: Level) -> List<F64> {
+  @levels().map(level => F64(level) / F64(full))
+}
+
 // Returns the color that one level of each lamp adds to the patch.
 pub fn steps_at(entered: Show, patch: Patch) -> List<Color> {
   claim result.size == entered.lamps.size

@@ -70,7 +70,7 @@ test "the picture shows the achieved color at the spot" {
   made = plan(entered, entered.cues[0])
   outcome = made.outcome else panic("no outcome")
   layers = entered.lamps.map(lamp => render.layer(entered.set, entered.view, lamp.beam, 64))
-  picture = render.blend(layers, made.levels().map(level => F64(level) / 255.0), 64)
+  picture = render.blend(layers, made.shares(entered.full), 64)
   place = entered.view.place_of(outcome.goal.spot.patch.point) else panic("out of view")
   pixel = picture.pixels[(place.y * 36.0).to_int_clamped() * 64 + (place.x * 64.0).to_int_clamped()]
   expect color.difference(color.of_screen(pixel), color.of_screen(outcome.achieved.on_screen()))

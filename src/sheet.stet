@@ -1,0 +1,47 @@
+// The cue sheet, to print and take to the theater.
+import ./planning { Outcome, Plan, Setting }
+import ./show { Show }
+
+pub fn cue_title(entered: Show, index: Size) -> Text {
+  "Cue {index + 1}: {entered.cues[index].name}"
+}
+
+pub fn level_text(setting: Setting) -> Text {
+  if setting.is_locked { "{setting.level} (locked)" } else { "{setting.level}" }
+}
+
+pub fn achieved_text(outcome: Outcome) -> Text {
+  shown = outcome.achieved.on_screen()
+  if outcome.achieved.is_beyond_screen() { "{shown} (beyond a screen)" } else { "{shown}" }
+}
+
+pub fn miss_text(outcome: Outcome) -> Text {
+  "ΔE {outcome.miss.to_fixed(1)}, {outcome.verdict().words}"
+}
+
+// A miss is printed to a tenth, so a smaller doubt than this isn't worth a note.
+const notable_doubt = 0.05
+
+pub fn doubt_text(outcome: Outcome) -> Text? {
+  if outcome.miss - outcome.least_miss < notable_doubt { return none }
+  least = (outcome.least_miss * 10.0).floor() / 10.0
+  "The search was cut short. Other levels may come closer, but none below ΔE {least.to_fixed(1)}."
+}
+
+fn row(label: Str, value: Str) -> Text { "  {label.pad_end(10)}{value}\n" }
+
+pub fn of_cue(entered: Show, index: Size, made: Plan) -> Text {
+  levels = List.filled_by(
+    entered.lamps.size,
+    at => "{entered.lamps[at].name} {level_text(made.settings[at])}",
+  )
+  var text = "{cue_title(entered, index)}\n{row("Levels", levels.join(", "))}"
+  if made.outcome is some(outcome) {
+    text += row("Wanted", "{outcome.goal.wanted} on {outcome.goal.spot.label}")
+    text += row("Achieved", achieved_text(outcome))
+    text += row("Miss", miss_text(outcome))
+    if doubt_text(outcome) is some(doubt) { text += row("Note", doubt) }
+  }
+
+  text
+}

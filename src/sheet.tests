@@ -1,0 +1,44 @@
+import ./show_file
+
+// The lamp is at its standard throw from the spot, so the spot is as bright as the lamp's level.
+fn one_lamp(cue: Str) -> Show {
+  show_file.parse("""
+    fabric white 100 100 100 100 100 100 100 100
+    stage size 8 4 4 floor white backdrop white
+    lamp key at 0 2 -2 aim 0 2 4 beam 60 range 0 50
+    cue Dusk {cue}
+    """)
+}
+
+fn sheet_for(cue: Str) -> Text {
+  entered = one_lamp(cue)
+  of_cue(entered, 0, planning.plan(entered, entered.cues[0]))
+}
+
+test "a cue with no wanted color has only its levels" {
+  expect sheet_for("lock key 7") == "Cue 1: Dusk\n  Levels    key 7 (locked)\n"
+}
+
+// Half of white's light is #bcbcbc, and its L is 76.07.
+test "a color that's out of reach shows what's achieved, and the miss" {
+  expect sheet_for("want white spot 0 2 4") == """
+    Cue 1: Dusk
+      Levels    key 50
+      Wanted    #ffffff on backdrop
+      Achieved  #bcbcbc
+      Miss      ΔE 23.9, out of reach
+
+    """
+}
+
+test "a search that was cut short, and a color that a screen clips, are both pointed out" {
+  entered = one_lamp("want white spot 0 2 4")
+  made = planning.plan(entered, entered.cues[0])
+  outcome = made.outcome else panic("no outcome")
+  doubtful = Outcome { ..outcome, achieved: outcome.achieved * 4.0, least_miss: 1.99 }
+  expect of_cue(entered, 0, Plan { ..made, outcome: doubtful }).lines()[3..] == [
+    "  Achieved  #ffffff (beyond a screen)",
+    "  Miss      ΔE 23.9, not reached",
+    "  Note      The search was cut short. Other levels may come closer, but none below ΔE 1.9.",
+  ]
+}
