@@ -2,7 +2,7 @@
 
 ## Open questions about the spec
 - **What is "closest"?** We take the smallest CIELAB distance (ΔE, 1976), which counts brightness as well as hue.
-- **When do two costumes "look alike"?** We take their average colors where they stand, and warn below ΔE 10. A show can change that number.
+- **When do two costumes "look alike"?** We take their average colors where they stand, and warn below ΔE94 10, which allows for vivid colors being harder to tell apart. A show can change that number.
 - **How does light follow a dimmer?** We take it as proportional: half the level gives half the light, in the same color. A real tungsten lamp also reddens as it dims.
 
 ## Rules that must always hold

@@ -38,7 +38,7 @@ cue "Moonlight"
   want #7088d8  on Titania
 
 cue "The spell"
-  lock red 70  lock green 0  lock blue 15
+  lock red 70  lock green 0  lock blue 0
 
 cue "Puck turns blue"
   want royalblue  on Puck

@@ -87,6 +87,18 @@ pub fn Color.lab_change(self, added: Color) -> Vec3<F64> {
 // Returns ΔE (1976). Black and white are 100 apart.
 pub fn difference(first: Color, second: Color) -> F64 { (first.lab() - second.lab()).length() }
 
+// Returns ΔE94, in the form that treats both colors alike. It matches `difference` for grays. But
+// eyes are worse at telling vivid colors apart, as under one strong filter, and this allows for
+// that.
+pub fn difference_94(first: Color, second: Color) -> F64 {
+  (one, other) = (first.lab(), second.lab())
+  (chroma, other_chroma) = (one.y.hypot(one.z), other.y.hypot(other.z))
+  (gap, chroma_gap, vividness) =
+    (one - other, chroma - other_chroma, (chroma * other_chroma).sqrt())
+  hue_gap = max(gap.y * gap.y + gap.z * gap.z - chroma_gap * chroma_gap, 0.0).sqrt()
+  vec3(gap.x, chroma_gap / (1.0 + 0.045 * vividness), hue_gap / (1.0 + 0.015 * vividness)).length()
+}
+
 // The least ΔE that most people can see, when two colors are side by side.
 pub const just_noticeable = 2.3
 

@@ -52,3 +52,12 @@ test "glare and very pure colors are beyond a screen" {
 }
 
 expect difference(black, named("white")).is_near(100.0, 1e-6)
+
+test "ΔE94 forgives vivid colors, but not grays" {
+  (dark, light) = (named("gray"), named("silver"))
+  expect difference_94(dark, light).is_near(difference(dark, light), 1e-3)
+  (red, scarlet) = (named("#ff0000"), named("#e84020"))
+  expect difference(red, scarlet) > 15.0 and difference_94(red, scarlet) < 6.0
+  expect difference_94(red, scarlet) == difference_94(scarlet, red)
+  expect difference_94(red, named("#00a000")) > 40.0
+}

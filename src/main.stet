@@ -5,6 +5,7 @@ import cli
 import io
 import parallel
 import system
+import ./costumes
 import ./planning { Plan }
 import ./render { Width }
 import ./sheet
@@ -47,7 +48,13 @@ fn write_pictures(options: Options, entered: Show, plans: [Plan]) {
 }
 
 fn print_sheet(entered: Show, plans: [Plan]) {
-  io.write_stdout(List.filled_by(plans.size, at => sheet.of_cue(entered, at, plans[at])).join("\n"))
+  worn = costumes.measure(entered)
+  cues = List.filled_by(plans.size, at => {
+    looks = costumes.looks(worn, plans[at].levels(), entered.alike_below)
+    sheet.of_cue(entered, at, plans[at], sheet.warnings(worn, looks))
+  })
+
+  io.write_stdout(cues.join("\n"))
 }
 
 fn run(options: Options) {

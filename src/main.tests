@@ -60,3 +60,16 @@ test "an impossible lock in the last cue stops every picture" with scenarios {
     expect read_file_bytes("out/lamp-01.ppm") is none
   })
 }
+
+test "the sheet warns of the costumes that turn red together" with scenarios {
+  with_tool(() => {
+    spell = run_command("dream.show out -w 32").stdout.split_text("\n\n").list()[2].lines()
+    expect spell.map(line => copy line.cut_text(" look alike").0) == [
+      "Cue 3: The spell",
+      "  Levels    red 70 (locked), green 0 (locked), blue 0 (locked)",
+      "  Warning   Hermia (crimson) and Titania (ivory)",
+      "  Warning   Hermia (crimson) and Puck (gold)",
+      "  Warning   Titania (ivory) and Puck (gold)",
+    ]
+  })
+}

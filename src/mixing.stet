@@ -6,11 +6,13 @@ import ./dimmer { Level, Span }
 // `steps` has the color that one level of each lamp adds to the spot.
 pub data Mixer { steps: List<Color>, wanted: Color }
 
-pub fn Mixer.color_at(self, levels: [Level]) -> Color {
+pub fn mix(steps: [Color], levels: [Level]) -> Color {
   var total = color.black
-  for lamp, level in levels { total += @steps[lamp] * F64(level) }
+  for lamp, level in levels { total += steps[lamp] * F64(level) }
   total
 }
+
+pub fn Mixer.color_at(self, levels: [Level]) -> Color { mix(@steps, levels) }
 
 pub fn Mixer.miss_at(self, levels: [Level]) -> F64 { color.difference(@color_at(levels), @wanted) }
 

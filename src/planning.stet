@@ -4,7 +4,6 @@ import ./dimmer { Dimmer, Level, Span }
 import ./mixing { Mixer }
 import ./show { Cue, Goal, Lamp, Lock, Show }
 import ./solver
-import ./stage { Patch }
 import ./syntax { Mistake }
 
 // No levels that the cue allows miss by less than `least_miss`.
@@ -20,13 +19,6 @@ pub fn Plan.levels(self) -> List<Level> { @settings.map(setting => setting.level
 // Returns how far up each dimmer is, from 0 to 1.
 pub fn Plan.shares(self, full: Level) -> List<F64> {
   @levels().map(level => F64(level) / F64(full))
-}
-
-// Returns the color that one level of each lamp adds to the patch.
-pub fn steps_at(entered: Show, patch: Patch) -> List<Color> {
-  claim result.size == entered.lamps.size
-
-  entered.lamps.map(lamp => lamp.beam.color_of(patch, entered.set) / F64(entered.full))
 }
 
 spec fn can_all_hold(lamps: [Lamp], locks: [Lock]) -> Bool {
@@ -61,7 +53,7 @@ pub fn plan(entered: Show, cue: Cue) -> Plan {
     outcome: none,
   }
 
-  mixer = Mixer { steps: steps_at(entered, goal.spot.patch), wanted: color.of_screen(goal.wanted) }
+  mixer = Mixer { steps: entered.steps_at(goal.spot.patch), wanted: color.of_screen(goal.wanted) }
   solution = solver.solve(mixer, spans_to_search(dimmers, mixer.steps))
   outcome = Outcome {
     goal,

@@ -1,6 +1,6 @@
 // The place in the house that the stage is seen from.
 import vectors { Vec2, vec2, vec3 }
-import ./solids { Point, Ray }
+import ./solids { Box, Point, Ray }
 
 // A view is this tall for each unit of its width.
 pub const aspect = 9.0 / 16.0
@@ -39,3 +39,13 @@ pub fn Seat.place_of(self, point: Point) -> Vec2<F64>? {
 
 // Returns none for the point that the eye is at.
 pub fn Seat.ray_toward(self, point: Point) -> Ray? { Ray.between(@eye, point) }
+
+// Returns an even grid of rays that covers the box, whether or not it's in view.
+pub fn Seat.rays_over(self, box: Box, count_across: Size) -> List<Ray> {
+  facing = Seat.new(@ray_toward(box.center()) else Ray { from: @eye, direction: @forward }, 90.0)
+  span = (box.high - box.low).length()
+  offsets = List.filled_by(count_across, at => span * ((F64(at) + 0.5) / F64(count_across) - 0.5))
+  offsets.flat_map(up => offsets.filter_map(right => {
+    @ray_toward(box.center() + facing.right * right + facing.up * up)
+  }))
+}

@@ -1,4 +1,6 @@
 // The cue sheet, to print and take to the theater.
+import ./color
+import ./costumes { Costume, Looks }
 import ./planning { Outcome, Plan, Setting }
 import ./show { Show }
 
@@ -28,9 +30,22 @@ pub fn doubt_text(outcome: Outcome) -> Text? {
   "The search was cut short. Other levels may come closer, but none below ΔE {least.to_fixed(1)}."
 }
 
+pub fn warnings(worn: [Costume], looks: Looks) -> List<Text> {
+  // In a blackout, a line for each pair would bury the rest of the sheet.
+  if worn.size > 2 and looks.alike.size == worn.size * (worn.size - 1) / 2 {
+    return ["All {worn.size} costumes look alike."]
+  }
+
+  looks.alike.map(pair => {
+    (first, second) = (worn[pair.first], worn[pair.second])
+    apart = color.difference_94(looks.colors[pair.first], looks.colors[pair.second])
+    "{first.wearer} ({first.fabric}) and {second.wearer} ({second.fabric}) look alike: ΔE94 {apart.to_fixed(1)}."
+  })
+}
+
 fn row(label: Str, value: Str) -> Text { "  {label.pad_end(10)}{value}\n" }
 
-pub fn of_cue(entered: Show, index: Size, made: Plan) -> Text {
+pub fn of_cue(entered: Show, index: Size, made: Plan, cautions: [Text] = []) -> Text {
   levels = List.filled_by(
     entered.lamps.size,
     at => "{entered.lamps[at].name} {level_text(made.settings[at])}",
@@ -43,5 +58,6 @@ pub fn of_cue(entered: Show, index: Size, made: Plan) -> Text {
     if doubt_text(outcome) is some(doubt) { text += row("Note", doubt) }
   }
 
+  for caution in cautions { text += row("Warning", caution) }
   text
 }

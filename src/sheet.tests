@@ -42,3 +42,20 @@ test "a search that was cut short, and a color that a screen clips, are both poi
     "  Note      The search was cut short. Other levels may come closer, but none below ΔE 1.9.",
   ]
 }
+
+fn warnings_for(lightnesses: [F64]) -> List<Text> {
+  worn = List.filled_by(lightnesses.size, at => {
+    y = ((lightnesses[at] + 16.0) / 116.0).powi(3)
+    Costume { wearer: "A{at}", fabric: "f{at}", steps: [color.Color { x: y, y, z: y }] }
+  })
+
+  warnings(worn, costumes.looks(worn, [1], 10.0))
+}
+
+test "a warning names both costumes, unless they're all alike" {
+  expect warnings_for([50.0, 80.0, 59.9]) == ["A0 (f0) and A2 (f2) look alike: ΔE94 9.9."]
+  expect warnings_for([50.0, 80.0, 60.1]).is_empty()
+  expect warnings_for([50.0, 57.0, 64.0]).size == 2
+  expect warnings_for([50.0, 51.0, 52.0]) == ["All 3 costumes look alike."]
+  expect warnings_for([50.0]).is_empty() and warnings_for([]).is_empty()
+}

@@ -1,6 +1,7 @@
 // Everything that the volunteer enters.
 import colors
 import ./beam { Beam }
+import ./color { Color }
 import ./dimmer { Dimmer, Level }
 import ./seat { Seat }
 import ./stage { Patch, Stage }
@@ -16,5 +17,20 @@ pub data Goal { spot: Spot, wanted: colors.Color }
 
 pub data Cue { name: Text, locks: List<Lock>, goal: Goal? }
 
-// `full` is the level at which a lamp gives all its light.
-pub data Show { set: Stage, view: Seat, full: Level, lamps: List<Lamp>, cues: List<Cue> }
+// `full` is the level at which a lamp gives all its light. Two costumes look alike if their ΔE94 is
+// less than `alike_below`.
+pub data Show {
+  set: Stage,
+  view: Seat,
+  full: Level,
+  alike_below: F64,
+  lamps: List<Lamp>,
+  cues: List<Cue>,
+}
+
+// Returns the color that one level of each lamp adds to the patch.
+pub fn Show.steps_at(self, patch: Patch) -> List<Color> {
+  claim result.size == @lamps.size
+
+  @lamps.map(lamp => lamp.beam.color_of(patch, @set) / F64(@full))
+}

@@ -14,6 +14,7 @@ import ./syntax { Entry, Mistake, Phrase, Phrases }
 // Entries may come in any order, so each kind is read in a round after those that it refers to.
 table Keyword | round: Int | is_single: Bool {
   full        | 0          | true
+  alike       | 0          | true
   bulb        | 0          | false
   filter      | 0          | false
   fabric      | 0          | false
@@ -33,11 +34,16 @@ const min_meters = 0.001
 const max_meters = 1000.0
 
 const usual_skin: Spectrum = [18, 22, 27, 31, 38, 50, 55, 57]
+
+// Across a stage, it takes several times the least noticeable difference to tell two colors apart.
+const usual_alike_below = 10.0
+
 const usual_view_angle = 34.0
 
 // A show, as far as it's been read.
 type Draft {
   full: Level = 100,
+  alike_below: F64 = usual_alike_below,
   spectra: Map<(Keyword, Text), Spectrum> = Map(),
   gaze: Ray? = none,
   view_angle: F64 = usual_view_angle,
@@ -67,6 +73,7 @@ pub fn parse(source: Str) -> Show {
     set: draft.set,
     view: draft.view(),
     full: draft.full,
+    alike_below: draft.alike_below,
     lamps: draft.lamps,
     cues: draft.cues,
   }
@@ -82,6 +89,7 @@ fn keyword_of(entry: Entry) -> Keyword {
 fn Draft.add(edit self, keyword: Keyword, entry: Entry) {
   match keyword {
     :full => @full = Level(entry.read("full LEVEL").head.whole(0, 1, 65_535))
+    :alike => @alike_below = entry.read("alike DIFFERENCE").head.number(0, 0.0, 200.0)
     :bulb | :filter | :fabric => @add_spectrum(keyword, entry)
     :stage => @add_stage(entry)
     :seat => @add_seat(entry)
