@@ -5,67 +5,79 @@ import cli
 import io
 import parallel
 import system
+import ./card
 import ./costumes
-import ./planning { Plan }
-import ./render { Width }
-import ./sheet
+import ./planning
+import ./render { Picture, Width }
+import ./sheet { Page }
 import ./show { Show }
 import ./show_file
 import ./syntax { Mistake }
 
 // Finds the dimmer levels for a show's cues, and draws each lamp and each cue.
 data Options {
-  show: cli.File,      // the show file to read
-  folder: cli.File,    // where to write the pictures
-  width: Width = 960,  // of each picture, in pixels
+  show: cli.File,         // the show file to read
+  folder: cli.File,       // where to write the pictures
+  width: Width = 960,     // of each picture, in pixels
+  format: Format = :svg,  // an SVG has a caption, and a PPM is just the stage
 }
 
-Options is cli.Cli { show as "SHOW", folder as "FOLDER", width as "-w --width" }
+type Format = svg | ppm
+
+Options is cli.Cli {
+  show as "SHOW", folder as "FOLDER", width as "-w --width", format as "-f --format"
+}
 
 type Failure = unreadable(io.Error) | unwritable(io.Error) | would_replace_show
 
-fn save(options: Options, name: Str, contents: [u8]) {
+// `captioned` draws the picture as an SVG.
+fn save(
+  options: Options,
+  kind: Str,
+  index: Size,
+  picture: Picture,
+  captioned: fn(Picture) -> Text,
+) {
+  name = "{kind}-{(index + 1).zero_pad(2)}.{options.format.name}"
   path: Path = "{options.folder.path()}/{name}"
   if io.is_same_file(path, options.show.path()) { fail Failure.would_replace_show }
+
+  contents = match options.format {
+    :svg => captioned(picture).into_bytes()
+    :ppm => picture.ppm()
+  }
+
   io.save(path, contents, durable: false)
 }
 
-fn picture_name(kind: Str, index: Size) -> Text { "{kind}-{(index + 1).zero_pad(2)}.ppm" }
-
-fn write_pictures(options: Options, entered: Show, plans: [Plan]) {
+fn write_pictures(options: Options, entered: Show, pages: [Page]) {
   io.make_folders(options.folder.path())
   layers =
     entered.lamps.map(lamp => render.layer(entered.set, entered.view, lamp.beam, options.width))
   for index in 0..layers.size {
-    picture = render.blend(layers[index..index + 1], [1.0], options.width)
-    save(options, picture_name("lamp", index), picture.ppm())
+    alone = render.blend(layers[index..index + 1], [1.0], options.width)
+    save(options, "lamp", index, alone, picture => card.of_lamp(entered, index, picture))
   }
 
-  for index, made in plans {
-    picture = render.blend(layers, made.shares(entered.full), options.width)
-    save(options, picture_name("cue", index), picture.ppm())
+  for index, page in pages {
+    mixed = render.blend(layers, page.plan.shares(entered.full), options.width)
+    save(options, "cue", index, mixed, picture => card.of_cue(entered, page, picture))
   }
-}
-
-fn print_sheet(entered: Show, plans: [Plan]) {
-  worn = costumes.measure(entered)
-  cues = List.filled_by(plans.size, at => {
-    looks = costumes.looks(worn, plans[at].levels(), entered.alike_below)
-    sheet.of_cue(entered, at, plans[at], sheet.warnings(worn, looks))
-  })
-
-  io.write_stdout(cues.join("\n"))
 }
 
 fn run(options: Options) {
   source = io.read_text(options.show.path()) catch e { fail Failure.unreadable(e) }
   entered = show_file.parse(source)
+  worn = costumes.measure(entered)
 
   // Every cue is planned before anything is written, since planning can still find a mistake.
-  plans = parallel.map(entered.cues, cue => planning.plan(entered, cue))
+  pages = parallel.filled_by(entered.cues.size, at => {
+    sheet.page(entered, at, planning.plan(entered, entered.cues[at]), worn)
+  })
+
   {
-    write_pictures(options, entered, plans)
-    print_sheet(entered, plans)
+    write_pictures(options, entered, pages)
+    io.write_stdout(pages.map(page => page.printed(entered)).join("\n"))
   } catch io.Error(e) {
     fail Failure.unwritable(e)
   }

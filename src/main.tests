@@ -13,7 +13,7 @@ fn is_picture(path: Str) -> Bool {
 
 test "each lamp and each cue gets a picture" with scenarios {
   with_tool(() => {
-    expect run_command("dream.show out -w 32").exit_code == 0
+    expect run_command("dream.show out -w 32 -f ppm").exit_code == 0
     expect ["01", "02", "03"].all(number => is_picture("out/lamp-{number}.ppm"))
     expect ["01", "02", "03", "04", "05"].all(number => is_picture("out/cue-{number}.ppm"))
   })
@@ -27,7 +27,7 @@ test "a mistake is reported with its line, and nothing is written" with scenario
       stderr: "lamps: bad.show:28: there's no fabric named 'tael'\n",
     }
 
-    expect read_file_bytes("out/lamp-01.ppm") is none
+    expect read_file_bytes("out/lamp-01.svg") is none
   })
 }
 
@@ -43,9 +43,9 @@ test "a wrong command exits with 2, and lost output with 3" with scenarios {
 
 test "a picture never replaces the show file" with scenarios {
   with_tool(() => {
-    write_file("lamp-01.ppm", dream)
-    expect run_command("lamp-01.ppm . -w 32").exit_code == 2
-    expect read_file("lamp-01.ppm") == dream
+    write_file("lamp-01.svg", dream)
+    expect run_command("lamp-01.svg . -w 32").exit_code == 2
+    expect read_file("lamp-01.svg") == dream
   })
 }
 
@@ -57,7 +57,7 @@ test "an impossible lock in the last cue stops every picture" with scenarios {
       stderr: "lamps: bad.show:48: lamp 'blue' only goes from 0 to 90\n",
     }
 
-    expect read_file_bytes("out/lamp-01.ppm") is none
+    expect read_file_bytes("out/lamp-01.svg") is none
   })
 }
 
@@ -71,5 +71,13 @@ test "the sheet warns of the costumes that turn red together" with scenarios {
       "  Warning   Hermia (crimson) and Puck (gold)",
       "  Warning   Titania (ivory) and Puck (gold)",
     ]
+  })
+}
+
+test "pictures are captioned SVGs, unless PPM is asked for" with scenarios {
+  with_tool(() => {
+    expect run_command("dream.show out -w 32").exit_code == 0
+    expect read_file("out/lamp-03.svg") is some(lamp) and lamp.contains("Lamp 3: blue")
+    expect read_file("out/cue-04.svg") is some(cue) and cue.contains("out of reach")
   })
 }

@@ -1,11 +1,20 @@
 // The cue sheet, to print and take to the theater.
-import ./color
+import ./color { Color }
 import ./costumes { Costume, Looks }
 import ./planning { Outcome, Plan, Setting }
 import ./show { Show }
 
-pub fn cue_title(entered: Show, index: Size) -> Text {
-  "Cue {index + 1}: {entered.cues[index].name}"
+// All that's said about one cue, here and on its card. Each costume comes with its color.
+pub data Page { title: Text, plan: Plan, costumes: List<(Costume, Color)>, warnings: List<Text> }
+
+pub fn page(entered: Show, index: Size, made: Plan, worn: [Costume]) -> Page {
+  looks = costumes.looks(worn, made.levels(), entered.alike_below)
+  Page {
+    title: "Cue {index + 1}: {entered.cues[index].name}",
+    plan: made,
+    costumes: List.filled_by(worn.size, at => (worn[at], looks.colors[at])),
+    warnings: warnings(worn, looks),
+  }
 }
 
 pub fn level_text(setting: Setting) -> Text {
@@ -30,7 +39,7 @@ pub fn doubt_text(outcome: Outcome) -> Text? {
   "The search was cut short. Other levels may come closer, but none below ΔE {least.to_fixed(1)}."
 }
 
-pub fn warnings(worn: [Costume], looks: Looks) -> List<Text> {
+fn warnings(worn: [Costume], looks: Looks) -> List<Text> {
   // In a blackout, a line for each pair would bury the rest of the sheet.
   if worn.size > 2 and looks.alike.size == worn.size * (worn.size - 1) / 2 {
     return ["All {worn.size} costumes look alike."]
@@ -45,19 +54,19 @@ pub fn warnings(worn: [Costume], looks: Looks) -> List<Text> {
 
 fn row(label: Str, value: Str) -> Text { "  {label.pad_end(10)}{value}\n" }
 
-pub fn of_cue(entered: Show, index: Size, made: Plan, cautions: [Text] = []) -> Text {
+pub fn Page.printed(self, entered: Show) -> Text {
   levels = List.filled_by(
     entered.lamps.size,
-    at => "{entered.lamps[at].name} {level_text(made.settings[at])}",
+    at => "{entered.lamps[at].name} {level_text(@plan.settings[at])}",
   )
-  var text = "{cue_title(entered, index)}\n{row("Levels", levels.join(", "))}"
-  if made.outcome is some(outcome) {
+  var text = "{@title}\n{row("Levels", levels.join(", "))}"
+  if @plan.outcome is some(outcome) {
     text += row("Wanted", "{outcome.goal.wanted} on {outcome.goal.spot.label}")
     text += row("Achieved", achieved_text(outcome))
     text += row("Miss", miss_text(outcome))
     if doubt_text(outcome) is some(doubt) { text += row("Note", doubt) }
   }
 
-  for caution in cautions { text += row("Warning", caution) }
+  for warning in @warnings { text += row("Warning", warning) }
   text
 }

@@ -12,7 +12,7 @@ fn one_lamp(cue: Str) -> Show {
 
 fn sheet_for(cue: Str) -> Text {
   entered = one_lamp(cue)
-  of_cue(entered, 0, planning.plan(entered, entered.cues[0]))
+  page(entered, 0, planning.plan(entered, entered.cues[0]), []).printed(entered)
 }
 
 test "a cue with no wanted color has only its levels" {
@@ -36,7 +36,7 @@ test "a search that was cut short, and a color that a screen clips, are both poi
   made = planning.plan(entered, entered.cues[0])
   outcome = made.outcome else panic("no outcome")
   doubtful = Outcome { ..outcome, achieved: outcome.achieved * 4.0, least_miss: 1.99 }
-  expect of_cue(entered, 0, Plan { ..made, outcome: doubtful }).lines()[3..] == [
+  expect page(entered, 0, Plan { ..made, outcome: doubtful }, []).printed(entered).lines()[3..] == [
     "  Achieved  #ffffff (beyond a screen)",
     "  Miss      ΔE 23.9, not reached",
     "  Note      The search was cut short. Other levels may come closer, but none below ΔE 1.9.",

@@ -20,7 +20,7 @@ expect_text() {
 
 example=$(dirname "$0")/../examples/dream.show
 
-expect_exit 0 "$PROGRAM" "$example" pictures
+expect_exit 0 "$PROGRAM" "$example" pictures --format ppm
 [ "$(wc -c < pictures/lamp-03.ppm)" -eq $((15 + 960 * 540 * 3)) ]
 
 expect_exit 2 "$PROGRAM" missing pictures

@@ -1,0 +1,134 @@
+// Draws a picture as an SVG, with its caption below it.
+import codec
+import colors
+import markup
+import ./color
+import ./dimmer { Level }
+import ./planning { Outcome }
+import ./png
+import ./render { Picture }
+import ./sheet { Page }
+import ./show { Lamp, Show }
+
+// A card has this layout whatever its picture's size, and grows downward as parts are added.
+const width = 960
+const picture_height = 540
+const margin = 24
+const tiles_across = 4
+const tile_width = (width - 2 * margin) / tiles_across
+const tile_height = 52
+
+const ink = colors.rgb(0xee, 0xea, 0xe2)
+const amber = colors.rgb(0xff, 0xc4, 0x5c)
+
+type Card { parts: List<Html>, bottom: Int }
+
+// A patch of color with two lines of text. The patch is filled from the bottom, as far as `share`.
+data Tile { fill: colors.Color, heading: Text, detail: Text, share: F64 = 1.0 }
+
+pub fn of_lamp(entered: Show, index: Size, picture: Picture) -> Text {
+  lamp = entered.lamps[index]
+  var card = Card.new(picture, "Lamp {index + 1}: {lamp.name}, alone at full")
+  card.add_tiles("Beam", [fader(lamp, entered.full, entered.full, "{entered.full}")])
+  card.svg()
+}
+
+pub fn of_cue(entered: Show, page: Page, picture: Picture) -> Text {
+  var card = Card.new(picture, page.title)
+  card.add_tiles("Levels", List.filled_by(entered.lamps.size, at => {
+    setting = page.plan.settings[at]
+    fader(entered.lamps[at], setting.level, entered.full, sheet.level_text(setting))
+  }))
+
+  if page.plan.outcome is some(outcome) { card.add_outcome(entered, outcome) }
+  card.add_tiles("Costumes", page.costumes.map(((costume, look)) => {
+    Tile { fill: look.on_screen(), heading: costume.wearer, detail: costume.fabric }
+  }))
+
+  for warning in page.warnings { card.add_line("Warning: {warning}", amber) }
+  card.svg()
+}
+
+fn fader(lamp: Lamp, level: Level, full: Level, detail: Str) -> Tile {
+  fill = color.of_light(lamp.beam.light).on_screen()
+  Tile { fill, heading: lamp.name, detail, share: F64(level) / F64(full) }
+}
+
+fn Card.new(picture: Picture, title: Str) -> Card {
+  address = Url.picture("data:image/png;base64,{codec.base64(png.encode(picture))}")
+    else panic("a PNG is a picture")
+  top: Html = """
+    <title>{title}</title>
+    <image width="{width}" height="{picture_height}" preserveAspectRatio="none" href="{address}"/>
+    <text x="{margin}" y="{picture_height + 40}" font-size="24" font-weight="bold">{title}</text>
+    """
+  Card { parts: [top], bottom: picture_height + 48 }
+}
+
+fn Card.add_outcome(edit self, entered: Show, outcome: Outcome) {
+  if entered.view.place_of(outcome.goal.spot.patch.point) is some(place) {
+    (x, y) = ((place.x * F64(width)).to_fixed(1), (place.y * F64(picture_height)).to_fixed(1))
+    @parts.push("""
+      <circle cx="{x}" cy="{y}" r="9" fill="none" stroke="#000" stroke-width="4"/>
+      <circle cx="{x}" cy="{y}" r="9" fill="none" stroke="#fff" stroke-width="2"/>
+      """)
+  }
+
+  @add_tiles("Spot, on {outcome.goal.spot.label}", [
+    Tile { fill: outcome.goal.wanted, heading: "Wanted", detail: "{outcome.goal.wanted}" },
+    Tile {
+      fill: outcome.achieved.on_screen(),
+      heading: "Achieved",
+      detail: sheet.achieved_text(outcome),
+    },
+  ])
+  @add_line(
+    "Miss: {sheet.miss_text(outcome)}",
+    if outcome.verdict() is :reached { ink } else { amber },
+  )
+  if sheet.doubt_text(outcome) is some(doubt) { @add_line(doubt, amber) }
+}
+
+fn Card.add_tiles(edit self, heading: Str, tiles: [Tile]) {
+  if tiles.is_empty() { return }
+
+  @parts.push(
+    "<text x='{margin}' y='{@bottom + 24}' font-size='13' opacity='0.65'>{heading}</text>"
+  )
+  @bottom += 34
+  for row in tiles.chunks(tiles_across) {
+    for column, tile in row {
+      @parts.push(tile.drawn_at(margin + column * tile_width, @bottom))
+    }
+
+    @bottom += tile_height
+  }
+}
+
+fn Tile.drawn_at(self, x: Int, y: Int) -> Html {
+  filled = 42.0 * @share
+  """
+    <svg x="{x}" y="{y}" width="{tile_width - 4}" height="{tile_height}">
+    <rect x="1" y="{(43.0 - filled).to_fixed(1)}" width="42" height="{filled.to_fixed(1)}" fill="{@fill}"/>
+    <rect x="1" y="1" width="42" height="42" fill="none" stroke="#777"/>
+    <text x="52" y="19" font-size="15" font-weight="bold">{@heading}</text>
+    <text x="52" y="38" font-size="13">{@detail}</text>
+    </svg>
+    """
+}
+
+fn Card.add_line(edit self, text: Str, fill: colors.Color) {
+  @parts.push("<text x='{margin}' y='{@bottom + 16}' font-size='15' fill='{fill}'>{text}</text>")
+  @bottom += 24
+}
+
+fn Card.svg(self) -> Text {
+  height = @bottom + margin / 2
+  whole: Html = """
+    <svg xmlns="http://www.w3.org/2000/svg" width="{width}" height="{height}" viewBox="0 0 {width} {height}" font-family="sans-serif" fill="{ink}">
+    <rect width="{width}" height="{height}" fill="#17161a"/>
+    {@parts}
+    </svg>
+    """
+  whole.xml()
+}
