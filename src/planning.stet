@@ -47,6 +47,13 @@ pub fn plan(entered: Show, cue: Cue) -> Plan {
     every lock in cue.locks { result.settings[lock.lamp].level == lock.level }
   }
 
+  // A wanted color always gets an outcome, which is about the levels that the plan really has.
+  claim if succeeds { (result.outcome is none) == (cue.goal is none) }
+  claim if succeeds and cue.goal is some(goal) and result.outcome is some(outcome) {
+    identical(outcome.achieved, mixing.mix(entered.steps_at(goal.spot.patch), result.levels()))
+      and identical(outcome.miss, color.difference(outcome.achieved, color.of_screen(goal.wanted)))
+  }
+
   dimmers = with_locks(entered.lamps, cue.locks)
   goal = cue.goal else return Plan {
     settings: settings_of(dimmers, dimmers.map(each => each.level)),
