@@ -81,3 +81,32 @@ test "pictures are captioned SVGs, unless PPM is asked for" with scenarios {
     expect read_file("out/cue-04.svg") is some(cue) and cue.contains("out of reach")
   })
 }
+
+const odd_words = [
+  "", "0", "-0", "1", "0.001", "1e-300", "1000", "-1000", "1e308", "360", "\"", "#", "\n", "lock",
+  "Puck", "red",
+]
+
+test "a show with odd words in it is refused or planned, and never crashes" (
+  changes: [(u16, u8); 2],
+) {
+  var words = dream.split(' ').filter(word => not word.is_empty()).map(word => copy word)
+  for (place, choice) in changes {
+    words[Int(place) % words.size] = copy odd_words[Int(choice) % odd_words.size]
+  }
+
+  source = words.join(" ")
+  {
+    entered = show_file.parse(source)
+    worn = costumes.measure(entered)
+    for index, cue in entered.cues {
+      page = sheet.page(entered, index, planning.plan(entered, cue), worn)
+      expect page.costumes.all(((_, look)) => look.lab().is_finite())
+      expect page.plan.outcome?.miss.is_finite() else true
+    }
+
+    for lamp in entered.lamps { _ = render.layer(entered.set, entered.view, lamp.beam, 16) }
+  } catch mistake {
+    expect 1 <= mistake.line <= source.lines().size
+  }
+}
