@@ -36,7 +36,8 @@ const notable_doubt = 0.05
 pub fn doubt_text(outcome: Outcome) -> Text? {
   if outcome.miss - outcome.least_miss < notable_doubt { return none }
   least = (outcome.least_miss * 10.0).floor() / 10.0
-  "The search was cut short. Other levels may come closer, but none below ΔE {least.to_fixed(1)}."
+  bound = if least > 0.0 { ", but none below ΔE {least.to_fixed(1)}" } else { "" }
+  "The search was cut short. Other levels may come closer{bound}."
 }
 
 fn warnings(worn: [Costume], looks: Looks) -> List<Text> {

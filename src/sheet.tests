@@ -41,6 +41,8 @@ test "a search that was cut short, and a color that a screen clips, are both poi
     "  Miss      ΔE 23.9, not reached",
     "  Note      The search was cut short. Other levels may come closer, but none below ΔE 1.9.",
   ]
+  expect doubt_text(Outcome { ..outcome, least_miss: 0.0 })
+    == "The search was cut short. Other levels may come closer."
 }
 
 fn warnings_for(lightnesses: [F64]) -> List<Text> {
