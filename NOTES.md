@@ -13,3 +13,18 @@
 5. A cue tells me the color that its levels really give, and how far that misses. Its picture shows the same color at the spot.
 6. I'm warned about every two costumes that look alike in a cue, and about no others.
 7. A mistake in my show file is refused with its line number, and no picture is written.
+
+## Other rules that a user would notice
+- Surfaces are matte, and only direct light counts. Nothing bounces, so a place that no lamp reaches is black, and shadows have sharp edges.
+- A lamp that adds nothing to a cue's spot stays at its resting level. Any other unlocked lamp may be moved, however little it adds.
+- `on` an actor means the chest, and `on` scenery means its middle. If something else hides that from the seat, the cue is refused.
+- `spot POINT` means the first surface that the seat sees in that direction. The cue says what that is.
+- A cue can't lock a lamp outside its range, or at another level than the show locks it at. That's a mistake in the file.
+- A miss over 2.3 is "out of reach" if the search made sure that no levels reach the color, and otherwise "not reached". A doubt of less than ΔE 0.05 gets no note.
+- Misses and warnings use the true color. A picture clips what's too bright or too pure for a screen, and such an achieved color is marked "beyond a screen".
+- Actors in the same fabric are compared like any others, and so are actors hidden or out of view. Only an actor whom the seat is inside is left out.
+- If three or more costumes all look alike, as in a blackout, there's one warning in place of one for each pair.
+- Warnings and missed colors don't change the exit code.
+- A lamp's own picture shows it at full, whatever its range.
+- A run replaces the pictures with the same names and removes nothing, so those of deleted cues stay in the folder.
+- Coordinates are within 1,000 m, sizes are from 1 mm to 1,000 m, and `full` is at most 65,535.
