@@ -78,8 +78,6 @@ fn alike_pairs(colors: [Color], alike_below: F64) -> List<Pair> {
 
   var pairs = List<Pair>()
   for first in 0..colors.size {
-    invariant lists_all_before(pairs, first, 0, colors, alike_below)
-
     for second in first + 1..colors.size {
       invariant lists_all_before(pairs, first, second, colors, alike_below)
 

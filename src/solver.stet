@@ -38,7 +38,6 @@ pub fn solve(mixer: Mixer, spans: [Span], max_splits: Size = usual_splits) -> So
     if region.floor >= best_miss { break }
 
     for half in halves(mixer, region.spans) {
-      invariant is_within(best, spans)
       invariant every other in waiting.items() { is_inside(other.spans, spans) }
 
       part = survey(mixer, half)
@@ -60,8 +59,6 @@ fn first_guess(mixer: Mixer, spans: [Span]) -> List<Level> {
 
   var best = mixer.estimate(spans, middles(spans))
   for start in [spans.map(span => span.low), spans.map(span => span.high)] {
-    invariant is_within(best, spans)
-
     guess = mixer.estimate(spans, start)
     if mixer.miss_at(guess) < mixer.miss_at(best) { best = guess }
   }

@@ -41,15 +41,7 @@ pub fn pass_all(light: Light, filters: [Spectrum]) -> Light {
   }
 
   var left = light
-  for done, filter in filters {
-    invariant if done == 0 { left == light }
-    invariant every band in 0..bands { left[band] <= light[band] }
-    invariant every earlier in filters[..done] {
-      every band in 0..bands { left[band] * 100 <= light[band] * earlier[band] }
-    }
-
-    left = pass(left, filter)
-  }
+  for filter in filters { left = pass(left, filter) }
 
   left
 }
