@@ -1,5 +1,4 @@
 // What an eye makes of light, how far apart two colors look, and how a screen shows them.
-import arrays
 import colors
 import vectors { Vec3, vec3 }
 import ./spectrum { Light, bands }
@@ -38,14 +37,14 @@ fn band_response(band: Int) -> Color {
 }
 
 // Eyes adapt, so the bands are scaled to make an even spectrum look white.
-fn adapted_responses() -> [Color; bands] {
-  responses: [Color; bands] = arrays.filled_by(band_response)
+fn adapted_responses() -> List<Color> {
+  responses = List.filled_by(bands, band_response)
   var all = black
   for response in responses { all += response }
-  arrays.map(responses, each => Color { x: each.x / all.x, y: each.y / all.y, z: each.z / all.z })
+  responses.map(each => Color { x: each.x / all.x, y: each.y / all.y, z: each.z / all.z })
 }
 
-const band_colors = adapted_responses()
+const band_colors: List<Color> = adapted_responses()
 
 pub fn of_light(light: Light) -> Color {
   var total = black
@@ -112,11 +111,14 @@ fn Color.screen_light(self) -> [F64; 3] {
   ]
 }
 
+fn light_of(byte: u8) -> F64 { colors.srgb_to_linear(F64(byte) / 255.0) }
+
+fn byte_of(light: F64) -> u8 {
+  u8((colors.linear_to_srgb(light.clamp(0.0, 1.0)) * 255.0).round().to_int_clamped(0, 255))
+}
+
 pub fn of_screen(shown: colors.Color) -> Color {
-  [r, g, b] = arrays.map(
-    [shown.red(), shown.green(), shown.blue()],
-    byte => colors.srgb_to_linear(F64(byte) / 255.0),
-  )
+  (r, g, b) = (light_of(shown.red()), light_of(shown.green()), light_of(shown.blue()))
   Color {
     x: 0.433950 * r + 0.376210 * g + 0.189840 * b,
     y: 0.212673 * r + 0.715152 * g + 0.072175 * b,
@@ -126,11 +128,8 @@ pub fn of_screen(shown: colors.Color) -> Color {
 
 // A color that's too bright or too pure for a screen is clipped, as a camera would clip it.
 pub fn Color.on_screen(self) -> colors.Color {
-  [r, g, b] = arrays.map(@screen_light(), light => {
-    u8((colors.linear_to_srgb(light.clamp(0.0, 1.0)) * 255.0).round().to_int_clamped(0, 255))
-  })
-
-  colors.rgb(r, g, b)
+  [r, g, b] = @screen_light()
+  colors.rgb(byte_of(r), byte_of(g), byte_of(b))
 }
 
 // Says whether `on_screen` visibly changes the color.

@@ -1,5 +1,4 @@
 // Reads a show from its file. README.md describes the entries.
-import arrays
 import colors
 import vectors { vec3 }
 import ./beam { Beam, Optics }
@@ -120,9 +119,10 @@ fn Draft.spectrum_named(self, kind: Keyword, phrase: Phrase) -> Spectrum {
 }
 
 fn point_of(phrase: Phrase) -> Point {
-  [x, y, z] = arrays.map([0, 1, 2], at => phrase.number(at, -max_meters, max_meters))
-  vec3(x, y, z)
+  vec3(coordinate_of(phrase, 0), coordinate_of(phrase, 1), coordinate_of(phrase, 2))
 }
+
+fn coordinate_of(phrase: Phrase, at: Size) -> F64 { phrase.number(at, -max_meters, max_meters) }
 
 fn length_of(phrase: Phrase, at: Size) -> F64 { phrase.number(at, min_meters, max_meters) }
 

@@ -1,5 +1,4 @@
 // Light, filters and fabrics as coarse spectra: eight bands, each 40 nm wide, from 400 to 720 nm.
-import arrays
 
 pub const bands = 8
 pub const band_nanometers = 40.0
@@ -27,7 +26,9 @@ pub fn pass(light: Light, spectrum: Spectrum) -> Light {
   // A filter never adds light to any band.
   claim every band in 0..bands { result[band] <= light[band] }
 
-  arrays.filled_by(band => Energy(light[band] * spectrum[band] / 100))
+  var left = light
+  for band in 0..bands { left[band] = Energy(light[band] * spectrum[band] / 100) }
+  left
 }
 
 // Returns what's left of the light after a stack of filters.
