@@ -28,11 +28,11 @@ That writes `lamp-01.svg`, `cue-01.svg` and so on to the folder, to open in a br
 
     stage size 8 4 4  floor muslin  backdrop muslin
     actor Ann   at 0 0 2     wears plum  cut gown
-    lamp warm   at -3 3 -3   aim 0 1 2  beam 50  filter amber  range 10 100
-    lamp cool   at 3 3 -3    aim 0 1 2  beam 50  filter steel
+    lamp warm   at -3 3 -3   aim 0 1 2  beam 50  power 250  filter amber  range 10 100
+    lamp cool   at 3 3 -3    aim 0 1 2  beam 50  power 400  filter steel
 
     cue "Late afternoon"
-      want tan  face Ann
+      want #e0b098  face Ann
       lock cool 60
 
 An entry starts at the left margin, and indented lines continue it. Entries may come in any order, and cues are numbered as they come. `#` starts a comment. Put quotes around a name that has spaces.
@@ -43,7 +43,7 @@ A point is X Y Z in meters, from the middle of the stage's front edge: X to the 
 |-|-|
 | `filter NAME SPECTRUM` | How much it lets through. |
 | `fabric NAME SPECTRUM` | How much it reflects. Paint and skin are fabrics too. |
-| `bulb NAME SPECTRUM` | How much it gives. A lamp with no bulb is an even white. |
+| `bulb NAME SPECTRUM` | How much it gives. A lamp that names no bulb gives an even white. |
 | `stage size W H D floor FABRIC backdrop FABRIC` | Makes the scenery named `floor` and `backdrop`. |
 | `box NAME at POINT size W H D fabric FABRIC` | Scenery that stands on the point. A `column` or a `cone` has `size W H`, and a `ball` has `size W`. |
 | `actor NAME at POINT wears FABRIC [cut suit] [height 1.7] [skin FABRIC]` | The other cut is `gown`. |
