@@ -1,5 +1,6 @@
 // These tests run the real main on a simulated machine.
 import server/scenarios { CommandResult, read_file, read_file_bytes, run_command, write_file }
+import ./wall { Wall }
 
 const dream: Str = embed "../examples/dream.show"
 
@@ -109,4 +110,48 @@ test "a show with odd words in it is refused or planned, and never crashes" (
   } catch mistake {
     expect 1 <= mistake.line <= source.lines().size
   }
+}
+
+// Runs the command on the model's show, and returns the lines of each cue on the sheet.
+fn sheet_of(model: Wall, format: Str) -> List<List<Text>> {
+  write_file("wall.show", model.typed())
+  ran = run_command("wall.show out -w 16 -f {format}")
+  expect ran.exit_code == 0 and ran.stderr == ""
+  cues = ran.stdout.split_text("\n\n").map(cue => cue.lines().map(line => copy line))
+  expect cues.size == model.cues.size
+  cues
+}
+
+fn levels_in(cue: [Text]) -> List<Int> {
+  cue[1].trim_prefix("  Levels").split(',').map(setting => {
+    setting.words().list()[1].to_int() else panic("a level isn't a whole number")
+  })
+}
+
+// The model takes the middle of a pixel and not its average, so a byte may round the other way.
+fn expect_picture(name: Str, model: Wall, levels: [Int]) {
+  file = read_file_bytes("out/{name}.ppm") else panic("no picture")
+  bytes = file.strip_prefix("P6\n16 9\n255\n") else panic("no header")
+  expect bytes.size == 3 * wall.pixels
+  for pixel in 0..wall.pixels {
+    due = model.color_at(pixel, levels).on_screen()
+    for channel, byte in [due.red(), due.green(), due.blue()] {
+      expect (Int(bytes[3 * pixel + channel]) - Int(byte)).abs() <= 1
+    }
+  }
+}
+
+test "each picture shows its own lamp at full, or its own cue at the sheet's levels" (seed: u32)
+    with scenarios {
+  model = wall.small(seed)
+  with_tool(() => {
+    for index, cue in sheet_of(model, "ppm") {
+      expect_picture("cue-0{index + 1}", model, levels_in(cue))
+    }
+
+    for lamp in 0..model.lamps.size {
+      alone = List.filled_by(model.lamps.size, at => if at == lamp { model.full } else { 0 })
+      expect_picture("lamp-0{lamp + 1}", model, alone)
+    }
+  })
 }
