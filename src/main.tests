@@ -155,3 +155,16 @@ test "each picture shows its own lamp at full, or its own cue at the sheet's lev
     }
   })
 }
+
+test "the sheet has the closest levels that were allowed, and what they really give" (seed: u32)
+    with scenarios {
+  model = wall.small(seed)
+  with_tool(() => {
+    for index, lines in sheet_of(model, "ppm") {
+      (cue, levels) = (model.cues[index], levels_in(lines))
+      expect model.mixes(cue).has(levels)
+      expect model.mixes(cue).all(mix => model.miss(cue, mix) > model.miss(cue, levels) - 1e-9)
+      expect lines == model.printed(index, levels)
+    }
+  })
+}

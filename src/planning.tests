@@ -35,6 +35,13 @@ test "a lamp that doesn't light the spot rests" {
   expect planned("cue a want black on backdrop").levels() == [2, 3, 5, 33]
 }
 
+test "a lamp is moved however little it adds" {
+  ember = "lamp ember at 0 2 -2 aim 0 2 4 beam 60 power 0.001 level 50"
+  cue = "cue a on backdrop lock red 0 lock green 0 lock blue 5"
+  expect planned("{ember}\n{cue} want white").levels()[4] == 100
+  expect planned("{ember}\n{cue} want blue").levels()[4] == 0
+}
+
 test "locks hold, even when they put the color out of reach" {
   more = "cue a want black on backdrop lock red 60\nlamp work at 0 3 0 aim 0 2 4 beam 90 lock 12"
   expect planned(more).levels()[0] == 60 and planned(more).levels()[4] == 12

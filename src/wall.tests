@@ -77,7 +77,48 @@ pub fn Wall.color_at(self, pixel: Int, levels: [Int]) -> Color {
   total
 }
 
-// Returns a show with few enough mixes to try them all. Some lamps are too faint to see alone.
+// Returns every mix that the cue allows.
+pub fn Wall.mixes(self, cue: Cue) -> List<List<Int>> {
+  var mixes: List<List<Int>> = [[]]
+  for at, lamp in @lamps {
+    adds_light = List.filled_by(8, band => lamp.filter[band] * @paint[band]).sum() > 0
+    is_free = cue.wanted is not none and adds_light and not @is_locked(cue, at)
+    held = cue.locks[at] else lamp.rest
+    (low, high) = if is_free { (lamp.low, lamp.high) } else { (held, held) }
+    mixes = mixes.flat_map(mix => List.filled_by(high - low + 1, step => mix + [low + step]))
+  }
+
+  mixes
+}
+
+fn Wall.is_locked(self, cue: Cue, lamp: Int) -> Bool {
+  @lamps[lamp].is_locked or cue.locks[lamp] is not none
+}
+
+pub fn Wall.miss(self, cue: Cue, levels: [Int]) -> F64 {
+  wanted = cue.wanted else return 0.0
+  color.difference(@color_at(cue.pixel, levels), color.of_screen(wanted))
+}
+
+// Returns the lines that the sheet should have for a cue, if these levels are the closest.
+pub fn Wall.printed(self, index: Int, levels: [Int]) -> List<Text> {
+  cue = @cues[index]
+  settings = List.filled_by(@lamps.size, at => {
+    "l{at} {levels[at]}{if @is_locked(cue, at) { " (locked)" } else { "" }}"
+  })
+
+  heading: List<Text> = ["Cue {index + 1}: c{index}", "  Levels    {settings.join(", ")}"]
+  wanted = cue.wanted else return heading
+  (achieved, miss) = (@color_at(cue.pixel, levels), @miss(cue, levels))
+  remark = if achieved.is_beyond_screen() { " (beyond a screen)" } else { "" }
+  heading + [
+    "  Wanted    {wanted} on backdrop",
+    "  Achieved  {achieved.on_screen()}{remark}",
+    "  Miss      ΔE {miss.to_fixed(1)}, {if miss <= 2.3 { "reached" } else { "out of reach" }}",
+  ]
+}
+
+// Returns a show with few enough mixes to try them all. On a fine desk, a level adds very little.
 pub fn small(seed: u32) -> Wall {
   var rng = random.new(seed)
   full = [1, 5, 10, 100, 255, 65_535][rng.below(6)]
@@ -95,8 +136,8 @@ pub fn small(seed: u32) -> Wall {
     }
   })
 
-  cues = List.filled_by(3, _ => any_cue(lamps, edit rng))
-  Wall { full, paint: any_spectrum(edit rng), lamps, cues }
+  rig = Wall { full, paint: any_spectrum(edit rng), lamps, cues: [] }
+  Wall { ..rig, cues: List.filled_by(3, _ => any_cue(rig, edit rng)) }
 }
 
 // Some have only short or only long waves, so that a lamp may add nothing to the wall.
@@ -107,16 +148,22 @@ fn any_spectrum(edit rng: Rng) -> Spectrum {
   shares
 }
 
-fn any_cue(lamps: [Lamp], edit rng: Rng) -> Cue {
-  var cue = Cue { locks: [], wanted: none, pixel: rng.below(pixels) }
-  for lamp in lamps {
-    level = if lamp.is_locked { lamp.rest } else { lamp.low + rng.below(lamp.high - lamp.low + 1) }
-    cue.locks.push(if rng.below(4) == 0 { level } else { none })
+// It wants no color, one that the lamps can nearly make, or any at all.
+fn any_cue(rig: Wall, edit rng: Rng) -> Cue {
+  levels = rig.lamps.map(lamp => {
+    if lamp.is_locked { lamp.rest } else { lamp.low + rng.below(lamp.high - lamp.low + 1) }
+  })
+
+  pixel = rng.below(pixels)
+  wanted: colors.Color? = match rng.below(5) {
+    0 => none
+    1 | 2 => (rig.color_at(pixel, levels) * (1.0 + rng.float() / 5.0)).on_screen()
+    else => colors.rgb(u8(rng.below(256)), u8(rng.below(256)), u8(rng.below(256)))
   }
 
-  if rng.below(4) > 0 {
-    cue.wanted = colors.rgb(u8(rng.below(256)), u8(rng.below(256)), u8(rng.below(256)))
+  Cue {
+    locks: levels.map(level => if rng.below(4) == 0 { some(level) } else { none }),
+    wanted,
+    pixel,
   }
-
-  cue
 }
