@@ -168,3 +168,18 @@ test "the sheet has the closest levels that were allowed, and what they really g
     }
   })
 }
+
+test "when closer levels exist, the sheet and the card say that the search was cut short"
+    with scenarios {
+  (model, known) = wall.crowded(3)
+  with_tool(() => {
+    (cue, lines) = (model.cues[0], sheet_of(model, "svg")[0])
+
+    // If a better search fails this line, pick a seed that's still too hard for it.
+    expect model.miss(cue, known) < model.miss(cue, levels_in(lines)) - 0.05
+
+    note = "The search was cut short. Other levels may come closer."
+    expect lines == model.printed(0, levels_in(lines)) + ["  Note      {note}"]
+    expect read_file("out/cue-01.svg") is some(card) and card.contains(">{note}<")
+  })
+}

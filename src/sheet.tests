@@ -45,6 +45,16 @@ test "a search that was cut short, and a color that a screen clips, are both poi
     == "The search was cut short. Other levels may come closer."
 }
 
+test "a doubt gets a note from ΔE 0.05, and a miss counts as reached up to 2.3" {
+  entered = one_lamp("want white spot 0 2 4")
+  outcome = planning.plan(entered, entered.cues[0]).outcome else panic("no outcome")
+  expect doubt_text(Outcome { ..outcome, miss: 5.0, least_miss: 4.951 }) is none
+  expect doubt_text(Outcome { ..outcome, miss: 5.0, least_miss: 4.949 }) is not none
+  expect miss_text(Outcome { ..outcome, miss: 2.3, least_miss: 2.3 }) == "ΔE 2.3, reached"
+  expect miss_text(Outcome { ..outcome, miss: 2.31, least_miss: 2.3 }) == "ΔE 2.3, not reached"
+  expect miss_text(Outcome { ..outcome, miss: 2.31, least_miss: 2.31 }) == "ΔE 2.3, out of reach"
+}
+
 fn warnings_for(lightnesses: [F64]) -> List<Text> {
   worn = List.filled_by(lightnesses.size, at => {
     y = ((lightnesses[at] + 16.0) / 116.0).powi(3)

@@ -46,6 +46,14 @@ test "a search that's cut short never overstates the least miss" (
   expect solve(mixer, spans, splits).least_miss <= least_miss_of_all(mixer, spans) + 1e-9
 }
 
+// The first guess is often the best already, which would hide a floor that's too high.
+test "no mix in a region is under its floor" (lamps: [SmallLamp; 3], wanted: [u8; 3]) {
+  (mixer, spans) = small_rig(lamps, wanted)
+  region = survey(mixer, spans)
+  expect region.floor <= least_miss_of_all(mixer, spans) + 1e-9
+  expect region.middle_miss == mixer.miss_at(middles(spans))
+}
+
 const gels: [Spectrum; 5] = [
   [2, 1, 1, 1, 8, 78, 88, 90],
   [2, 6, 55, 78, 22, 2, 1, 4],

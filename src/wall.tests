@@ -167,3 +167,22 @@ fn any_cue(rig: Wall, edit rng: Rng) -> Cue {
     pixel,
   }
 }
+
+// Returns a show with far too many mixes to search, and the one that its cue's color was taken
+// from.
+pub fn crowded(seed: u32) -> (Wall, List<Int>) {
+  var rng = random.new(seed)
+  lamps = List.filled_by(24, _ => {
+    Lamp { across: 0.0, power: 2, filter: any_spectrum(edit rng), low: 0, high: 1, rest: 0 }
+  })
+
+  rig = Wall { full: 1, paint: spectrum.flat, lamps, cues: [] }
+  known = lamps.map(_ => Int(rng.below(2)))
+  cue = Cue {
+    locks: List.filled(lamps.size, none),
+    wanted: rig.color_at(0, known).on_screen(),
+    pixel: 0,
+  }
+
+  (Wall { ..rig, cues: [cue] }, known)
+}
