@@ -61,3 +61,16 @@ test "ΔE94 forgives vivid colors, but not grays" {
   expect difference_94(red, scarlet) == difference_94(scarlet, red)
   expect difference_94(red, named("#00a000")) > 40.0
 }
+
+fn of_lab(lightness: F64, a: F64, b: F64) -> Color {
+  root = (lightness + 16.0) / 116.0
+  Color { x: (root + a / 500.0).powi(3), y: root.powi(3), z: (root - b / 200.0).powi(3) }
+}
+
+// At a chroma of C, the CIE divides a gap in chroma by 1 + 0.045 C, and one in hue by 1 + 0.015 C.
+test "ΔE94 weighs lightness, chroma and hue as the CIE does" {
+  rose = of_lab(70.0, 32.0, 24.0)
+  expect difference_94(rose, of_lab(77.0, 32.0, 24.0)).is_near(7.0, 1e-6)
+  expect difference_94(rose, of_lab(70.0, 72.0, 54.0)).is_near(50.0 / 3.7, 1e-6)
+  expect difference_94(rose, of_lab(70.0, 32.0, -24.0)).is_near(48.0 / 1.6, 1e-6)
+}

@@ -1,3 +1,4 @@
+import vectors { vec2 }
 import ./show_file
 
 // Crimson and gold reflect the same long waves, and the red lamp has no others.
@@ -47,4 +48,32 @@ test "a costume that's hidden from the seat is still compared" {
 
 test "a shadow can hide a difference" {
   expect alike_at([100, 0], "box flat at -1 0 1 size 2.8 3 0.1 fabric teal") == [(0, 1)]
+}
+
+// A plain model: the average of the costume's part of a close-up.
+fn close_up(entered: Show) -> Color {
+  var total = color.black, count = 0
+  for pixel in 0..160 * 160 {
+    place = vec2(F64(pixel % 160) + 0.5, F64(pixel / 160) + 0.5) / 160.0
+    seen = entered.set.seen_along(entered.view.ray_through(place)) else continue
+    if not seen.patch.is_costume { continue }
+
+    total += entered.lamps[0].beam.color_of(seen.patch, entered.set)
+    count += 1
+  }
+
+  total / F64(count)
+}
+
+test "a costume's color is its average in a close-up" {
+  entered = show_file.parse("""
+    fabric gold 5 10 30 60 75 80 80 80
+    stage size 8 4 4 floor gold backdrop gold
+    seat at 0 2 -10 aim 1 0.8 2 angle 15
+    actor Ann at 1 0 2 wears gold cut {each("gown", "suit")}
+    lamp key at {each("0 2 -4", "-4 3 0", "2 6 -1")} aim 1 1 2 beam {each(14, 90)} soft 80
+    full 255
+    """)
+  measured = looks(measure(entered), [255], 10.0).colors[0]
+  expect color.difference(measured, close_up(entered)) < 1.0
 }

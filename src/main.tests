@@ -1,4 +1,5 @@
 // These tests run the real main on a simulated machine.
+import math
 import server/scenarios { CommandResult, read_file, read_file_bytes, run_command, write_file }
 import ./wall { Wall }
 
@@ -182,4 +183,47 @@ test "when closer levels exist, the sheet and the card say that the search was c
     expect lines == model.printed(0, levels_in(lines)) + ["  Note      {note}"]
     expect read_file("out/cue-01.svg") is some(card) and card.contains(">{note}<")
   })
+}
+
+// A suit is nearly a bundle of columns, and a column that's lit from the seat is on average π/4 as
+// bright as a flat cloth. That gives these costumes an L of 34, 47, 69 and 83.
+const grays = """
+  fabric slate 10 10 10 10 10 10 10 10
+  fabric ash 20 20 20 20 20 20 20 20
+  fabric dove 50 50 50 50 50 50 50 50
+  fabric pearl 80 80 80 80 80 80 80 80
+  stage size 8 4 4 floor ash backdrop ash
+  seat at 0 1 -58 aim 0 1 2
+  lamp key at 0 1 -58 aim 0 1 2 beam 90 power 10000
+  actor Ann at -1.5 0 2 wears slate
+  actor Bob at -0.5 0 2 wears ash
+  actor Cy at 0.5 0 2 wears dove
+  actor Di at 1.5 0 2 wears pearl
+  cue Night
+  cue Day lock key 100
+  """
+
+test "each cue's warnings follow its own levels and the show's 'alike'" with scenarios {
+  (alike, by_day) = each(
+    (11, ""),
+    (18, "Ann (slate) and Bob (ash); Cy (dove) and Di (pearl)"),
+    (24, "Ann (slate) and Bob (ash); Bob (ash) and Cy (dove); Cy (dove) and Di (pearl)"),
+    (52, "All 4 costumes"),
+  )
+  with_tool(() => {
+    write_file("grays.show", "{grays}\nalike {alike}")
+    warned = run_command("grays.show out -w 16").stdout.split_text("\n\n").map(cue => {
+      cue.lines()
+        .filter_map(line => line.strip_prefix("  Warning   "))
+        .map(warning => warning.cut_text(" look alike").0)
+        .join("; ")
+    })
+
+    expect warned == ["All 4 costumes", by_day]
+  })
+}
+
+test "a suit that's lit from the seat is about as bright as a column" {
+  dove = costumes.measure(show_file.parse(grays))[2]
+  expect (dove.steps[0].y * 100.0).is_near(0.5 * math.pi / 4.0, 0.01)
 }
