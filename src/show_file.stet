@@ -295,8 +295,10 @@ fn Draft.sighting_of(self, place: Phrase) -> Sighting {
     else => thing.middle
   }
 
+  // From a steep seat, an actor's own head can hide her chest, or her costume her face.
   seen = @seen_toward(point, place)
-  if seen.thing != at {
+  means_costume = thing.role is :actor(_) and place.key == "on"
+  if seen.thing != at or seen.patch.is_costume != means_costume {
     fail place.mistake(
       "that spot is hidden by {@set.describe(seen)}. Pick another with: spot X Y Z"
     )

@@ -108,3 +108,16 @@ test "mistakes in a cue are refused" {
   expect mistake_in("cue a want red on backdrop\nbox flat at 0 0 1 size 2 3 0.1 fabric gray")
     .starts_with("5: that spot is hidden by flat")
 }
+
+test "a chest that's behind the actor's own head is refused, and so is a face behind her costume" {
+  ann = "actor Ann at 0 0 2 wears gray"
+  expect mistake_in("cue a want red on Ann\n{ann}\nseat at 0 9 0 aim 0 0 2")
+    .starts_with("5: that spot is hidden by Ann's face")
+  expect mistake_in("cue a want red face Ann\n{ann}\nseat at 0 0.1 1.7 aim 0 1 2")
+    .starts_with("5: that spot is hidden by Ann's costume")
+}
+
+test "from the wings, a sleeve stands for the chest" {
+  cue = cue_with("want red on Ann\nseat at 9 1 1 aim 1 1 1")
+  expect cue.goal?.spot.label == "Ann's costume"
+}
