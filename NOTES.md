@@ -22,7 +22,7 @@
 - A cue can't lock a lamp outside its range, or at another level than the show locks it at. That's a mistake in the file.
 - A miss over 2.3 is "out of reach" if the search made sure that no levels reach the color, and otherwise "not reached". A doubt of less than ΔE 0.05 gets no note.
 - Misses and warnings use the true color. A picture clips what's too bright or too pure for a screen, and such an achieved color is marked "beyond a screen".
-- Actors in the same fabric are compared like any others, and so are actors hidden or out of view. Only an actor whom the seat is inside is left out.
+- Actors in the same fabric are compared like any others, and so are actors hidden or out of view. No actor is left out: one who's within about her own height of the seat is measured from that far back.
 - If three or more costumes all look alike, as in a blackout, there's one warning in place of one for each pair.
 - Warnings and missed colors don't change the exit code.
 - A lamp's own picture shows it at full, whatever its range.

@@ -14,13 +14,13 @@ const samples_across = 64
 pub fn measure(entered: Show) -> List<Costume> {
   entered.set.things.filter_map(thing => {
     :actor(actor) = thing.role else return none
-    Costume { wearer: thing.name, fabric: actor.costume, steps: try average_steps(entered, thing) }
+    Costume { wearer: thing.name, fabric: actor.costume, steps: average_steps(entered, thing) }
   })
 }
 
 // Whatever stands in front of the actor still casts its shadow, but doesn't hide the costume, since
-// other seats can see around it. Returns none if the seat is inside the actor, and sees no costume.
-fn average_steps(entered: Show, actor: Thing) -> List<Color>? {
+// other seats can see around it.
+fn average_steps(entered: Show, actor: Thing) -> List<Color> {
   var totals = List.filled(entered.lamps.size, color.black), count = 0
   for ray in entered.view.rays_over(actor.bounds, samples_across) {
     patch = actor.seen_along(ray) else continue
@@ -30,7 +30,8 @@ fn average_steps(entered: Show, actor: Thing) -> List<Color>? {
     count += 1
   }
 
-  if count == 0 { none } else { totals.map(total => total / F64(count)) }
+  if count == 0 { panic("some of a costume shows from every side") }
+  totals.map(total => total / F64(count))
 }
 
 // Two positions in the list of costumes.

@@ -77,3 +77,27 @@ test "a costume's color is its average in a close-up" {
   measured = looks(measure(entered), [255], 10.0).colors[0]
   expect color.difference(measured, close_up(entered)) < 1.0
 }
+
+test "an actor whom the seat is inside, or just above, is measured from outside" {
+  seat = "seat at -1 {each(0.85, 1.2, 1.6, 1.71)} 2 aim 0 1 4"
+  entered = show_file.parse("{cast}\n{seat}\nlamp above at 0 9 1 aim 0 0 2 beam 90")
+  worn = measure(entered)
+  expect worn.map(costume => costume.wearer) == ["Ann", "Bob", "Cy"]
+  expect looks(worn, [100, 0, 100], 10.0).colors[0].y > 0.05
+}
+
+type Meters = Int where -1000 <= it <= 1000
+
+test "every actor has a costume, whatever her size and wherever the seat is" (
+  feet: [Meters; 3],
+  seat: [Meters; 3],
+) {
+  entered = show_file.parse("""
+    fabric gold 5 10 30 60 75 80 80 80
+    stage size 8 4 4 floor gold backdrop gold
+    lamp key at 0 2 -5 aim 0 1 2 beam 360
+    seat at {seat[0]} {seat[1]} {seat[2]} aim 0.5 0.5 0.5
+    actor Ann at {feet[0]} {feet[1]} {feet[2]} wears gold height {each(0.001, 1.0, 1000.0)}
+    """)
+  expect measure(entered).size == 1
+}

@@ -40,12 +40,15 @@ pub fn Seat.place_of(self, point: Point) -> Vec2<F64>? {
 // Returns none for the point that the eye is at.
 pub fn Seat.ray_toward(self, point: Point) -> Ray? { Ray.between(@eye, point) }
 
-// Returns an even grid of rays that covers the box, whether or not it's in view.
+// Returns an even grid of rays that covers the box, whether or not it's in view. An eye that's too
+// near to take it all in steps back first.
 pub fn Seat.rays_over(self, box: Box, count_across: Size) -> List<Ray> {
   facing = Seat.new(@ray_toward(box.center()) else Ray { from: @eye, direction: @forward }, 90.0)
   span = (box.high - box.low).length()
+  is_too_near = (box.center() - @eye).length() < span
+  eye = if is_too_near { box.center() - facing.forward * span } else { @eye }
   offsets = List.filled_by(count_across, at => span * ((F64(at) + 0.5) / F64(count_across) - 0.5))
   offsets.flat_map(up => offsets.filter_map(right => {
-    @ray_toward(box.center() + facing.right * right + facing.up * up)
+    Ray.between(eye, box.center() + facing.right * right + facing.up * up)
   }))
 }
