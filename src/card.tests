@@ -26,10 +26,37 @@ test "a card rings the spot, and shows both colors, the miss and the warnings" {
   expect card.contains(`href="data:image/png;base64,iVBOR`)
 }
 
+test "the ring is where the spot is seen" {
+  // 12 m away, the view is 6.43 m wide, so a meter is 149.3 units of the card.
+  expect card_for("Dusk want gold spot 2 3 4").count(`<circle cx="778.6" cy="120.7"`) == 2
+}
+
 test "a spot that's out of view has no ring" {
   expect not card_for("Dusk want gold spot 3.9 2 4").contains("<circle")
 }
 
 test "a name can't break the markup" {
   expect card_for("<script>&").contains("Cue 1: &lt;script&gt;&amp;")
+}
+
+// Returns the value of an attribute of the colored patch that has this heading.
+fn patch_of(card: Str, heading: Str, attribute: Str) -> Text {
+  tile = card.split_text("<svg x=").first_where(tile => tile.contains(">{heading}<"))
+    else panic("no tile")
+  (tile.split_text("<rect").list()[1].cut_text(" {attribute}=\"").1 else "").cut('"').0
+}
+
+test "each patch has its own color, and a fader is filled as far as its level" {
+  card = card_for("""
+    Dusk want gold spot 0 2 4 lock key 50
+    fabric black 0 0 0 0 0 0 0 0
+    actor Cy at 2 0 3 wears black
+    filter smoke 18 18 18 18 18 18 18 18
+    lamp side at 9 2 0 aim 20 2 0 beam 10 filter smoke level 25
+    """)
+  expect patch_of(card, "Wanted", "fill") == "#ffd700"
+  expect patch_of(card, "Achieved", "fill") == "#bcbcbc"
+  expect patch_of(card, "Cy", "fill") == "#000000" and patch_of(card, "Ann", "fill") != "#000000"
+  expect patch_of(card, "key", "fill") == "#ffffff" and patch_of(card, "key", "height") == "21.0"
+  expect patch_of(card, "side", "fill") == "#767676" and patch_of(card, "side", "height") == "10.5"
 }

@@ -1,4 +1,5 @@
 // These tests run the real main on a simulated machine.
+import codec
 import math
 import server/scenarios { CommandResult, read_file, read_file_bytes, run_command, write_file }
 import ./wall { Wall }
@@ -166,6 +167,46 @@ test "the sheet has the closest levels that were allowed, and what they really g
       expect model.mixes(cue).has(levels)
       expect model.mixes(cue).all(mix => model.miss(cue, mix) > model.miss(cue, levels) - 1e-9)
       expect lines == model.printed(index, levels)
+    }
+  })
+}
+
+fn words_on(name: Str) -> List<Text> {
+  drawn = read_file("out/{name}.svg") else panic("no card")
+  drawn.split_text("<text ").list()[1..].map(text => copy (text.cut('<').0.cut('>').1 else ""))
+}
+
+test "a card says what the sheet says" (seed: u32) with scenarios {
+  model = wall.small(seed)
+  with_tool(() => {
+    for index, lines in sheet_of(model, "svg") {
+      rows = lines[1..].map(line => line[12..])
+      var due: List<Text> = [lines[0], "Levels"]
+      for setting in rows[0].split_text(", ") { due += [copy setting[..2], copy setting[3..]] }
+      if rows is [_, wanted, achieved, miss] {
+        due += ["Spot, on backdrop", "Wanted", wanted[..7], "Achieved", achieved, "Miss: {miss}"]
+      }
+
+      expect words_on("cue-0{index + 1}") == due
+    }
+
+    for at in 0..model.lamps.size {
+      expect words_on("lamp-0{at + 1}")
+        == ["Lamp {at + 1}: l{at}, alone at full", "Beam", "l{at}", "{model.full}"]
+    }
+  })
+}
+
+test "a card holds the same picture as its PPM" (seed: u32) with scenarios {
+  model = wall.small(seed)
+  with_tool(() => {
+    expect sheet_of(model, "svg") == sheet_of(model, "ppm")
+    for name in ["lamp-01", "lamp-0{model.lamps.size}", "cue-01", "cue-02", "cue-03"] {
+      drawn = read_file("out/{name}.svg") else panic("no card")
+      png = codec.from_base64((drawn.cut_text("base64,").1 else "").cut('"').0) else panic("no PNG")
+      ppm = read_file_bytes("out/{name}.ppm") else panic("no picture")
+      rows = ppm.last_items(3 * wall.pixels).chunks(3 * 16).map(row => concat([[0], row]))
+      expect png.contains(rows.join(""))
     }
   })
 }
