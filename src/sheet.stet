@@ -7,7 +7,45 @@ import ./show { Show }
 // All that's said about one cue, here and on its card. Each costume comes with its color.
 pub data Page { title: Text, plan: Plan, costumes: List<(Costume, Color)>, warnings: List<Text> }
 
+// There's a warning for every two costumes that look alike and for no others, or else just one, to
+// say that they all do.
+spec fn are_due(said: [Text], worn: [Costume], colors: [Color], below: F64) -> Bool {
+  if worn.size != colors.size { return false }
+  if worn.size > 2 and costumes.are_all_alike(colors, below) {
+    return said.size == 1 and said[0] == "All {worn.size} costumes look alike."
+  }
+
+  (every first in 0..worn.size {
+    every second in first + 1..worn.size {
+      apart = color.difference_94(colors[first], colors[second])
+      if apart < below {
+        any warning in said { names_both(warning, worn[first], worn[second]) }
+      }
+    }
+  })
+    and every warning in said {
+      any first in 0..worn.size {
+        any second in first + 1..worn.size {
+          color.difference_94(colors[first], colors[second]) < below
+            and names_both(warning, worn[first], worn[second])
+        }
+      }
+    }
+}
+
+spec fn names_both(warning: Str, first: Costume, second: Costume) -> Bool {
+  opaque
+  warning.starts_with(
+    "{first.wearer} ({first.fabric}) and {second.wearer} ({second.fabric}) look alike"
+  )
+}
+
 pub fn page(entered: Show, index: Size, made: Plan, worn: [Costume]) -> Page {
+  claim identical(result.plan, made)
+
+  // The warnings go by the costumes' colors at this plan's levels, and by the show's own threshold.
+  claim are_due(result.warnings, worn, costumes.colors_at(worn, made.levels()), entered.alike_below)
+
   looks = costumes.looks(worn, made.levels(), entered.alike_below)
   Page {
     title: "Cue {index + 1}: {entered.cues[index].name}",
@@ -47,10 +85,15 @@ fn warnings(worn: [Costume], looks: Looks) -> List<Text> {
   }
 
   looks.alike.map(pair => {
-    (first, second) = (worn[pair.first], worn[pair.second])
     apart = color.difference_94(looks.colors[pair.first], looks.colors[pair.second])
-    "{first.wearer} ({first.fabric}) and {second.wearer} ({second.fabric}) look alike: ΔE94 {apart.to_fixed(1)}."
+    pair_warning(worn[pair.first], worn[pair.second], apart)
   })
+}
+
+fn pair_warning(first: Costume, second: Costume, apart: F64) -> Text {
+  claim names_both(result, first, second)
+
+  "{first.wearer} ({first.fabric}) and {second.wearer} ({second.fabric}) look alike: ΔE94 {apart.to_fixed(1)}."
 }
 
 fn row(label: Str, value: Str) -> Text { "  {label.pad_end(10)}{value}\n" }
