@@ -29,6 +29,16 @@ spec fn can_all_hold(lamps: [Lamp], locks: [Lock]) -> Bool {
   }
 }
 
+// Every unlocked lamp that adds any light to the spot has its whole range, and the others rest.
+spec fn are_all_choices(spans: [Span], lamps: [Lamp], locks: [Lock], steps: [Color]) -> Bool {
+  spans.size == lamps.size and steps.size == lamps.size and every at, lamp in lamps {
+    if not lamp.dimmer.is_locked and every lock in locks { lock.lamp != at } {
+      spans[at]
+        == if steps[at] == color.black { Span.only(lamp.dimmer.level) } else { lamp.dimmer.range }
+    }
+  }
+}
+
 pub fn plan(entered: Show, cue: Cue) -> Plan {
   // A cue is refused only if its locks ask for the impossible.
   claim succeeds == can_all_hold(entered.lamps, cue.locks)
@@ -52,6 +62,18 @@ pub fn plan(entered: Show, cue: Cue) -> Plan {
   claim if succeeds and cue.goal is some(goal) and result.outcome is some(outcome) {
     identical(outcome.achieved, mixing.mix(entered.steps_at(goal.spot.patch), result.levels()))
       and identical(outcome.miss, color.difference(outcome.achieved, color.of_screen(goal.wanted)))
+  }
+
+  // The search is given all that the cue allows, and its answer and its doubt are passed on.
+  claim if succeeds and cue.goal is some(goal) and result.outcome is some(outcome) {
+    any solver.solve(mixer, spans, _) returned solution {
+      identical(outcome.goal, goal)
+        and identical(mixer.steps, entered.steps_at(goal.spot.patch))
+        and identical(mixer.wanted, color.of_screen(goal.wanted))
+        and are_all_choices(spans, entered.lamps, cue.locks, mixer.steps)
+        and result.levels() == solution.levels
+        and identical(outcome.least_miss, solution.least_miss)
+    }
   }
 
   dimmers = with_locks(entered.lamps, cue.locks)
