@@ -6,7 +6,17 @@ import ./dimmer { Level, Span }
 // `steps` has the color that one level of each lamp adds to the spot.
 pub data Mixer { steps: List<Color>, wanted: Color }
 
+pub spec fn mix_of_first(count: Int, steps: [Color], levels: [Level]) -> Color {
+  if count <= 0 or count > min(steps.size, levels.size) { return color.black }
+  mix_of_first(count - 1, steps, levels) + steps[count - 1] * F64(levels[count - 1])
+}
+
 pub fn mix(steps: [Color], levels: [Level]) -> Color {
+  require levels.size == steps.size
+
+  claim never panics
+  claim identical(result, mix_of_first(levels.size, steps, levels))
+
   var total = color.black
   for lamp, level in levels { total += steps[lamp] * F64(level) }
   total
