@@ -34,6 +34,16 @@ pub fn of_lamp(entered: Show, index: Size, picture: Picture) -> Text {
 }
 
 pub fn of_cue(entered: Show, page: Page, picture: Picture) -> Text {
+  // Each lamp gets a tile, with the level that the sheet gives it.
+  claim any Card.add_tiles(_, heading, tiles) returned _ {
+    heading == "Levels" and tiles.size == entered.lamps.size and every at, tile in tiles {
+      tile.heading == entered.lamps[at].name
+        and tile.detail == sheet.level_text(page.plan.settings[at])
+    }
+  }
+
+  claim every warning in page.warnings { Card.add_line(text: "Warning: {warning}") called }
+
   var card = Card.new(picture, page.title)
   card.add_tiles("Levels", List.filled_by(entered.lamps.size, at => {
     setting = page.plan.settings[at]

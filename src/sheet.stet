@@ -2,7 +2,7 @@
 import ./color { Color }
 import ./costumes { Costume, Looks }
 import ./planning { Outcome, Plan, Setting }
-import ./show { Show }
+import ./show { Lamp, Show }
 
 // All that's said about one cue, here and on its card. Each costume comes with its color.
 pub data Page { title: Text, plan: Plan, costumes: List<(Costume, Color)>, warnings: List<Text> }
@@ -56,15 +56,22 @@ pub fn page(entered: Show, index: Size, made: Plan, worn: [Costume]) -> Page {
 }
 
 pub fn level_text(setting: Setting) -> Text {
+  claim result.bytes
+    == signed_decimal(setting.level) + if setting.is_locked { " (locked)" } else { "" }
+
   if setting.is_locked { "{setting.level} (locked)" } else { "{setting.level}" }
 }
 
 pub fn achieved_text(outcome: Outcome) -> Text {
+  claim result.starts_with("{outcome.achieved.on_screen()}")
+
   shown = outcome.achieved.on_screen()
   if outcome.achieved.is_beyond_screen() { "{shown} (beyond a screen)" } else { "{shown}" }
 }
 
 pub fn miss_text(outcome: Outcome) -> Text {
+  claim result.starts_with("ΔE {outcome.miss.to_fixed(1)}, ")
+
   "ΔE {outcome.miss.to_fixed(1)}, {outcome.verdict().words}"
 }
 
@@ -72,6 +79,9 @@ pub fn miss_text(outcome: Outcome) -> Text {
 const notable_doubt = 0.05
 
 pub fn doubt_text(outcome: Outcome) -> Text? {
+  claim (result is none) == (outcome.miss - outcome.least_miss < 0.05)
+  claim if result is some(note) { note.starts_with("The search was cut short.") }
+
   if outcome.miss - outcome.least_miss < notable_doubt { return none }
   least = (outcome.least_miss * 10.0).floor() / 10.0
   bound = if least > 0.0 { ", but none below ΔE {least.to_fixed(1)}" } else { "" }
@@ -98,12 +108,28 @@ fn pair_warning(first: Costume, second: Costume, apart: F64) -> Text {
 
 fn row(label: Str, value: Str) -> Text { "  {label.pad_end(10)}{value}\n" }
 
+fn levels_text(lamps: [Lamp], settings: [Setting]) -> Text {
+  require settings.size == lamps.size
+
+  // Each lamp is named once, with its own level.
+  claim result
+    == range_list(0, lamps.size).map(at => "{lamps[at].name} {level_text(settings[at])}").join(", ")
+
+  List.filled_by(lamps.size, at => "{lamps[at].name} {level_text(settings[at])}").join(", ")
+}
+
 pub fn Page.printed(self, entered: Show) -> Text {
-  levels = List.filled_by(
-    entered.lamps.size,
-    at => "{entered.lamps[at].name} {level_text(@plan.settings[at])}",
-  )
-  var text = "{@title}\n{row("Levels", levels.join(", "))}"
+  // All that was worked out for the cue gets onto the sheet.
+  claim result.starts_with("{@title}\n{row("Levels", levels_text(entered.lamps, @plan.settings))}")
+  claim if @plan.outcome is some(outcome) {
+    result.contains(row("Achieved", achieved_text(outcome)))
+      and result.contains(row("Miss", miss_text(outcome)))
+      and if doubt_text(outcome) is some(doubt) { result.contains(row("Note", doubt)) }
+  }
+
+  claim every warning in @warnings { result.contains(row("Warning", warning)) }
+
+  var text = "{@title}\n{row("Levels", levels_text(entered.lamps, @plan.settings))}"
   if @plan.outcome is some(outcome) {
     text += row("Wanted", "{outcome.goal.wanted} on {outcome.goal.spot.label}")
     text += row("Achieved", achieved_text(outcome))
