@@ -51,14 +51,75 @@ type Draft {
   cues: List<Cue> = [],
 }
 
+spec fn is_as_typed(made: Dimmer, phrases: Phrases) -> Bool {
+  made.is_locked == phrases.rest.any(phrase => phrase.key == "lock")
+    and every phrase in phrases.rest {
+      match phrase.key {
+        "range" => phrase.has_number(0, made.range.low) and phrase.has_number(1, made.range.high)
+        "level" | "lock" => phrase.has_number(0, made.level)
+        else => true
+      }
+    }
+}
+
+spec fn has_lamp(lamps: [Lamp], entry: Entry) -> Bool {
+  lamp_phrases(entry) returns phrases and any lamp in lamps {
+    phrases.head.is_naming(lamp.name) and is_as_typed(lamp.dimmer, phrases)
+  }
+}
+
+spec fn has_unique_names(lamps: [Lamp]) -> Bool {
+  every at, lamp in lamps {
+    every earlier in 0..at { lamps[earlier].name != lamp.name }
+  }
+}
+
+spec fn are_as_typed(locks: [Lock], lamps: [Lamp], phrases: Phrases) -> Bool {
+  every phrase in phrases.rest {
+    phrase.key != "lock" or any lock in locks {
+      lock.lamp < lamps.size
+        and phrase.is_naming(lamps[lock.lamp].name)
+        and phrase.has_number(1, lock.level)
+    }
+  }
+}
+
+spec fn has_cue(cues: [Cue], lamps: [Lamp], entry: Entry) -> Bool {
+  cue_phrases(entry) returns phrases and any cue in cues {
+    phrases.head.is_naming(cue.name) and are_as_typed(cue.locks, lamps, phrases)
+  }
+}
+
+spec fn has_entry(lamps: [Lamp], cues: [Cue], entry: Entry) -> Bool {
+  match entry.keyword() {
+    "lamp" => has_lamp(lamps, entry)
+    "cue" => has_cue(cues, lamps, entry)
+    else => true
+  }
+}
+
 pub fn parse(source: Str) -> Show {
+  // Every lamp and cue that was typed is in the show, with the range and locks that it was given.
+  claim if succeeds {
+    every entry in syntax.entries(source) { has_entry(result.lamps, result.cues, entry) }
+  }
+
+  claim if succeeds { has_unique_names(result.lamps) }
+
   entries = syntax.entries(source).map(entry => (keyword_of(entry), entry))
   if not entries.any(((keyword, _)) => keyword is :stage) {
     fail Mistake { line: 1, message: "the show needs a stage" }
   }
 
   var draft = Draft {}, seen = Set<Keyword>()
-  for (keyword, entry) in entries.sorted_by(((keyword, _)) => keyword.round) {
+  spec typed = entries
+  in_rounds = entries.sorted_by(((keyword, _)) => keyword.round)
+  prove every pair in typed { pair.0.name == pair.1.keyword() }
+  prove every pair in in_rounds { pair.0.name == pair.1.keyword() }
+  for done, (keyword, entry) in in_rounds {
+    invariant has_unique_names(draft.lamps)
+    invariant every pair in in_rounds[..done] { has_entry(draft.lamps, draft.cues, pair.1) }
+
     if keyword.is_single and seen.has(keyword) {
       fail entry.mistake("'{keyword.name}' is given twice")
     }
@@ -67,6 +128,7 @@ pub fn parse(source: Str) -> Show {
     draft.add(keyword, entry)
   }
 
+  prove every pair in typed { has_entry(draft.lamps, draft.cues, pair.1) }
   if draft.lamps.is_empty() { fail Mistake { line: 1, message: "the show needs a lamp" } }
   Show {
     set: draft.set,
@@ -79,6 +141,8 @@ pub fn parse(source: Str) -> Show {
 }
 
 fn keyword_of(entry: Entry) -> Keyword {
+  claim if succeeds { result.name == entry.keyword() }
+
   Keyword.from_name(entry.keyword()) else {
     known = Keyword.all.map(keyword => keyword.name).join(", ")
     fail entry.mistake("'{entry.keyword()}' doesn't start an entry. Indent it, or use: {known}")
@@ -86,6 +150,16 @@ fn keyword_of(entry: Entry) -> Keyword {
 }
 
 fn Draft.add(edit self, keyword: Keyword, entry: Entry) {
+  claim if succeeds and keyword.name == entry.keyword() { has_entry(@lamps, @cues, entry) }
+  claim if succeeds and has_unique_names(old @lamps) { has_unique_names(@lamps) }
+
+  // No entry undoes an earlier one.
+  claim if succeeds {
+    every earlier: Entry {
+      if has_entry(old @lamps, old @cues, earlier) { has_entry(@lamps, @cues, earlier) }
+    }
+  }
+
   match keyword {
     :full => @full = Level(entry.read("full LEVEL").head.whole(0, 1, 65_535))
     :alike => @alike_below = entry.read("alike DIFFERENCE").head.number(0, 0.0, 200.0)
@@ -211,11 +285,23 @@ fn Draft.add_thing(edit self, head: Phrase, take thing: Thing) {
   @set.things.push(thing)
 }
 
-fn Draft.add_lamp(edit self, entry: Entry) {
-  phrases = entry.read("lamp NAME", [
+fn lamp_phrases(entry: Entry) -> Phrases {
+  entry.read("lamp NAME", [
     "at X Y Z", "aim X Y Z", "beam DEGREES", "soft PERCENT", "power PERCENT", "bulb NAME",
     "filter NAME", "range LOW HIGH", "level LEVEL", "lock LEVEL",
   ])
+}
+
+fn Draft.add_lamp(edit self, entry: Entry) {
+  claim identical(@cues, old @cues)
+  claim if succeeds {
+    @lamps.size == old @lamps.size + 1 and identical(@lamps[..old @lamps.size], old @lamps)
+  }
+
+  claim if succeeds { has_lamp(@lamps, entry) }
+  claim if has_unique_names(old @lamps) { has_unique_names(@lamps) }
+
+  phrases = lamp_phrases(entry)
   name = phrases.head.name()
   if @lamps.any(other => other.name == name) { fail taken(phrases.head) }
 
@@ -241,6 +327,8 @@ fn Draft.add_lamp(edit self, entry: Entry) {
 }
 
 fn dimmer_of(phrases: Phrases, full: Level) -> Dimmer {
+  claim if succeeds { is_as_typed(result, phrases) and result.range.high <= full }
+
   var range = Span { low: 0, high: full }
   if phrases.optional("range") is some(given) {
     low = given.whole(0, 0, full)
@@ -256,16 +344,31 @@ fn dimmer_of(phrases: Phrases, full: Level) -> Dimmer {
   Dimmer { range, level: Level(given.whole(0, range.low, range.high)), is_locked: lock is not none }
 }
 
+fn cue_phrases(entry: Entry) -> Phrases {
+  entry.read("cue NAME", ["want COLOR", "on NAME", "face NAME", "spot X Y Z", "lock NAME LEVEL"])
+}
+
 fn Draft.add_cue(edit self, entry: Entry) {
-  phrases =
-    entry.read("cue NAME", ["want COLOR", "on NAME", "face NAME", "spot X Y Z", "lock NAME LEVEL"])
-  locks = phrases.each_of("lock").map(lock => {
+  claim identical(@lamps, old @lamps)
+  claim if succeeds {
+    @cues.size == old @cues.size + 1 and identical(@cues[..old @cues.size], old @cues)
+  }
+
+  claim if succeeds { has_cue(@cues, @lamps, entry) }
+
+  phrases = cue_phrases(entry)
+  locks = @locks_of(phrases)
+  @cues.push(Cue { name: phrases.head.name(), locks, goal: @goal_of(phrases) })
+}
+
+fn Draft.locks_of(self, phrases: Phrases) -> List<Lock> {
+  claim if succeeds { are_as_typed(result, @lamps, phrases) }
+
+  phrases.each_of("lock").map(lock => {
     lamp = @lamps.find_where(lamp => lamp.name == lock.name())
       else fail lock.mistake("there's no lamp named '{lock.name()}'")
     Lock { lamp, level: Level(lock.whole(1, 0, @full)), line: lock.line }
   })
-
-  @cues.push(Cue { name: phrases.head.name(), locks, goal: @goal_of(phrases) })
 }
 
 fn Draft.goal_of(self, phrases: Phrases) -> Goal? {

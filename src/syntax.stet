@@ -6,6 +6,8 @@ pub data Mistake { line: Int, message: Text }
 
 data Word { text: Text, line: Int }
 
+spec fn texts_of(words: [Word]) -> [Text] { words.map(word => word.text) }
+
 pub type Entry { words: List<Word> } where words.size > 0
 
 pub fn entries(source: Str) -> List<Entry> {
@@ -59,15 +61,31 @@ pub fn Entry.mistake(self, message: Str) -> Mistake { Mistake { line: @words[0].
 // A key, and the values that follow it.
 pub type Phrase { pub readonly key: Text, pub readonly line: Int, values: List<Text> }
 
+spec fn Phrase.words(self) -> [Text] { [@key] + @values }
+
+pub spec fn Phrase.is_naming(self, name: Str) -> Bool { @values.size > 0 and @values[0] == name }
+
+pub spec fn Phrase.has_number(self, at: Size, number: Int) -> Bool {
+  at < @values.size and parsed_int(@values[at]) == number
+}
+
 // An entry's first phrase, and the rest, which may come in any order.
-pub type Phrases { pub readonly head: Phrase, rest: List<Phrase> }
+pub type Phrases { pub readonly head: Phrase, pub readonly rest: List<Phrase> }
 
 // Splits the entry by forms such as "at X Y Z", which are also shown to whoever gets one wrong.
 // NAME and COLOR stand for any word, and other capitals for a number.
 pub fn Entry.read(self, head_form: Str, forms: [Str] = []) -> Phrases {
+  // No word is dropped, changed or moved.
+  claim if succeeds {
+    result.head.words() + result.rest.flat_map(phrase => phrase.words()) == texts_of(@words)
+  }
+
   head = phrase_at(@words, head_form)
   var rest = List<Phrase>(), at = 1 + head.values.size
   while @words.get(at) is some(word) {
+    invariant 0 <= at <= @words.size
+    invariant head.words() + rest.flat_map(phrase => phrase.words()) == texts_of(@words[..at])
+
     form = forms.first_where(form => form.cut(' ').0 == word.text) else {
       hint = if forms.is_empty() { "Write: {head_form}" } else { "It takes: {forms.join(", ")}" }
       fail Mistake { line: word.line, message: "{head.key} has no place for '{word.text}'. {hint}" }
@@ -82,8 +100,15 @@ pub fn Entry.read(self, head_form: Str, forms: [Str] = []) -> Phrases {
 }
 
 fn phrase_at(words: [Word], form: Str) -> Phrase {
+  claim if succeeds {
+    result.values.size < words.size and result.words() == texts_of(words[..1 + result.values.size])
+  }
+
   var values = List<Text>()
   for slot in form.words().list()[1..] {
+    invariant values.is_empty() or values.size < words.size
+    invariant every at, value in values { value == words[1 + at].text }
+
     word = words.get(1 + values.size)
     if word is some(value) and (slot is "NAME" | "COLOR" or value.text.to_float() is not none) {
       values.push(value.text)
@@ -98,6 +123,11 @@ fn phrase_at(words: [Word], form: Str) -> Phrase {
 pub fn Phrases.each_of(self, key: Str) -> List<Phrase> { @rest.filter(phrase => phrase.key == key) }
 
 pub fn Phrases.optional(self, key: Str) -> Phrase? {
+  claim if succeeds and result is some(found) { found.key == key and @rest.has(found) }
+  claim if succeeds {
+    every phrase in @rest { phrase.key != key or result == phrase }
+  }
+
   found = @each_of(key)
   if found.get(1) is some(again) { fail again.mistake("'{key}' is given twice") }
   found.first()
@@ -122,7 +152,7 @@ pub fn Phrase.number(self, at: Size, low: F64, high: F64) -> F64 {
 }
 
 pub fn Phrase.whole(self, at: Size, low: Int, high: Int) -> Int {
-  claim if succeeds { low <= result <= high }
+  claim if succeeds { low <= result <= high and @has_number(at, result) }
 
   if @values[at].to_int() is some(number) and low <= number <= high { return number }
   fail @mistake("{@key} needs a whole number from {low} to {high}, not {@values[at]}")
