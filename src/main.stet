@@ -8,7 +8,7 @@ import system
 import ./card
 import ./costumes
 import ./planning
-import ./render { Picture, Width }
+import ./render { Layer, Picture, Width }
 import ./sheet { Page }
 import ./show { Show }
 import ./show_file
@@ -30,6 +30,8 @@ Options is cli.Cli {
 
 type Failure = unreadable(io.Error) | unwritable(io.Error) | would_replace_show
 
+claim never uses files except [files.read, write_pictures]
+
 // `captioned` draws the picture as an SVG.
 fn save(
   options: Options,
@@ -50,10 +52,30 @@ fn save(
   io.save(path, contents, durable: false)
 }
 
+fn layers_of(entered: Show, width: Width) -> List<Layer> {
+  entered.lamps.map(lamp => render.layer(entered.set, entered.view, lamp.beam, width))
+}
+
 fn write_pictures(options: Options, entered: Show, pages: [Page]) {
+  // A cue is drawn at its own levels, and a lamp alone at full.
+  claim before save(_, kind, index, picture, _) {
+    layers = layers_of(entered, options.width)
+    picture
+      == if kind == "cue" {
+        render.blend(layers, pages[index].plan.shares(entered.full), options.width)
+      } else {
+        render.blend(layers[index..index + 1], [1.0], options.width)
+      }
+  }
+
+  // None is left out.
+  claim if succeeds {
+    (every index in 0..pages.size { save(kind: "cue", index: index) returned _ })
+      and every index in 0..entered.lamps.size { save(kind: "lamp", index: index) returned _ }
+  }
+
   io.make_folders(options.folder.path())
-  layers =
-    entered.lamps.map(lamp => render.layer(entered.set, entered.view, lamp.beam, options.width))
+  layers = layers_of(entered, options.width)
   for index in 0..layers.size {
     alone = render.blend(layers[index..index + 1], [1.0], options.width)
     save(options, "lamp", index, alone, picture => card.of_lamp(entered, index, picture))
@@ -65,19 +87,52 @@ fn write_pictures(options: Options, entered: Show, pages: [Page]) {
   }
 }
 
+fn pages_of(entered: Show) -> List<Page> {
+  // Each cue has a page, with its own plan and the whole cast.
+  claim if succeeds { result.size == entered.cues.size }
+  claim if succeeds {
+    every at, cue in entered.cues {
+      made = planning.plan(entered, cue)
+      identical(result[at], sheet.page(entered, at, made, costumes.measure(entered)))
+    }
+  }
+
+  // Locks are checked first, since a proof can't follow a parallel loop that may fail.
+  for cue in entered.cues { planning.check_locks(entered, cue) }
+
+  worn = costumes.measure(entered)
+  parallel.filled_by(entered.cues.size, at => {
+    made = planning.plan(entered, entered.cues[at]) catch _ { panic("its locks were checked") }
+    sheet.page(entered, at, made, worn)
+  })
+}
+
 fn run(options: Options) {
+  // A show with a mistake in it writes nothing.
+  claim if fails Mistake(_) { write_pictures never called and io.write_stdout never called }
+
+  // The pictures are drawn from the pages of the show that was read.
+  claim before write_pictures(_, entered, pages) {
+    (any show_file.parse(_) returned parsed { identical(entered, parsed) })
+      and identical(pages, pages_of(entered))
+  }
+
+  // The sheet is printed from those same pages.
+  claim if succeeds {
+    any write_pictures(_, entered, pages) returned _ {
+      io.printed() == sheet.printed(entered, pages).bytes
+    }
+  }
+
   source = io.read_text(options.show.path()) catch e { fail Failure.unreadable(e) }
   entered = show_file.parse(source)
-  worn = costumes.measure(entered)
 
   // Every cue is planned before anything is written, since planning can still find a mistake.
-  pages = parallel.filled_by(entered.cues.size, at => {
-    sheet.page(entered, at, planning.plan(entered, entered.cues[at]), worn)
-  })
+  pages = pages_of(entered)
 
   {
     write_pictures(options, entered, pages)
-    io.write_stdout(pages.map(page => page.printed(entered)).join("\n"))
+    io.write_stdout(sheet.printed(entered, pages))
   } catch io.Error(e) {
     fail Failure.unwritable(e)
   }

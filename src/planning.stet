@@ -29,6 +29,13 @@ spec fn can_all_hold(lamps: [Lamp], locks: [Lock]) -> Bool {
   }
 }
 
+// Fails just when `plan` would, without the search.
+pub fn check_locks(entered: Show, cue: Cue) {
+  claim succeeds == can_all_hold(entered.lamps, cue.locks)
+
+  _ = with_locks(entered.lamps, cue.locks)
+}
+
 // Every unlocked lamp that adds any light to the spot has its whole range, and the others rest.
 spec fn are_all_choices(spans: [Span], lamps: [Lamp], locks: [Lock], steps: [Color]) -> Bool {
   spans.size == lamps.size and steps.size == lamps.size and every at, lamp in lamps {

@@ -140,3 +140,7 @@ pub fn Page.printed(self, entered: Show) -> Text {
   for warning in @warnings { text += row("Warning", warning) }
   text
 }
+
+pub fn printed(entered: Show, pages: [Page]) -> Text {
+  pages.map(page => page.printed(entered)).join("\n")
+}
