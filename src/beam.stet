@@ -33,6 +33,13 @@ pub fn Beam.new(optics: Optics, bulb: Spectrum, filters: [Spectrum]) -> Beam {
     result.light[band] * 100 <= spectrum.full_energy * bulb[band]
   }
 
+  // Each of its filters takes its share, and with none the lamp gives all that the bulb does.
+  claim every band in 0..spectrum.bands {
+    unfiltered = spectrum.full_energy / 100 * bulb[band]
+    (not filters.is_empty() or result.light[band] == unfiltered)
+      and every filter in filters { result.light[band] * 100 <= unfiltered * filter[band] }
+  }
+
   half_angle = (optics.angle / 2.0).to_radians()
   Beam {
     light: spectrum.pass_all(spectrum.pass(spectrum.white, bulb), filters),
