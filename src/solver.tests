@@ -88,3 +88,35 @@ test "with no lamps, the spot stays black" {
   solution = solve(Mixer { steps: [], wanted: shown([255, 255, 255]) }, [])
   expect solution.levels.is_empty() and solution.least_miss.is_near(100.0, 1e-3)
 }
+
+test "a line stays under its curve, and touches it" (amounts: [u8; 3]) {
+  weight = each(-300.0, -0.05, 0.0, 0.05, 300.0)
+  [low, middle, high] = amounts.sorted().map(amount => (F64(amount) / 100.0).powi(3)) else return
+  line = line_under(weight, low, middle, high)
+  places = List.filled_by(21, at => low + (high - low) * F64(at) / 20.0) + [middle]
+  clearances = places.map(place => {
+    weight * (color.curve(place) - color.curve(middle)) + line.gap - line.slope * (place - middle)
+  })
+
+  expect clearances.all(clearance => clearance > -1e-9)
+  expect clearances.any(clearance => clearance < 1e-9)
+}
+
+// A floor comes closest to the truth when the region is wide in just one way.
+test "no level of one free lamp is under the floor, whatever the others add" (seed: u32) {
+  var rng = random.new(seed)
+  mixer = large_rig(5, edit rng)
+  held = List.filled_by(5, _ => Span.only(Level(rng.below(2) * rng.below(101))))
+  for lamp in 0..5 {
+    var spans = copy held
+    spans[lamp] = Span { low: Level(rng.below(20)), high: Level(20 + rng.below(236)) }
+    expect survey(mixer, spans).floor <= least_miss_of_all(mixer, spans) + 1e-9
+  }
+}
+
+test "a search of six lamps leaves no doubt that's worth a note" {
+  var rng = random.new(u32(each(0..20)))
+  mixer = large_rig(6, edit rng)
+  solution = solve(mixer, [Span { low: 0, high: 255 }; 6])
+  expect mixer.miss_at(solution.levels) - solution.least_miss < 0.05
+}
