@@ -52,3 +52,26 @@ test "another filter never brightens a surface" (
   after = overhead(6.0, filters + [another]).color_of(floor_at(1.0, cloth), empty)
   expect after.x <= before.x and after.y <= before.y and after.z <= before.z
 }
+
+test "a soft beam fades smoothly, over just its share of the angle" {
+  (soft, hard) = (overhead(6.0, softness: 0.4), overhead(6.0))
+  shares = List.filled_by(450, tenths => {
+    patch = floor_at(6.0 * (F64(tenths) / 10.0).to_radians().tan())
+    soft.color_of(patch, empty).y / hard.color_of(patch, empty).y
+  })
+
+  expect shares[..270].all(share => share == 1.0) and shares[449] < 0.001
+  for at in 271..450 { expect 0.0 < shares[at - 1] - shares[at] < 0.01 }
+}
+
+test "grazing light counts, and light from behind doesn't" {
+  axis = Ray { from: vec3(0.0, each(0.06, -0.06), 0.0), direction: vec3(1.0, 0.0, 0.0) }
+  footlight = Beam.new(Optics { axis, angle: 90.0, softness: 0.0, power: 1.0 }, spectrum.flat, [])
+  expect footlight.color_of(floor_at(6.0), empty).y.is_near(max(axis.from.y, 0.0) / 6.0, 1e-5)
+}
+
+test "a lamp isn't shaded by the ceiling that it's mounted on" {
+  slab = solids.Box { low: vec3(-9.0, 6.0, -9.0), high: vec3(9.0, 7.0, 9.0) }
+  set = Stage { things: [stage.scenery("ceiling", :box(slab), spectrum.flat)] }
+  expect overhead(6.0).color_of(floor_at(1.0), set) == overhead(6.0).color_of(floor_at(1.0), empty)
+}

@@ -74,3 +74,11 @@ test "ΔE94 weighs lightness, chroma and hue as the CIE does" {
   expect difference_94(rose, of_lab(70.0, 72.0, 54.0)).is_near(50.0 / 3.7, 1e-6)
   expect difference_94(rose, of_lab(70.0, 32.0, -24.0)).is_near(48.0 / 1.6, 1e-6)
 }
+
+// The search's floors rely on both.
+test "CIELAB's curve has no step at its knee, and its slope never rises" {
+  expect curve(knee * 1.000001).is_near(curve(knee), 1e-6)
+  for at in 0..200 {
+    expect curve_slope(F64(at + 1) / 1e4) <= curve_slope(F64(at) / 1e4)
+  }
+}

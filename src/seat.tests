@@ -19,3 +19,10 @@ test "a place's ray leads to points at that place" (across: u8, down: u8) {
   expect seat.place_of(seat.ray_through(place).at(5.0)) is some(back)
     and (back - place).length() < 1e-9
 }
+
+test "the view ends at each of its four edges" {
+  seat = looking_at(vec3(0.0, 2.0, 0.0))
+  edge = each(vec3(8.0, 0.0, 0.0), vec3(0.0, 4.5, 0.0)) * each(-1.0, 1.0)
+  expect seat.place_of(vec3(0.0, 2.0, 0.0) + edge * 0.99) is not none
+  expect seat.place_of(vec3(0.0, 2.0, 0.0) + edge * 1.01) is none
+}

@@ -3,6 +3,14 @@ const ball = Solid.ball(Ball { center: vec3(0.0, 1.0, 0.0), radius: 1.0 })
 const crate = Solid.box(Box.standing_on(origin, vec3(2.0, 2.0, 2.0)))
 const column = Solid.taper(Taper { base: origin, height: 2.0, bottom_radius: 1.0, top_radius: 1.0 })
 const cone = Solid.taper(Taper { base: origin, height: 2.0, bottom_radius: 2.0, top_radius: 0.0 })
+const globe = Solid.ball(Ball { center: vec3(0.3, 0.6, -0.2), radius: 1.7 })
+
+const vase = Solid.taper(Taper {
+  base: vec3(0.3, -0.4, 0.1),
+  height: 3.0,
+  bottom_radius: 0.5,
+  top_radius: 1.5,
+})
 
 test "a ray from the front meets the near side, and one that points away meets nothing" {
   solid = each(ball, crate, column, cone)
@@ -47,7 +55,7 @@ test "a hit is the first place where a walk along the ray crosses the surface" (
   from = scattered(start, vec3(0.0031, 1.0073, -0.0057))
   direction = (scattered(toward, vec3(0.0113, 0.9871, 0.0019)) - from).normalize_or_zero()
   ray = Ray { from, direction }
-  for solid in [ball, crate, column, cone] {
+  for solid in [ball, globe, crate, column, cone, vase] {
     found = solid.hit(ray)
     for step in 0..400 {
       distance = F64(step) / 40.0
@@ -59,5 +67,14 @@ test "a hit is the first place where a walk along the ray crosses the surface" (
     point = ray.at(hit.distance)
     expect holds(solid, point - hit.normal * 1e-7) and not holds(solid, point + hit.normal * 1e-7)
     expect holds(:box(solid.bounds()), point - hit.normal * 1e-7)
+
+    // A normal sets how bright the surface is. It's square to the surface if a sidestep that's
+    // fifty times the depth doesn't cross it.
+    expect hit.normal.length().is_near(1.0, 1e-9)
+    across = hit.normal.cross(vec3(0.3, 0.5, 0.7)).normalize_or_zero() * 5e-9
+    for aside in [across, hit.normal.cross(across)] {
+      expect holds(solid, point + aside - hit.normal * 1e-10)
+      expect not holds(solid, point + aside + hit.normal * 1e-10)
+    }
   }
 }

@@ -35,3 +35,9 @@ test "a thing blocks only a ray that's long enough to reach it" {
   expect set.blocks(from_the_front(0.0, 1.0), 5.0)
   expect not set.blocks(from_the_front(0.0, 1.0), 4.0)
 }
+
+test "a surface faces whoever sees it, from outside or inside" {
+  room = Box { low: vec3(-1.0, 0.0, each(-4.0, -6.0)), high: vec3(1.0, 2.0, 0.0) }
+  expect scenery("room", :box(room), silk.reflects).seen_along(from_the_front(0.0, 1.0))?.normal
+    == vec3(0.0, 0.0, -1.0)
+}
