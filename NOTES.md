@@ -19,6 +19,7 @@
 - A lamp that adds nothing to a cue's spot stays at its resting level. Any other unlocked lamp may be moved, however little it adds.
 - `on` an actor means the chest, and `on` scenery means its middle. If something else hides that from the seat, the cue is refused. So is `on` an actor whose own head is in the way, and a `face` that's behind the actor's own costume.
 - `spot POINT` means the first surface that the seat sees in that direction. The cue says what that is.
+- With no `seat`, the stage is seen from far enough back to take in the whole backdrop.
 - A cue can't lock a lamp outside its range, or at another level than the show locks it at. That's a mistake in the file.
 - A miss over 2.3 is "out of reach" if the search made sure that no levels reach the color, and otherwise "not reached". A doubt of less than ΔE 0.05 gets no note.
 - Misses and warnings use the true color. A picture clips what's too bright or too pure for a screen, and such an achieved color is marked "beyond a screen".

@@ -34,6 +34,25 @@ test "a mistake is reported with its line, and nothing is written" with scenario
   })
 }
 
+test "a stray word on any line is refused with that line's number" with scenarios {
+  (lines, ending) = (dream.lines(), each("\n", "\r\n"))
+  with_tool(() => {
+    for at, line in lines {
+      if line.is_blank() or line.starts_with("#") { continue }
+
+      write_file(
+        "bad.show",
+        "{lines[..at + 1].join(ending)} oops{ending}{lines[at + 1..].join(ending)}",
+      )
+      ran = run_command("bad.show out -w 16")
+      expect ran.exit_code == 1 and ran.stdout == ""
+      expect ran.stderr.starts_with("lamps: bad.show:{at + 1}: ") and ran.stderr.contains("'oops'")
+    }
+
+    expect read_file_bytes("out/lamp-01.svg") is none
+  })
+}
+
 test "a wrong command exits with 2, and lost output with 3" with scenarios {
   with_tool(() => {
     expect run_command("x out")

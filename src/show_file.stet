@@ -221,9 +221,20 @@ fn Draft.add_stage(edit self, entry: Entry) {
     @set.things.push(stage.scenery(name, :box(box), reflects))
   }
 
-  // Unless the show has a seat, it's seen from far enough back to take in the stage.
-  distance = 1.5 * max(size.x, size.y / seat.aspect)
-  @gaze = Ray.between(vec3(0.0, 0.7 * size.y, -distance), vec3(0.0, 0.38 * size.y, size.z / 2.0))
+  @gaze = usual_gaze(size)
+}
+
+// Unless the show has a seat, it's seen from far enough back to take in the whole backdrop.
+fn usual_gaze(size: Point) -> Ray {
+  corners = [vec3(size.x / 2.0, 0.0, size.z), vec3(size.x / 2.0, size.y, size.z)]
+  var distance = 1.5 * max(size.x, size.y / seat.aspect)
+  loop {
+    gaze = Ray.between(vec3(0.0, 0.7 * size.y, -distance), vec3(0.0, 0.38 * size.y, size.z / 2.0))
+      else panic("the seat is in front of the stage")
+    view = Seat.new(gaze, usual_view_angle)
+    if corners.all(corner => view.place_of(corner) is not none) { return gaze }
+    distance *= 1.05
+  }
 }
 
 fn Draft.add_seat(edit self, entry: Entry) {

@@ -36,6 +36,15 @@ test "the whole backdrop is in view, unless a seat says otherwise" {
   expect with_basics("seat at 0 2 -4 aim 0 2 4 angle 10").view.place_of(corner) is none
 }
 
+test "the whole backdrop is in view, whatever the stage's shape" {
+  lengths = [0.001, 2.0, 5.0, 8.0, 1000.0]
+  (width, height, depth) = (each(lengths), each(lengths), each(lengths))
+  view = parse(basics.replace("8 4 4", "{width} {height} {depth}")).view
+  for corner in [vec3(-width / 2.0, 0.0, depth), vec3(width / 2.0, height, depth)] {
+    expect view.place_of(corner) is not none
+  }
+}
+
 test "a lamp's range, level and lock are read" {
   expect second_lamp("\nfull 255").dimmer
     == Dimmer { range: Span { low: 0, high: 255 }, level: 0, is_locked: false }
@@ -120,4 +129,56 @@ test "a chest that's behind the actor's own head is refused, and so is a face be
 test "from the wings, a sleeve stands for the chest" {
   cue = cue_with("want red on Ann\nseat at 9 1 1 aim 1 1 1")
   expect cue.goal?.spot.label == "Ann's costume"
+}
+
+test "a stage has its own width, height, depth and fabrics" {
+  source = basics.replace("8 4 4 floor gray", "6 9 3 floor oak")
+  entered = parse("{source}\nfabric oak 1 2 3 4 5 6 7 8\ncue a want red on floor")
+  (floor, backdrop) = (entered.set.things[0].bounds, entered.set.things[1].bounds)
+  expect floor == Box { low: vec3(-3.0, -0.1, 0.0), high: vec3(3.0, 0.0, 3.0) }
+  expect backdrop == Box { low: vec3(-3.0, 0.0, 3.0), high: vec3(3.0, 9.0, 3.1) }
+  expect entered.view.place_of(each(floor.low, backdrop.high)) is not none
+  expect entered.cues[0].goal?.spot.patch.reflects == [1, 2, 3, 4, 5, 6, 7, 8]
+}
+
+test "a column keeps its width, and a cone comes to a point" {
+  (kind, front) = each(("column", 1.0), ("cone", 1.75))
+  thing = with_basics("{kind} a at 0 0 2 size 2 4 fabric gray").set.things[2]
+  ray = Ray { from: vec3(0.0, 3.0, 0.0), direction: vec3(0.0, 0.0, 1.0) }
+  expect thing.seen_along(ray)?.distance == front
+}
+
+test "a lamp's beam, softness and power are read" {
+  axis = Ray { from: vec3(0.0, 4.0, 0.0), direction: vec3(0.0, -1.0, 0.0) }
+  expect second_lamp("soft 45 power 250").beam
+    == Beam.new(Optics { axis, angle: 9.0, softness: 0.45, power: 2.5 }, spectrum.flat, [])
+}
+
+test "what's left out has the value that README.md gives" {
+  (entry, usual) = each(
+    ("", "alike 10\nfull 100"),
+    ("lamp b at 0 4 0 aim 0 0 0 beam 9 ", "soft 30 power 100 range 0 100 level 0"),
+    ("actor Ann at 0 0 2 wears gray ", "cut suit height 1.7"),
+    ("seat at 0 2 -9 aim 0 2 0 ", "angle 34"),
+  )
+  expect with_basics(entry) == with_basics(entry + usual)
+}
+
+test "a number at its limit is accepted, and one beyond it is refused" {
+  (entry, limit, beyond) = each(
+    ("full", "65535", "65536"),
+    ("full", "1", "0"),
+    ("ball a fabric gray size 1 at 0 0", "1000", "1000.1"),
+    ("ball a fabric gray size 1 at 0 0", "-1000", "-1000.1"),
+    ("ball a fabric gray at 0 0 0 size", "1000", "1000.1"),
+    ("ball a fabric gray at 0 0 0 size", "0.001", "0.0009"),
+    ("filter a 0 0 0 0 0 0 0", "0", "-1"),
+    ("lamp b at 0 4 0 aim 0 0 0 beam", "360", "361"),
+    ("lamp b at 0 4 0 aim 0 0 0 beam 9 soft", "100", "101"),
+    ("seat at 0 2 -9 aim 0 2 0 angle", "179", "180"),
+    ("cue a lock key", "100", "101"),
+  )
+  expect mistake_in("{entry} {limit}") == "none"
+  refusal = mistake_in("{entry} {beyond}")
+  expect refusal.starts_with("5: ") and refusal.ends_with(", not {beyond}")
 }
