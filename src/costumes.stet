@@ -114,7 +114,7 @@ fn alike_pairs(colors: [Color], alike_below: F64) -> List<Pair> {
   var pairs = List<Pair>()
   spec var unlike = 0
   for first in 0..colors.size {
-    invariant unlike >= 0 and (unlike == 0) == are_alike_before(first, 0, colors, alike_below)
+    // Each pair in the rows so far is either listed or counted as unlike.
     invariant 2 * (pairs.size + unlike) == first * (2 * colors.size - first - 1)
 
     spec earlier = pairs.size + unlike

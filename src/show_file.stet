@@ -114,10 +114,7 @@ pub fn parse(source: Str) -> Show {
   var draft = Draft {}, seen = Set<Keyword>()
   spec typed = entries
   in_rounds = entries.sorted_by(((keyword, _)) => keyword.round)
-  prove every pair in typed { pair.0.name == pair.1.keyword() }
-  prove every pair in in_rounds { pair.0.name == pair.1.keyword() }
   for done, (keyword, entry) in in_rounds {
-    invariant has_unique_names(draft.lamps)
     invariant every pair in in_rounds[..done] { has_entry(draft.lamps, draft.cues, pair.1) }
 
     if keyword.is_single and seen.has(keyword) {

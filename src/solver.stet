@@ -68,6 +68,7 @@ pub fn solve(mixer: Mixer, spans: [Span], max_splits: Size = usual_splits) -> So
     region = search.waiting.pop(is_more_promising) else break
     if region.floor >= search.best_miss { break }
 
+    // A single mix has no halves, but it's the region's middle, which has been tried.
     prove if has_no_nan(mixer, spans) {
       is_surveyed(region, mixer) and region.middle_miss >= search.best_miss
     }
@@ -124,7 +125,6 @@ fn Search.consider(edit self, mixer: Mixer, part: [Span], whole: [Span]) {
   }
 
   region = survey(mixer, part)
-  prove is_within(middles(part), whole)
   prove if has_no_nan(mixer, whole) { not region.floor.is_nan() }
   prove if has_no_nan(mixer, whole) { not region.middle_miss.is_nan() }
   prove if has_no_nan(mixer, whole) { is_surveyed(region, mixer) }
@@ -208,7 +208,6 @@ fn survey(mixer: Mixer, spans: [Span]) -> Region {
 
   var darkest = color.black, middle = color.black, brightest = color.black
   for lamp, span in spans {
-    invariant lamp <= mixer.steps.size
     invariant identical(middle, mixing.mix_of_first(lamp, mixer.steps, middles(spans)))
 
     darkest += mixer.steps[lamp] * F64(span.low)

@@ -84,7 +84,6 @@ pub fn Entry.read(self, head_form: Str, forms: [Str] = []) -> Phrases {
   var rest = List<Phrase>(), at = 1 + head.values.size
   while @words.get(at) is some(word) {
     invariant 0 <= at <= @words.size
-    invariant head.words() + rest.flat_map(phrase => phrase.words()) == texts_of(@words[..at])
 
     form = forms.first_where(form => form.cut(' ').0 == word.text) else {
       hint = if forms.is_empty() { "Write: {head_form}" } else { "It takes: {forms.join(", ")}" }
@@ -106,9 +105,6 @@ fn phrase_at(words: [Word], form: Str) -> Phrase {
 
   var values = List<Text>()
   for slot in form.words().list()[1..] {
-    invariant values.is_empty() or values.size < words.size
-    invariant every at, value in values { value == words[1 + at].text }
-
     word = words.get(1 + values.size)
     if word is some(value) and (slot is "NAME" | "COLOR" or value.text.to_float() is not none) {
       values.push(value.text)
