@@ -4,6 +4,7 @@
 - **What is "closest"?** We take the smallest CIELAB distance (ΔE, 1976), which counts brightness as well as hue.
 - **When do two costumes "look alike"?** We take their average colors where they stand, and warn below ΔE94 10, which allows for vivid colors being harder to tell apart. A show can change that number.
 - **How does light follow a dimmer?** We take it as proportional: half the level gives half the light, in the same color. A real tungsten lamp also reddens as it dims.
+- **May a cue's spot be outside the picture?** We allow it, so that a close `seat` doesn't spoil the other cues. The spot is solved for as usual, but the picture can't show it as rule 5 asks, and the card has no ring.
 
 ## Rules that must always hold
 1. Every level on my cue sheet is a whole number within its lamp's range.
@@ -25,6 +26,7 @@
 - Misses and warnings use the true color. A picture clips what's too bright or too pure for a screen, and such an achieved color is marked "beyond a screen".
 - Actors in the same fabric are compared like any others, and so are actors hidden or out of view. No actor is left out: one who's within about her own height of the seat is measured from that far back.
 - If three or more costumes all look alike, as in a blackout, there's one warning in place of one for each pair.
+- A show file that isn't UTF-8 counts as unreadable, and gets no line number.
 - Warnings and missed colors don't change the exit code.
 - A lamp's own picture shows it at full, whatever its range.
 - A run replaces the pictures with the same names and removes nothing, so those of deleted cues stay in the folder.
