@@ -63,7 +63,7 @@ The proofs are about runs that don't crash.
 - **Ranges and locks.** Each lamp that you type is in the show with the range, level and lock that you gave it, and each cue with its locks. Every planned level is a whole number in its lamp's range, and a lamp that's locked, for the show or for the cue, keeps its level. Planning refuses a cue only if its locks can't all hold. The sheet prints each planned level after its own lamp's name, and the card is given a tile that says the same. Splitting the file into entries and words, the usual values, the order of the cues and drawing a tile are only tested.
 - **The closest levels.** The search is given the whole range of every unlocked lamp that adds any light to the spot. Each of those mixes either misses by at least the bound that the search reports, or is in a group of mixes whose *floor*, the least that any of them could miss by, is at least that bound. If the cue's miss is ΔE 0.05 or more above the bound, the sheet says that the search was cut short. That floors are never too high, and that no miss or floor is NaN, is only tested.
 - **The achieved color.** A cue that wants a color always gets an achieved color and a miss. Both are worked out from the very levels that were planned, and both are on the sheet. The light and color formulas behind them are only tested.
-- **Pictures.** A run that succeeds draws every cue at the levels on its sheet, and every lamp alone at full. Rendering, encoding and saving a picture are only tested.
+- **Pictures.** A run that succeeds draws every cue at the levels on its sheet, and every lamp alone at full. Rendering a picture, putting it on the right card, encoding it and saving it are only tested.
 - **Warnings.** Every actor's costume is compared, at the cue's own levels. A cue has a warning that names each two that are nearer than the show's `alike`, and no others, or just one if there are three or more and they all are. Each warning is on the sheet, and is given to the card. Measuring the costumes' colors is only tested.
 - **Mistakes.** If the show is refused for a mistake, no file is written and no sheet is printed. Finding the mistakes, and their line numbers, is only tested.
 

@@ -53,6 +53,11 @@ fn save(
 }
 
 fn layers_of(entered: Show, width: Width) -> List<Layer> {
+  claim result.size == entered.lamps.size
+  claim every at, lamp in entered.lamps {
+    identical(result[at], render.layer(entered.set, entered.view, lamp.beam, width))
+  }
+
   entered.lamps.map(lamp => render.layer(entered.set, entered.view, lamp.beam, width))
 }
 

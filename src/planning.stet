@@ -14,10 +14,17 @@ pub data Setting { level: Level, is_locked: Bool }
 // There's a setting for each of the show's lamps, and an outcome if the cue wants a color.
 pub data Plan { settings: List<Setting>, outcome: Outcome? }
 
-pub fn Plan.levels(self) -> List<Level> { @settings.map(setting => setting.level) }
+pub fn Plan.levels(self) -> List<Level> {
+  claim result.size == @settings.size and every at, level in result { level == @settings[at].level }
+
+  @settings.map(setting => setting.level)
+}
 
 // Returns how far up each dimmer is, from 0 to 1.
 pub fn Plan.shares(self, full: Level) -> List<F64> {
+  claim result.size == @settings.size
+  claim every at, setting in @settings { identical(result[at], F64(setting.level) / F64(full)) }
+
   @levels().map(level => F64(level) / F64(full))
 }
 

@@ -106,7 +106,11 @@ fn pair_warning(first: Costume, second: Costume, apart: F64) -> Text {
   "{first.wearer} ({first.fabric}) and {second.wearer} ({second.fabric}) look alike: ΔE94 {apart.to_fixed(1)}."
 }
 
-fn row(label: Str, value: Str) -> Text { "  {label.pad_end(10)}{value}\n" }
+fn row(label: Str, value: Str) -> Text {
+  claim result.starts_with("  {label}") and result.ends_with("{value}\n")
+
+  "  {label.pad_end(10)}{value}\n"
+}
 
 fn levels_text(lamps: [Lamp], settings: [Setting]) -> Text {
   require settings.size == lamps.size
@@ -142,5 +146,7 @@ pub fn Page.printed(self, entered: Show) -> Text {
 }
 
 pub fn printed(entered: Show, pages: [Page]) -> Text {
+  claim result == range_list(0, pages.size).map(at => pages[at].printed(entered)).join("\n")
+
   pages.map(page => page.printed(entered)).join("\n")
 }
