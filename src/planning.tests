@@ -83,3 +83,35 @@ test "the picture shows the achieved color at the spot" {
   expect color.difference(color.of_screen(pixel), color.of_screen(outcome.achieved.on_screen()))
     < 1.0
 }
+
+fn on_bare_stage(size: Str, more: Str) -> Plan {
+  entered = show_file.parse("""
+    fabric white 80 80 80 80 80 80 80 80
+    stage size {size} floor white backdrop white
+    {more}
+    """)
+  plan(entered, entered.cues[0])
+}
+
+test "a footlight rests when the spot is on the floor that it stands on" {
+  made = on_bare_stage(
+    "8 5 6",
+    """
+      lamp foot at 0 0 0 aim 0 2 4 beam 120 level 20
+      lamp key at 0 3 -3 aim 0 1 2 beam 120
+      cue a want gray on floor
+      """,
+  )
+  expect made.levels() == [20, 68]
+}
+
+test "a bare bulb lights the spot that's straight behind it" {
+  made = on_bare_stage(
+    "8 3 6",
+    """
+      lamp bulb at 0 3 2 aim 0 4 2 beam 360 soft 0
+      cue a want gray spot 0 0 2
+      """,
+  )
+  expect made.levels() == [7] and made.outcome?.verdict() == :reached
+}
