@@ -1,3 +1,4 @@
+import random
 import ./render
 import ./show_file
 
@@ -114,4 +115,27 @@ test "a bare bulb lights the spot that's straight behind it" {
       """,
   )
   expect made.levels() == [7] and made.outcome?.verdict() == :reached
+}
+
+// People type round numbers, which put a spot right on a beam's edge or level with its lamp. In
+// whole decimeters, it can be said exactly whether any light arrives.
+test "a lamp is moved just when its light reaches the spot" (seed: u32) {
+  var rng = random.new(seed)
+  size = "{6 + rng.below(7)} {3 + rng.below(4)} {4 + rng.below(5)}"
+  (x, z) = (rng.below(21) - 10, F64(1 + rng.below(38)) / 10.0)
+  (height, aside) = (5 * rng.below(4), 5 * (rng.below(7) - 3))
+  for (aim_x, aim_y, beam, is_in_beam) in [
+    (0, -1, "90", aside.abs() < height),
+    (1, 0, "180", aside > 0),
+    (0, 1, "270", aside.abs() > height),
+    (0, 1, "360", aside != 0),
+    (0, 1, "360 soft 0", true),
+  ] {
+    made = on_bare_stage(size, """
+      lamp a at {F64(x) / 10.0} {F64(height) / 10.0} {z} beam {beam} level 20
+        aim {F64(x + aim_x) / 10.0} {F64(height + aim_y) / 10.0} {z}
+      cue a want black spot {F64(x + aside) / 10.0} 0 {z}
+      """)
+    expect made.levels() == [if height > 0 and is_in_beam { 0 } else { 20 }]
+  }
 }
