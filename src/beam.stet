@@ -16,6 +16,9 @@ const clearance = 1e-6
 // A lamp that is mounted right on a surface isn't shaded by it.
 const mounting_depth = 1e-3
 
+// A beam ends this many radians early, so that a spot right on its edge is surely outside it.
+const edge_margin = 1e-6
+
 // The angle is the beam's whole width in degrees, and `softness` is the share of that which fades.
 pub data Optics { axis: Ray, angle: F64, softness: F64, power: F64 }
 
@@ -40,12 +43,14 @@ pub fn Beam.new(optics: Optics, bulb: Spectrum, filters: [Spectrum]) -> Beam {
       and every filter in filters { result.light[band] * 100 <= unfiltered * filter[band] }
   }
 
-  half_angle = (optics.angle / 2.0).to_radians()
+  half_angle = (optics.angle / 2.0).to_radians() - edge_margin
+  inner_angle = half_angle * (1.0 - optics.softness)
+  has_edge = optics.angle < 360.0 or optics.softness > 0.0
   Beam {
     light: spectrum.pass_all(spectrum.pass(spectrum.white, bulb), filters),
     axis: optics.axis,
     power: optics.power,
-    inner_cosine: (half_angle * (1.0 - optics.softness)).cos(),
+    inner_cosine: if has_edge { inner_angle.cos() } else { -F64.infinity() },
     outer_cosine: half_angle.cos(),
   }
 }
@@ -53,8 +58,8 @@ pub fn Beam.new(optics: Optics, bulb: Spectrum, filters: [Spectrum]) -> Beam {
 // Returns 1 in the middle of the beam, and 0 outside it.
 fn Beam.strength_toward(self, direction: Point) -> F64 {
   cosine = direction.dot(@axis.direction)
-  if cosine <= @outer_cosine { return 0.0 }
   if cosine >= @inner_cosine { return 1.0 }
+  if cosine <= @outer_cosine { return 0.0 }
 
   inward = (cosine - @outer_cosine) / (@inner_cosine - @outer_cosine)
   inward * inward * (3.0 - 2.0 * inward)
@@ -62,12 +67,15 @@ fn Beam.strength_toward(self, direction: Point) -> F64 {
 
 // Returns the color of a matte patch under this beam alone, with its dimmer at full.
 pub fn Beam.color_of(self, patch: Patch, set: Stage) -> Color {
+  // A lamp that's level with the surface, or behind it, gives it nothing.
   offset = @axis.from - patch.point
-  toward_lamp = offset.normalize() else return color.black
+  if patch.normal.dot(offset) < solids.tolerance { return color.black }
+
+  distance = offset.length()
+  toward_lamp = offset / distance
   falling = patch.normal.dot(toward_lamp) * @strength_toward(-toward_lamp)
   if falling <= 0.0 { return color.black }
 
-  distance = offset.length()
   way_back = Ray { from: patch.point + patch.normal * clearance, direction: toward_lamp }
   if set.blocks(way_back, distance - mounting_depth) { return color.black }
 

@@ -4,6 +4,9 @@ import vectors { Vec3, vec3 }
 
 pub type Point = Vec3<F64>
 
+// Places that are nearer than this are the same place, and differ only by rounding.
+pub const tolerance = 1e-6
+
 // The direction's length is 1.
 pub data Ray { from: Point, direction: Point }
 
