@@ -139,3 +139,17 @@ test "a lamp is moved just when its light reaches the spot" (seed: u32) {
     expect made.levels() == [if height > 0 and is_in_beam { 0 } else { 20 }]
   }
 }
+
+test "a spot where two lit surfaces meet is lit" {
+  flats = """
+    box a at 1.65 0 2 size 0.7 2 0.1 fabric white
+    box b at 2.35 0 2 size 0.7 2 0.1 fabric white
+    """
+  (size, spot) = each(("6 4 4", "0.5 0 4"), ("6 5 4.5", "2 1 1.95"), ("6 4 4", "0 4 4"))
+  made = on_bare_stage(size, """
+    lamp key at 0 3 -3 aim 0 1 2 beam 120 power 200
+    cue a want gray spot {spot}
+    {flats}
+    """)
+  expect made.outcome?.verdict() == :reached
+}
