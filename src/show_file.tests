@@ -1,3 +1,5 @@
+import random
+
 // Tests add their own entries to this, from line 5.
 const basics = """
   lamp key at 0 4 -4 aim 0 1 2 beam 60
@@ -181,4 +183,39 @@ test "a number at its limit is accepted, and one beyond it is refused" {
   expect mistake_in("{entry} {limit}") == "none"
   refusal = mistake_in("{entry} {beyond}")
   expect refusal.starts_with("5: ") and refusal.ends_with(", not {beyond}")
+}
+
+fn typed(point: Point) -> Text {
+  "{point.x.to_fixed(2)} {point.y.to_fixed(2)} {point.z.to_fixed(2)}"
+}
+
+// The lamp is at the seat, so it lights all that's seen. Two more boxes touch the one in question.
+test "a spot at any corner or edge of a box is on a face that's open and lit" (seed: u32) {
+  var rng = random.new(seed)
+  eye = vec3(F64(rng.below(5) - 2), F64(1 + rng.below(4)), -6.0)
+  base = vec3(F64(rng.below(9) - 4) / 2.0, 0.0, 2.0)
+  size = vec3(F64(1 + rng.below(20)), F64(1 + rng.below(20)), F64(1 + rng.below(20))) / 10.0
+  offsets = [vec3(0.0, 0.0, 0.0), vec3(size.x, 0.0, 0.0), vec3(0.0, size.y, 0.0)]
+  var source = "seat at {typed(eye)} aim 0 1 2\nlamp eye at {typed(eye)} aim 0 1 2 beam 170\n"
+  for at, offset in offsets {
+    source += "box b{at} at {typed(base + offset)} size {typed(size)} fabric gray\n"
+  }
+
+  points = List.filled_by(27, at => {
+    (across, up, back) = (F64(at % 3 - 1), F64(at / 3 % 3), F64(at / 9 - 1))
+    base + vec3(across * size.x, up * size.y, back * size.z) / 2.0
+  })
+
+  for point in points { source += "cue a want red spot {typed(point)}\n" }
+  entered = with_basics(source)
+  for at, cue in entered.cues {
+    patch = cue.goal?.spot.patch else panic("no goal")
+    expect patch.distance < (points[at] - eye).length() + 0.001
+    expect entered.steps_at(patch)[1].y > 0.0
+
+    outside = patch.point + patch.normal * 0.001
+    for thing in entered.set.things {
+      expect outside.max(thing.bounds.low).min(thing.bounds.high) != outside
+    }
+  }
 }
