@@ -37,13 +37,25 @@ pub fn Seat.place_of(self, point: Point) -> Vec2<F64>? {
   if 0.0 <= place.x < 1.0 and 0.0 <= place.y < 1.0 { place } else { none }
 }
 
-// Returns none for the point that the eye is at.
-pub fn Seat.ray_toward(self, point: Point) -> Ray? { Ray.between(@eye, point) }
+// These are far more than rounding, and far less than `solids.tolerance`. Their ratios are
+// irrational, so that no round numbers can line them up with an edge.
+const nudge = vec3(1.0, F64(2).sqrt(), F64(3).sqrt()) * 3e-9
+
+// Returns rays that just miss the point on every side, or no rays if the eye is at the point.
+pub fn Seat.rays_around(self, point: Point) -> List<Ray> {
+  if (point - @eye).length() < solids.tolerance { return [] }
+
+  signs = [-1.0, 1.0]
+  signs.flat_map(x => signs.flat_map(y => signs.filter_map(z => {
+    Ray.between(@eye, point + vec3(x * nudge.x, y * nudge.y, z * nudge.z))
+  })))
+}
 
 // Returns an even grid of rays that covers the box, whether or not it's in view. An eye that's too
 // near to take it all in steps back first.
 pub fn Seat.rays_over(self, box: Box, count_across: Size) -> List<Ray> {
-  facing = Seat.new(@ray_toward(box.center()) else Ray { from: @eye, direction: @forward }, 90.0)
+  gaze = Ray.between(@eye, box.center()) else Ray { from: @eye, direction: @forward }
+  facing = Seat.new(gaze, 90.0)
   span = (box.high - box.low).length()
   is_too_near = (box.center() - @eye).length() < span
   eye = if is_too_near { box.center() - facing.forward * span } else { @eye }

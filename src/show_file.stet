@@ -418,7 +418,12 @@ fn Draft.sighting_of(self, place: Phrase) -> Sighting {
   seen
 }
 
+// Round numbers often put a point right on an edge, where a ray could slip past, or meet a face
+// that's covered. So this looks just beside it, and of the faces that meet there takes the top one.
 fn Draft.seen_toward(self, point: Point, place: Phrase) -> Sighting {
-  if @view().ray_toward(point) is some(ray) and @set.seen_along(ray) is some(seen) { return seen }
-  fail place.mistake("the seat sees nothing at that spot")
+  around = @view().rays_around(point).filter_map(ray => @set.seen_along(ray))
+  nearest = around.map(seen => seen.patch.distance).min() else F64.infinity()
+  meeting = around.filter(seen => seen.patch.distance < nearest + solids.tolerance)
+  meeting.max_by(seen => seen.patch.normal.y)
+    else fail place.mistake("the seat sees nothing at that spot")
 }

@@ -219,3 +219,13 @@ test "a spot at any corner or edge of a box is on a face that's open and lit" (s
     }
   }
 }
+
+test "a spot on an edge is on the face that's turned upward" {
+  goal = cue_with("want red spot {each(-3..=3)} 0 {each(0, 4)}\nseat at -9 3 -9 aim 0 0 0").goal
+  expect goal?.spot.label == "floor" and goal?.spot.patch.normal.y == 1.0
+}
+
+test "a spot at the seat itself is refused" {
+  expect mistake_in("cue a want red spot 0 1 1\nseat at 0 1 1 aim 0 1 4")
+    == "5: the seat sees nothing at that spot"
+}
