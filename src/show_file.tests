@@ -229,3 +229,14 @@ test "a spot at the seat itself is refused" {
   expect mistake_in("cue a want red spot 0 1 1\nseat at 0 1 1 aim 0 1 4")
     == "5: the seat sees nothing at that spot"
 }
+
+test "a revolve that's flush with its platform is seen all over, from any seat" {
+  x = F64(each(-7..=7)) / 9.0
+  entered = with_basics("""
+    box platform at 0 0 2 size 5 0.8 3.5 fabric gray
+    column revolve at 0 0.7 2 size 3 0.1 fabric gray
+    cue a want red spot {x} 0.8 {2.0 + x}
+    {each("", "seat at 0.3 5 -2 aim 0 0.5 2")}
+    """)
+  expect entered.cues[0].goal?.spot.label == "revolve"
+}
