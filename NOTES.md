@@ -17,6 +17,7 @@
 
 ## Other rules that a user would notice
 - Surfaces are matte, and only direct light counts. Nothing bounces, so a place that no lamp reaches is black, and shadows have sharp edges.
+- Where two surfaces are flush, the smaller thing shows, as a door does in its wall. If they're the same size, the one that was entered first does.
 - A lamp that adds nothing to a cue's spot stays at its resting level, as a footlight at height 0 does for a spot on the floor. The very edge of a beam is outside it. Any other unlocked lamp may be moved, however little it adds.
 - `on` an actor means the chest, and `on` scenery means its middle. If something else hides that from the seat, the cue is refused. So is `on` an actor whose own head is in the way, and a `face` that's behind the actor's own costume.
 - `spot POINT` means the first surface that the seat sees in that direction. The cue says what that is. A spot right on an edge is on whichever face is turned most upward, so the foot of the backdrop counts as floor. At a corner it may be on any of the faces that show.

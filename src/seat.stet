@@ -56,7 +56,7 @@ pub fn Seat.rays_around(self, point: Point) -> List<Ray> {
 pub fn Seat.rays_over(self, box: Box, count_across: Size) -> List<Ray> {
   gaze = Ray.between(@eye, box.center()) else Ray { from: @eye, direction: @forward }
   facing = Seat.new(gaze, 90.0)
-  span = (box.high - box.low).length()
+  span = box.diagonal()
   is_too_near = (box.center() - @eye).length() < span
   eye = if is_too_near { box.center() - facing.forward * span } else { @eye }
   offsets = List.filled_by(count_across, at => span * ((F64(at) + 0.5) / F64(count_across) - 0.5))

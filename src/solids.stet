@@ -60,6 +60,8 @@ pub fn Box.standing_on(base: Point, size: Point) -> Box {
 
 pub fn Box.center(self) -> Point { (@low + @high) / 2.0 }
 
+pub fn Box.diagonal(self) -> F64 { (@high - @low).length() }
+
 pub fn Box.joined_with(self, other: Box) -> Box {
   Box { low: @low.min(other.low), high: @high.max(other.high) }
 }

@@ -108,12 +108,21 @@ pub fn Stage.seen_along(self, ray: Ray) -> Sighting? {
   var nearest: Sighting? = none
   for at, thing in @things {
     patch = thing.seen_along(ray) else continue
-    if patch.distance < (nearest?.patch.distance else F64.infinity()) {
-      nearest = Sighting { thing: at, patch }
-    }
+    seen = Sighting { thing: at, patch }
+    if nearest is some(other) and not @is_in_front(seen, other) { continue }
+    nearest = seen
   }
 
   nearest
+}
+
+// Where two surfaces are flush, the smaller thing shows, as a door does in its wall.
+fn Stage.is_in_front(self, seen: Sighting, other: Sighting) -> Bool {
+  lead = other.patch.distance - seen.patch.distance
+  is_flush = lead.abs() < solids.tolerance and seen.patch.normal.dot(other.patch.normal) > 0.999
+  if not is_flush { return lead > 0.0 }
+
+  @things[seen.thing].bounds.diagonal() < @things[other.thing].bounds.diagonal() - solids.tolerance
 }
 
 pub fn Stage.blocks(self, ray: Ray, length: F64) -> Bool {
