@@ -101,3 +101,8 @@ test "every actor has a costume, whatever her size and wherever the seat is" (
     """)
   expect measure(entered).size == 1
 }
+
+test "two gold costumes look alike though one is in a pulpit, or behind a parapet" {
+  scenery = each("column pulpit at 2 0 2 size 0.8 0.9", "box parapet at 2 0 1.6 size 1 1 0.1")
+  expect alike_at([100, 0], "actor Di at 2 0 2 wears gold\n{scenery} fabric teal") == [(2, 3)]
+}
