@@ -78,6 +78,28 @@ test "a costume's color is its average in a close-up" {
   expect color.difference(measured, close_up(entered)) < 1.0
 }
 
+test "a costume that scenery partly covers is still its average in a close-up" {
+  (sunk, scenery) = each(
+    (0.8, ""),
+    (0.0, "column a at 1 0 2 size 0.9 0.9 fabric gold"),
+    (0.0, "box a at 1 0 2 size 3 0.5 2 fabric gold"),
+    (0.0, "box a at 1 0 1.5 size 3 1 0.1 fabric gold"),
+    (0.0, "box a at 0 0 1.5 size 2 3 0.1 fabric gold"),
+    (0.0, "ball a at 1 0 1.3 size 1 fabric gold"),
+    (0.0, "cone a at 1.2 0 1 size 1 1.5 fabric gold"),
+  )
+  entered = show_file.parse("""
+    fabric gold 5 10 30 60 75 80 80 80
+    stage size 8 4 4 floor gold backdrop gold
+    seat at 0 5 -10 aim 1 0.8 2 angle 15
+    actor Ann at 1 {-sunk} 2 wears gold cut {each("gown", "suit")}
+    lamp key at {each("0 2 -4", "4 3 -2")} aim 1 1 2 beam 90
+    {scenery}
+    """)
+  measured = looks(measure(entered), [100], 10.0).colors[0]
+  expect color.difference(measured, close_up(entered)) < color.just_noticeable
+}
+
 test "an actor whom the seat is inside, or just above, is measured from outside" {
   seat = "seat at -1 {each(0.85, 1.2, 1.6, 1.71)} 2 aim 0 1 4"
   entered = show_file.parse("{cast}\n{seat}\nlamp above at 0 9 1 aim 0 0 2 beam 90")
