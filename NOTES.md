@@ -26,6 +26,7 @@
 - A miss over 2.3 is "out of reach" if the search made sure that no levels reach the color, and otherwise "not reached". A doubt of less than ΔE 0.05 gets no note.
 - Misses and warnings use the true color. A picture clips what's too bright or too pure for a screen, and such an achieved color is marked "beyond a screen".
 - Actors in the same fabric are compared like any others, and so are actors hidden or out of view. No actor is left out: one who's within about her own height of the seat is measured from that far back.
+- The part of a costume that scenery hides from the seat isn't counted in its color, unless that's all of it. The part behind another actor is counted.
 - If three or more costumes all look alike, as in a blackout, there's one warning in place of one for each pair.
 - A show file that isn't UTF-8 counts as unreadable, and gets no line number.
 - Warnings and missed colors don't change the exit code.

@@ -3,7 +3,7 @@ import ./color { Color }
 import ./dimmer { Level }
 import ./mixing
 import ./show { Show }
-import ./stage { Thing }
+import ./stage { Patch, Stage, Thing }
 
 // `steps` has the color that one level of each lamp adds to the costume, on average.
 pub data Costume { wearer: Text, fabric: Text, steps: List<Color> }
@@ -28,20 +28,30 @@ pub fn measure(entered: Show) -> List<Costume> {
   })
 }
 
-// Whatever stands in front of the actor still casts its shadow, but doesn't hide the costume, since
-// other seats can see around it.
 fn average_steps(entered: Show, actor: Thing) -> List<Color> {
-  var totals = List.filled(entered.lamps.size, color.black), count = 0
+  patches = patches_of(entered, actor)
+  if patches.is_empty() { panic("some of a costume shows from every side") }
+
+  var totals = List.filled(entered.lamps.size, color.black)
+  for patch in patches {
+    for lamp, step in entered.steps_at(patch) { totals[lamp] += step }
+  }
+
+  totals.map(total => total / F64(patches.size))
+}
+
+// Returns the part of the costume that scenery leaves in sight, or all of it if that's none. Other
+// actors cast shadows on it but don't hide it, since other seats can see around them.
+fn patches_of(entered: Show, actor: Thing) -> List<Patch> {
+  scenery = Stage { things: entered.set.things.filter(thing => thing.role is :scenery) }
+  var in_sight = List<Patch>(), covered = List<Patch>()
   for ray in entered.view.rays_over(actor.bounds, samples_across) {
     patch = actor.seen_along(ray) else continue
     if not patch.is_costume { continue }
-
-    for lamp, step in entered.steps_at(patch) { totals[lamp] += step }
-    count += 1
+    if scenery.blocks(ray, patch.distance) { covered.push(patch) } else { in_sight.push(patch) }
   }
 
-  if count == 0 { panic("some of a costume shows from every side") }
-  totals.map(total => total / F64(count))
+  if in_sight.is_empty() { covered } else { in_sight }
 }
 
 // Two positions in the list of costumes.
