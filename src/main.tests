@@ -53,6 +53,16 @@ test "a stray word on any line is refused with that line's number" with scenario
   })
 }
 
+test "an accent that wasn't saved as UTF-8 is reported with its line" with scenarios {
+  with_tool(() => {
+    write_file("bad.show", concat([dream, "cue Caf", [0xe9]]))
+    expect run_command("bad.show out -w 16") == CommandResult {
+      exit_code: 1,
+      stderr: "lamps: bad.show:49: this line isn't UTF-8. Save the file as UTF-8 text\n",
+    }
+  })
+}
+
 test "a wrong command exits with 2, and lost output with 3" with scenarios {
   with_tool(() => {
     expect run_command("x out")

@@ -84,6 +84,10 @@ test "mistakes are refused with their line" {
   expect parse(basics.replace("lamp", "#")) fails Mistake { message: "the show needs a lamp", .. }
 }
 
+test "a wrong number in a spectrum that's continued is reported on its own line" {
+  expect mistake_in("filter a 1 2 3 4\n  5 6 7 {each("800", "8O")}").starts_with("6: ")
+}
+
 fn cue_with(more: Str) -> Cue {
   with_basics("cue a {more}\nactor Ann at 1 0 1 wears gray").cues[0]
 }
