@@ -53,6 +53,48 @@ test "a stray word on any line is refused with that line's number" with scenario
   })
 }
 
+// This has every kind of entry and phrase. A word that begins with = makes up a name.
+const every_phrase = """
+  full 255
+  alike 8
+  bulb =b 1 2 3 4 5 6 7 8
+  filter =f 1 2 3 4 5 6 7 8
+  fabric =c 1 2 3 4 5 6 7 8
+  stage size 8 4 4 floor c backdrop c
+  seat at 0 2 -9 aim 0 1 2 angle 40
+  box =p at 3 0 3 size 1 1 1 fabric c
+  ball =q at 3 1 3 size 1 fabric c
+  column =r at -3 0 3 size 1 1 fabric c
+  cone =s at -3 1 3 size 1 1 fabric c
+  actor =A at 0 0 1 wears c cut gown height 1.5 skin c
+  lamp =k at 0 3 -3 aim 0 1 2 beam 50 soft 20 power 90 bulb b filter f range 5 90 level 9
+  lamp =m at 0 3 -3 aim 0 1 2 beam 50 lock 9
+  cue =x want red on A lock k 7
+  cue =y want red face A
+  cue =z want red spot 0 3 4
+  """
+
+test "any word that's wrong or damaged is refused on its own line" with scenarios {
+  words = every_phrase.replace(" ", "\n ").lines().map(word => copy word)
+  lines = words.map(word => word.replace("=", "").into_bytes())
+  with_tool(() => {
+    write_file("good.show", lines.join("\n"))
+    expect run_command("good.show out -w 16").exit_code == 0
+
+    for wrong in [concat(["oops"]), concat(["-9999"]), concat(["a", [0xe9]])] {
+      for at, word in words {
+        if word.contains("=") { continue }
+
+        var damaged = copy lines
+        damaged[at] = concat([if word.starts_with(" ") { " " } else { "" }, wrong])
+        write_file("bad.show", damaged.join("\n"))
+        ran = run_command("bad.show out -w 16")
+        expect ran.exit_code == 1 and ran.stderr.starts_with("lamps: bad.show:{at + 1}: ")
+      }
+    }
+  })
+}
+
 test "an accent that wasn't saved as UTF-8 is reported with its line" with scenarios {
   with_tool(() => {
     write_file("bad.show", concat([dream, "cue Caf", [0xe9]]))
