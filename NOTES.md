@@ -28,7 +28,7 @@
 - Actors in the same fabric are compared like any others, and so are actors hidden or out of view. No actor is left out: one who's within about her own height of the seat is measured from that far back.
 - The part of a costume that scenery hides from the seat isn't counted in its color, unless that's all of it. The part behind another actor is counted.
 - If three or more costumes all look alike, as in a blackout, there's one warning in place of one for each pair.
-- A show file that isn't UTF-8 counts as unreadable, and gets no line number.
+- A show file that isn't UTF-8 is refused as a mistake, at the first line that isn't.
 - Warnings and missed colors don't change the exit code.
 - A lamp's own picture shows it at full, whatever its range.
 - A run replaces the pictures with the same names and removes nothing, so those of deleted cues stay in the folder.

@@ -129,8 +129,8 @@ fn run(options: Options) {
     }
   }
 
-  source = io.read_text(options.show.path()) catch e { fail Failure.unreadable(e) }
-  entered = show_file.parse(source)
+  file = io.read(options.show.path()) catch e { fail Failure.unreadable(e) }
+  entered = show_file.parse(syntax.text_of(file))
 
   // Every cue is planned before anything is written, since planning can still find a mistake.
   pages = pages_of(entered)

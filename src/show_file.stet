@@ -182,11 +182,13 @@ fn Draft.add_spectrum(edit self, kind: Keyword, entry: Entry) {
   @spectra[(kind, copy head.name())] = percents
 }
 
-fn taken(head: Phrase) -> Mistake { head.mistake("the name '{head.name()}' is already taken") }
+fn taken(head: Phrase) -> Mistake {
+  head.mistake_at(0, "the name '{head.name()}' is already taken")
+}
 
 fn Draft.spectrum_named(self, kind: Keyword, phrase: Phrase) -> Spectrum {
   @spectra.get((kind, copy phrase.name()))
-    else fail phrase.mistake("there's no {kind.name} named '{phrase.name()}'")
+    else fail phrase.mistake_at(0, "there's no {kind.name} named '{phrase.name()}'")
 }
 
 fn point_of(phrase: Phrase) -> Point {
@@ -282,7 +284,7 @@ fn Draft.add_actor(edit self, entry: Entry) {
 
   if phrases.optional("skin") is some(skin) { figure.skin = @spectrum_named(:fabric, skin) }
   if phrases.optional("cut") is some(cut) {
-    figure.cut = Cut.from_name(cut.name()) else fail cut.mistake("a cut is gown or suit")
+    figure.cut = Cut.from_name(cut.name()) else fail cut.mistake_at(0, "a cut is gown or suit")
   }
 
   @add_thing(phrases.head, stage.actor(phrases.head.name(), figure))
@@ -374,7 +376,7 @@ fn Draft.locks_of(self, phrases: Phrases) -> List<Lock> {
 
   phrases.each_of("lock").map(lock => {
     lamp = @lamps.find_where(lamp => lamp.name == lock.name())
-      else fail lock.mistake("there's no lamp named '{lock.name()}'")
+      else fail lock.mistake_at(0, "there's no lamp named '{lock.name()}'")
     Lock { lamp, level: Level(lock.whole(1, 0, @full)), line: lock.line }
   })
 }
@@ -385,8 +387,10 @@ fn Draft.goal_of(self, phrases: Phrases) -> Goal? {
 
   want = phrases.required("want")
   wanted = colors.parse(want.name())
-    else fail want.mistake("write a color as #ffd700, or by a name such as gold")
-  if wanted.alpha() != 255 { fail want.mistake("a wanted color can't be transparent") }
+    else fail want.mistake_at(0, "write a color as #ffd700, or by a name such as gold")
+  if wanted.alpha() != 255 {
+    fail want.mistake_at(0, "a wanted color can't be transparent")
+  }
 
   [place] = places else fail want.mistake("'want' needs just one of 'on', 'face' and 'spot'")
   seen = @sighting_of(place)
@@ -398,11 +402,11 @@ fn Draft.sighting_of(self, place: Phrase) -> Sighting {
   if place.key == "spot" { return @seen_toward(point_of(place), place) }
 
   at = @set.things.find_where(thing => thing.name == place.name())
-    else fail place.mistake("there's no actor or scenery named '{place.name()}'")
+    else fail place.mistake_at(0, "there's no actor or scenery named '{place.name()}'")
   thing = @set.things[at]
   point = match thing.role {
     :actor(actor) if place.key == "face" => actor.face
-    :scenery if place.key == "face" => fail place.mistake("'{thing.name}' isn't an actor")
+    :scenery if place.key == "face" => fail place.mistake_at(0, "'{thing.name}' isn't an actor")
     else => thing.middle
   }
 

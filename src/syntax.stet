@@ -10,6 +10,14 @@ spec fn texts_of(words: [Word]) -> [Text] { words.map(word => word.text) }
 
 pub type Entry { words: List<Word> } where words.size > 0
 
+pub fn text_of(file: [u8]) -> Str {
+  file.utf8() else {
+    index = file.split('\n').list().find_where(line => line.utf8() is none)
+      else panic("no character spans two lines")
+    fail Mistake { line: index + 1, message: "this line isn't UTF-8. Save the file as UTF-8 text" }
+  }
+}
+
 pub fn entries(source: Str) -> List<Entry> {
   var found = List<Entry>()
   for index, text in source.trim_prefix("\u{feff}").lines() {
@@ -59,14 +67,16 @@ pub fn Entry.keyword(self) -> Str { @words[0].text }
 pub fn Entry.mistake(self, message: Str) -> Mistake { Mistake { line: @words[0].line, message } }
 
 // A key, and the values that follow it.
-pub type Phrase { pub readonly key: Text, pub readonly line: Int, values: List<Text> }
+pub type Phrase { pub readonly key: Text, pub readonly line: Int, values: List<Word> }
 
-spec fn Phrase.words(self) -> [Text] { [@key] + @values }
+spec fn Phrase.words(self) -> [Text] { [@key] + texts_of(@values) }
 
-pub spec fn Phrase.is_naming(self, name: Str) -> Bool { @values.size > 0 and @values[0] == name }
+pub spec fn Phrase.is_naming(self, name: Str) -> Bool {
+  @values.size > 0 and @values[0].text == name
+}
 
 pub spec fn Phrase.has_number(self, at: Size, number: Int) -> Bool {
-  at < @values.size and parsed_int(@values[at]) == number
+  at < @values.size and parsed_int(@values[at].text) == number
 }
 
 // An entry's first phrase, and the rest, which may come in any order.
@@ -80,17 +90,17 @@ pub fn Entry.read(self, head_form: Str, forms: [Str] = []) -> Phrases {
     result.head.words() + result.rest.flat_map(phrase => phrase.words()) == texts_of(@words)
   }
 
-  head = phrase_at(@words, head_form)
+  head = phrase_at(@words, head_form, forms)
   var rest = List<Phrase>(), at = 1 + head.values.size
   while @words.get(at) is some(word) {
     invariant 0 <= at <= @words.size
 
-    form = forms.first_where(form => form.cut(' ').0 == word.text) else {
+    form = forms.first_where(form => key_of(form) == word.text) else {
       hint = if forms.is_empty() { "Write: {head_form}" } else { "It takes: {forms.join(", ")}" }
       fail Mistake { line: word.line, message: "{head.key} has no place for '{word.text}'. {hint}" }
     }
 
-    phrase = phrase_at(@words[at..], form)
+    phrase = phrase_at(@words[at..], form, forms)
     at += 1 + phrase.values.size
     rest.push(phrase)
   }
@@ -98,18 +108,23 @@ pub fn Entry.read(self, head_form: Str, forms: [Str] = []) -> Phrases {
   Phrases { head, rest }
 }
 
-fn phrase_at(words: [Word], form: Str) -> Phrase {
+fn key_of(form: Str) -> Str { form.cut(' ').0 }
+
+fn phrase_at(words: [Word], form: Str, forms: [Str]) -> Phrase {
   claim if succeeds {
     result.values.size < words.size and result.words() == texts_of(words[..1 + result.values.size])
   }
 
-  var values = List<Text>()
+  var values = List<Word>()
   for slot in form.words().list()[1..] {
     word = words.get(1 + values.size)
     if word is some(value) and (slot is "NAME" | "COLOR" or value.text.to_float() is not none) {
-      values.push(value.text)
+      values.push(value)
     } else {
-      fail Mistake { line: words[0].line, message: "{slot} is missing or wrong. Write: {form}" }
+      // If the next phrase has begun, the value is missing from after the word before.
+      is_wrong = word is some(next) and not forms.any(other => key_of(other) == next.text)
+      line = words[if is_wrong { values.size + 1 } else { values.size }].line
+      fail Mistake { line, message: "{slot} is missing or wrong. Write: {form}" }
     }
   }
 
@@ -140,16 +155,21 @@ pub fn Phrases.number_or(self, key: Str, usual: F64, low: F64, high: F64) -> F64
 
 pub fn Phrase.mistake(self, message: Str) -> Mistake { Mistake { line: @line, message } }
 
-pub fn Phrase.name(self) -> Str { @values[0] }
+// A phrase may run over several lines, so a mistake in one value has that value's line.
+pub fn Phrase.mistake_at(self, at: Size, message: Str) -> Mistake {
+  Mistake { line: @values[at].line, message }
+}
+
+pub fn Phrase.name(self) -> Str { @values[0].text }
 
 pub fn Phrase.number(self, at: Size, low: F64, high: F64) -> F64 {
-  if @values[at].to_float() is some(number) and low <= number <= high { return number }
-  fail @mistake("{@key} needs a number from {low} to {high}, not {@values[at]}")
+  if @values[at].text.to_float() is some(number) and low <= number <= high { return number }
+  fail @mistake_at(at, "{@key} needs a number from {low} to {high}, not {@values[at].text}")
 }
 
 pub fn Phrase.whole(self, at: Size, low: Int, high: Int) -> Int {
   claim if succeeds { low <= result <= high and @has_number(at, result) }
 
-  if @values[at].to_int() is some(number) and low <= number <= high { return number }
-  fail @mistake("{@key} needs a whole number from {low} to {high}, not {@values[at]}")
+  if @values[at].text.to_int() is some(number) and low <= number <= high { return number }
+  fail @mistake_at(at, "{@key} needs a whole number from {low} to {high}, not {@values[at].text}")
 }

@@ -42,6 +42,11 @@ test "a wrong phrase is refused on its own line" {
   expect mistake_of(() => lamp("lamp a at 1 2\n at 1 2").required("at")) == "2: 'at' is given twice"
 }
 
+test "a value that's left out is reported where it should have come" {
+  expect mistake_of(() => lamp("lamp a at\n 1\n {each("", "filter red")}"))
+    == "2: Y is missing or wrong. Write: at X Y"
+}
+
 test "numbers are checked against their range" {
   at = lamp("lamp a at 1.5 12").required("at")
   expect mistake_of(() => at.number(1, 0.0, 10.0)) == "1: at needs a number from 0 to 10, not 12"
