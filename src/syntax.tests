@@ -19,6 +19,15 @@ test "quotes hold spaces and a #, and so does a wanted color" {
   expect texts(`cue "Ann's #1 song" want #fc0 # gold`) == [["cue", "Ann's #1 song", "want", "#fc0"]]
 }
 
+test "a comment may follow a name that's 'want'" {
+  expect texts("cue want # the last scene") == [["cue", "want"]]
+}
+
+test "a comment can't swallow what an editor shows as the next line" {
+  expect mistake_of(() => texts("cue a # dim\r  lock key 5"))
+    == "1: there's a stray line break in this comment"
+}
+
 test "broken words are refused" {
   expect mistake_of(() => texts("a\nb \"c")) == "2: a quote isn't closed"
   expect mistake_of(() => texts(`a ""`)) == "1: a name can't be blank"
