@@ -28,6 +28,22 @@ test "a comment can't swallow what an editor shows as the next line" {
     == "1: there's a stray line break in this comment"
 }
 
+test "a comment changes nothing, unless it holds a line break, and then it's refused" {
+  line = each("", "cue a", "cue want", `cue "want"`, "  want", "  want #fc0", `  on "#"`)
+  for code in 0..0x2100 {
+    char = Char.of(u32(code)) else panic("not a character")
+    if char == '\n' { continue }
+
+    // These are Unicode's other mandatory breaks.
+    commented = "a\n{line} # {char} b\n  c"
+    if code is 0x0b..=0x0d | 0x85 | 0x2028 | 0x2029 {
+      expect texts(commented) fails Mistake { line: 2, .. }
+    } else {
+      expect texts(commented) == texts("a\n{line}\n  c")
+    }
+  }
+}
+
 test "broken words are refused" {
   expect mistake_of(() => texts("a\nb \"c")) == "2: a quote isn't closed"
   expect mistake_of(() => texts(`a ""`)) == "1: a name can't be blank"
