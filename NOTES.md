@@ -29,6 +29,8 @@
 - The part of a costume that scenery hides from the seat isn't counted in its color, unless that's all of it. The part behind another actor is counted.
 - If three or more costumes all look alike, as in a blackout, there's one warning in place of one for each pair.
 - A show file that isn't UTF-8 is refused as a mistake, at the first line that isn't.
+- Lines end with LF or CR LF. Any other kind of line break is refused, even in a comment.
+- After something that's named `want`, a comment needs a space after its `#`, or it's refused.
 - Warnings and missed colors don't change the exit code.
 - A lamp's own picture shows it at full, whatever its range.
 - A run replaces the pictures with the same names and removes nothing, so those of deleted cues stay in the folder.

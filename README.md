@@ -35,7 +35,7 @@ That writes `lamp-01.svg`, `cue-01.svg` and so on to the folder, to open in a br
       want #e0b098  face Ann
       lock cool 60
 
-An entry starts at the left margin, and indented lines continue it. Entries may come in any order, and cues are numbered as they come. `#` starts a comment. Put quotes around a name that has spaces.
+An entry starts at the left margin, and indented lines continue it. Entries may come in any order, and cues are numbered as they come. A `#` at the start of a word begins a comment, except in `want #e0b098`. Put quotes around a name that has spaces.
 
 A point is X Y Z in meters, from the middle of the stage's front edge: X to the audience's right, Y up, and Z toward the backdrop. A spectrum is eight whole percentages, for bands 40 nm wide. A show needs a stage and a lamp. What's in brackets may be left out.
 

@@ -38,14 +38,27 @@ pub fn entries(source: Str) -> List<Entry> {
 
 const blank = ascii_set(" \t")
 
+// An editor may start a new line at any of these, so what follows wouldn't look like a comment.
+fn is_line_break(char: Char) -> Bool {
+  char is '\r' | '\u{b}' | '\u{c}' | '\u{85}' | '\u{2028}' | '\u{2029}'
+}
+
 fn words_of(text: Str, line: Int) -> List<Word> {
   var scanner = scan.new(text), words = List<Word>()
   loop {
     scanner.skip_while(blank)
+    if scanner.is_at_end() { return words }
 
     // A # starts a comment, except in `want #ffcc00`.
-    is_comment = scanner.peek() == '#' and words.last()?.text != "want"
-    if is_comment or scanner.is_at_end() { return words }
+    rest = text[scanner.offset()..]
+    is_color = words.last()?.text == "want" and rest.words().first() != "#"
+    if rest.starts_with("#") and not is_color {
+      if rest.char_list().any(is_line_break) {
+        fail Mistake { line, message: "there's a stray line break in this comment" }
+      }
+
+      return words
+    }
 
     is_quoted = scanner.eat("\"")
     word = if is_quoted { scanner.eat_until('"') } else { scanner.eat_until_one_of(blank) }
