@@ -297,6 +297,15 @@ test "when closer levels exist, the sheet and the card say that the search was c
   })
 }
 
+const out_of_view = "The spot is outside the picture."
+
+test "a cue says so if the usual seat doesn't take in its spot" with scenarios {
+  with_tool(() => {
+    write_file("edge.show", "{dream}cue Apron want gray spot 3.9 0 0.1")
+    expect run_command("edge.show out -w 16").stdout.count(out_of_view) == 1
+  })
+}
+
 // A suit is nearly a bundle of columns, and a column that's lit from the seat is on average π/4 as
 // bright as a flat cloth. That gives these costumes an L of 34, 47, 69 and 83.
 const grays = """
