@@ -306,6 +306,28 @@ test "a cue says so if the usual seat doesn't take in its spot" with scenarios {
   })
 }
 
+test "a spot is either ringed, or the sheet and the card both say that it's out of view"
+    with scenarios {
+  // 3 m away, this seat sees 6 m across and 3.375 m from top to bottom.
+  (x, y) = (each(-3.1, -2.9, 0.0, 2.9, 3.1), each(-1.7, -1.6, 0.0, 1.6, 1.7))
+  is_in_view = x.abs() < 3.0 and y.abs() < 1.6875
+  with_tool(() => {
+    write_file(
+      "near.show",
+      """
+        fabric ash 20 20 20 20 20 20 20 20
+        stage size 8 4 4 floor ash backdrop ash
+        seat at 0 2 1 aim 0 2 4 angle 90
+        lamp key at 0 2 -2 aim 0 2 4 beam 120
+        cue a want gray spot {x} {2.0 + y} 4
+        """,
+    )
+    expect run_command("near.show out -w 16").stdout.contains(out_of_view) != is_in_view
+    drawn = read_file("out/cue-01.svg") else panic("no card")
+    expect drawn.contains("<circle") == is_in_view and drawn.contains(out_of_view) != is_in_view
+  })
+}
+
 // A suit is nearly a bundle of columns, and a column that's lit from the seat is on average π/4 as
 // bright as a flat cloth. That gives these costumes an L of 34, 47, 69 and 83.
 const grays = """
