@@ -97,6 +97,7 @@ fn Card.add_outcome(edit self, entered: Show, outcome: Outcome) {
     if outcome.verdict() is :reached { ink } else { amber },
   )
   if sheet.doubt_text(outcome) is some(doubt) { @add_line(doubt, amber) }
+  if sheet.view_text(entered, outcome) is some(note) { @add_line(note, amber) }
 }
 
 fn Card.add_tiles(edit self, heading: Str, tiles: [Tile]) {

@@ -88,6 +88,11 @@ pub fn doubt_text(outcome: Outcome) -> Text? {
   "The search was cut short. Other levels may come closer{bound}."
 }
 
+pub fn view_text(entered: Show, outcome: Outcome) -> Text? {
+  if entered.view.place_of(outcome.goal.spot.patch.point) is not none { return none }
+  "The spot is outside the picture. Another 'seat' could show it."
+}
+
 fn warnings(worn: [Costume], looks: Looks) -> List<Text> {
   // In a blackout, a line for each pair would bury the rest of the sheet.
   if worn.size > 2 and looks.alike.size == worn.size * (worn.size - 1) / 2 {
@@ -139,6 +144,7 @@ pub fn Page.printed(self, entered: Show) -> Text {
     text += row("Achieved", achieved_text(outcome))
     text += row("Miss", miss_text(outcome))
     if doubt_text(outcome) is some(doubt) { text += row("Note", doubt) }
+    if view_text(entered, outcome) is some(note) { text += row("Note", note) }
   }
 
   for warning in @warnings { text += row("Warning", warning) }
