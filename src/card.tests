@@ -60,3 +60,43 @@ test "each patch has its own color, and a fader is filled as far as its level" {
   expect patch_of(card, "key", "fill") == "#ffffff" and patch_of(card, "key", "height") == "21.0"
   expect patch_of(card, "side", "fill") == "#767676" and patch_of(card, "side", "height") == "10.5"
 }
+
+// The width of each character from the space to the tilde, in percent of the font's size.
+const arial_bold = [
+  28, 33, 47, 56, 56, 89, 72, 24, 33, 33, 39, 58, 28, 33, 28, 28, 56, 56, 56, 56, 56, 56, 56, 56,
+  56, 56, 33, 33, 58, 58, 58, 61, 98, 72, 72, 72, 72, 67, 61, 78, 72, 28, 56, 72, 61, 83, 72, 78,
+  67, 78, 72, 67, 61, 72, 67, 94, 67, 67, 61, 33, 28, 33, 58, 56, 33, 56, 61, 56, 61, 56, 33, 61,
+  61, 28, 28, 56, 28, 89, 61, 61, 61, 61, 39, 56, 33, 61, 56, 78, 56, 56, 50, 39, 28, 39, 58,
+]
+
+fn number_in(tag: Str, attribute: Str) -> F64 {
+  value = tag.cut_text(" {attribute}=").1 else panic("no such attribute")
+  value[1..].cut(Ascii(value[0])).0.to_float() else panic("not a number")
+}
+
+// Returns the texts that run past the edge of their tile, or of the card.
+fn cut_off(card: Str) -> List<Text> {
+  var edges = List<F64>(), found = List<Text>()
+  for element in card.split('<') {
+    (tag, some(escaped)) = element.cut('>') else continue
+    if tag.starts_with("svg ") { edges.push(number_in(tag, "width")) }
+    if tag == "/svg" { _ = edges.pop() }
+    if not tag.starts_with("text ") { continue }
+
+    text = escaped.replace("&#39;", "'")
+    ems = F64(text.char_list().sum(char => arial_bold.get(Int(char) - 32) else 100)) / 100.0
+    end = number_in(tag, "x") + ems * number_in(tag, "font-size")
+    if end > edges[edges.size - 1] { found.push(text) }
+  }
+
+  found
+}
+
+test "two lamps with long names can be told apart" {
+  expect cut_off(card_for("""
+    Dusk
+    lamp "Front of house, stage left, amber" at 0 3 -3 aim 0 1 2 beam 60
+    lamp "Front of house, stage left, blue" at 0 3 -3 aim 0 1 2 beam 60
+    """))
+    == []
+}
