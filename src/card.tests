@@ -100,3 +100,16 @@ test "two lamps with long names can be told apart" {
     """))
     == []
 }
+
+test "every word on a card fits, however long the names are" (length: u8) {
+  name = each("WM@m", "Queen Titania, ", "0123456789", "GOLD", "fir tilt", "舞台")
+    .repeat(1 + length / 16)
+  card = card_for("""
+    "{name}" want gold on "{name}"
+    fabric "{name}" 100 100 100 100 100 100 100 100
+    actor "{name}" at 0 0 3 wears "{name}"
+    actor Cy at 20 0 3 wears white
+    lamp "{name}" at 0 3 -3 aim 0 1 2 beam 60
+    """)
+  expect card.contains("{name} ({name}) look alike") and cut_off(card) == []
+}
