@@ -32,6 +32,7 @@
 - Lines end with LF or CR LF. Any other kind of line break is refused, even in a comment.
 - After something that's named `want`, a comment needs a space after its `#`, or it's refused.
 - Warnings and missed colors don't change the exit code.
+- A card makes room for long names with fewer tiles across, and then with smaller letters.
 - A lamp's own picture shows it at full, whatever its range.
 - A run replaces the pictures with the same names and removes nothing, so those of deleted cues stay in the folder.
 - Coordinates are within 1,000 m, sizes are from 1 mm to 1,000 m, and `full` is at most 65,535.

@@ -14,9 +14,11 @@ import ./show { Lamp, Show }
 const width = 960
 const picture_height = 540
 const margin = 24
-const tiles_across = 4
-const tile_width = (width - 2 * margin) / tiles_across
+const line_width = width - 2 * margin
 const tile_height = 52
+const tile_indent = 52
+const text_size = 15.0
+const small_size = 13.0
 
 const ink = colors.rgb(0xee, 0xea, 0xe2)
 const amber = colors.rgb(0xff, 0xc4, 0x5c)
@@ -64,13 +66,31 @@ fn fader(lamp: Lamp, level: Level, full: Level, detail: Str) -> Tile {
   Tile { fill, heading: lamp.name, detail, share: F64(level) / F64(full) }
 }
 
+// Returns the text's width as a multiple of its font's size. The reader's browser picks the font,
+// so this guesses on the wide side.
+fn ems_of(text: Str) -> F64 {
+  text.char_list().sum(char => match char {
+    ' ' | ',' | '.' | ':' | '(' | ')' | 'f' | 'i' | 'j' | 'l' | 'r' | 't' => 0.42
+    'm' | 'w' | 'M' | 'W' => 1.05
+    'a'..='z' | '0'..='9' => 0.68
+    'A'..='Z' => 0.8
+    else => 1.05
+  })
+}
+
+// Returns the usual font size, or a smaller one if the text needs that to fit.
+fn size_to_fit(text: Str, usual: F64, room: Int) -> Text {
+  min(usual, F64(room) / ems_of(text)).to_fixed(2)
+}
+
 fn Card.new(picture: Picture, title: Str) -> Card {
   address = Url.picture("data:image/png;base64,{codec.base64(png.encode(picture))}")
     else panic("a PNG is a picture")
+  size = size_to_fit(title, 24.0, line_width)
   top: Html = """
     <title>{title}</title>
     <image width="{width}" height="{picture_height}" preserveAspectRatio="none" href="{address}"/>
-    <text x="{margin}" y="{picture_height + 40}" font-size="24" font-weight="bold">{title}</text>
+    <text x="{margin}" y="{picture_height + 40}" font-size="{size}" font-weight="bold">{title}</text>
     """
   Card { parts: [top], bottom: picture_height + 48 }
 }
@@ -103,33 +123,48 @@ fn Card.add_outcome(edit self, entered: Show, outcome: Outcome) {
 fn Card.add_tiles(edit self, heading: Str, tiles: [Tile]) {
   if tiles.is_empty() { return }
 
+  size = size_to_fit(heading, small_size, line_width)
   @parts.push(
-    "<text x='{margin}' y='{@bottom + 24}' font-size='13' opacity='0.65'>{heading}</text>"
+    "<text x='{margin}' y='{@bottom + 24}' font-size='{size}' opacity='0.65'>{heading}</text>"
   )
   @bottom += 34
-  for row in tiles.chunks(tiles_across) {
+
+  across = [4, 3, 2].first_where(count => tiles.all(tile => tile.fits(line_width / count))) else 1
+  tile_width = line_width / across
+  for row in tiles.chunks(across) {
     for column, tile in row {
-      @parts.push(tile.drawn_at(margin + column * tile_width, @bottom))
+      @parts.push(tile.drawn_at(margin + column * tile_width, @bottom, tile_width))
     }
 
     @bottom += tile_height
   }
 }
 
-fn Tile.drawn_at(self, x: Int, y: Int) -> Html {
+fn room_in(tile_width: Int) -> Int { tile_width - tile_indent - 4 }
+
+fn Tile.fits(self, tile_width: Int) -> Bool {
+  max(text_size * ems_of(@heading), small_size * ems_of(@detail)) <= F64(room_in(tile_width))
+}
+
+fn Tile.drawn_at(self, x: Int, y: Int, tile_width: Int) -> Html {
   filled = 42.0 * @share
+  heading_size = size_to_fit(@heading, text_size, room_in(tile_width))
+  detail_size = size_to_fit(@detail, small_size, room_in(tile_width))
   """
     <svg x="{x}" y="{y}" width="{tile_width - 4}" height="{tile_height}">
     <rect x="1" y="{(43.0 - filled).to_fixed(1)}" width="42" height="{filled.to_fixed(1)}" fill="{@fill}"/>
     <rect x="1" y="1" width="42" height="42" fill="none" stroke="#777"/>
-    <text x="52" y="19" font-size="15" font-weight="bold">{@heading}</text>
-    <text x="52" y="38" font-size="13">{@detail}</text>
+    <text x="{tile_indent}" y="19" font-size="{heading_size}" font-weight="bold">{@heading}</text>
+    <text x="{tile_indent}" y="38" font-size="{detail_size}">{@detail}</text>
     </svg>
     """
 }
 
 fn Card.add_line(edit self, text: Str, fill: colors.Color) {
-  @parts.push("<text x='{margin}' y='{@bottom + 16}' font-size='15' fill='{fill}'>{text}</text>")
+  size = size_to_fit(text, text_size, line_width)
+  @parts.push(
+    "<text x='{margin}' y='{@bottom + 16}' font-size='{size}' fill='{fill}'>{text}</text>"
+  )
   @bottom += 24
 }
 
