@@ -244,3 +244,16 @@ test "a revolve that's flush with its platform is seen all over, from any seat" 
     """)
   expect entered.cues[0].goal?.spot.label == "revolve"
 }
+
+test "a spot at a cone's tip is lit, and is on the cone only if that's blunt" (seed: u32) {
+  var rng = random.new(seed)
+  (width, label) = each((0.5, "backdrop"), (3.0, "tree"))
+  (eye, x) = ("{rng.below(3) - 1} {F64(5 + rng.below(20)) / 10.0} -12", rng.below(5) - 2)
+  entered = with_basics("""
+    seat at {eye} aim 0 1 2
+    cone tree at {x} 0 2 size {width} 1 fabric gray
+    cue a want red spot {x} 1 2
+    """)
+  spot = entered.cues[0].goal?.spot else panic("no goal")
+  expect entered.steps_at(spot.patch)[0].y > 0.0 and spot.label == label
+}
