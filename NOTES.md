@@ -20,7 +20,7 @@
 - Where two surfaces are flush, the smaller thing shows, as a door does in its wall. If they're the same size, the one that was entered first does.
 - A lamp that adds nothing to a cue's spot stays at its resting level, as a footlight at height 0 does for a spot on the floor. The very edge of a beam is outside it. Any other unlocked lamp may be moved, however little it adds.
 - `on` an actor means the chest, and `on` scenery means its middle. If something else hides that from the seat, the cue is refused. So is `on` an actor whose own head is in the way, and a `face` that's behind the actor's own costume.
-- `spot POINT` means the first surface that the seat sees in that direction. The cue says what that is. A spot right on an edge is on whichever face is turned most upward, so the foot of the backdrop counts as floor. At a corner it may be on any of the faces that show.
+- `spot POINT` means the first surface that the seat sees in that direction. The cue says what that is. A spot right on an edge is on whichever face is turned most upward, so the foot of the backdrop counts as floor. At a corner it may be on any of the faces that show, and at a sharp cone's tip it's on what's behind.
 - With no `seat`, the stage is seen from far enough back to take in the whole backdrop.
 - A cue can't lock a lamp outside its range, or at another level than the show locks it at. That's a mistake in the file.
 - A miss over 2.3 is "out of reach" if the search made sure that no levels reach the color, and otherwise "not reached". A doubt of less than ΔE 0.05 gets no note.

@@ -112,14 +112,19 @@ pub fn Box.hit(self, ray: Ray) -> Hit? {
 }
 
 fn Taper.hit(self, ray: Ray) -> Hit? {
-  local = Ray { ..ray, from: ray.from - @base }
+  // Distances are taken from where the ray passes the top, which keeps a cone's tip sharp.
+  skipped = (@base + axes[1] * @height - ray.from).dot(ray.direction)
+  local = Ray { ..ray, from: ray.at(skipped) - @base }
   (from, direction) = (local.from, local.direction)
   var nearest: Hit? = none
   if direction.y != 0.0 {
     for (level, radius, facing) in [(0.0, @bottom_radius, -1.0), (@height, @top_radius, 1.0)] {
       distance = (level - from.y) / direction.y
       if local.at(distance).xz().length_squared() <= radius * radius {
-        keep_nearer(edit nearest, Hit { distance, normal: vec3(0.0, facing, 0.0) })
+        keep_nearer(edit nearest, Hit {
+          distance: skipped + distance,
+          normal: vec3(0.0, facing, 0.0),
+        })
       }
     }
   }
@@ -139,7 +144,8 @@ fn Taper.hit(self, ray: Ray) -> Hit? {
     point = local.at(distance)
     if 0.0 <= point.y <= @height {
       outward = vec3(point.x, -flare * (@bottom_radius + flare * point.y), point.z)
-      keep_nearer(edit nearest, Hit { distance, normal: outward.normalize() else axes[1] })
+      normal = outward.normalize() else axes[1]
+      keep_nearer(edit nearest, Hit { distance: skipped + distance, normal })
     }
   }
 
