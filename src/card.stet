@@ -44,6 +44,16 @@ pub fn of_cue(entered: Show, page: Page, picture: Picture) -> Text {
     }
   }
 
+  // However far off the wanted color is, the card is given what was achieved, and the miss.
+  claim if page.plan.outcome is some(outcome) {
+    Card.add_line(text: "Miss: {sheet.miss_text(outcome)}") called
+      and any Card.add_tiles(_, _, tiles) returned _ {
+        any tile in tiles {
+          tile.heading == "Achieved" and tile.detail == sheet.achieved_text(outcome)
+        }
+      }
+  }
+
   claim every warning in page.warnings { Card.add_line(text: "Warning: {warning}") called }
 
   var card = Card.new(picture, page.title)

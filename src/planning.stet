@@ -71,6 +71,15 @@ pub fn plan(entered: Show, cue: Cue) -> Plan {
     every lock in cue.locks { result.settings[lock.lamp].level == lock.level }
   }
 
+  // Just those lamps are marked as locked. If the cue wants no color, the others rest.
+  claim if succeeds {
+    every at, lamp in entered.lamps {
+      is_held = any lock in cue.locks { lock.lamp == at }
+      result.settings[at].is_locked == (lamp.dimmer.is_locked or is_held)
+        and (is_held or cue.goal is not none or result.settings[at].level == lamp.dimmer.level)
+    }
+  }
+
   // A wanted color always gets an outcome, which is about the levels that the plan really has.
   claim if succeeds { (result.outcome is none) == (cue.goal is none) }
   claim if succeeds and cue.goal is some(goal) and result.outcome is some(outcome) {
