@@ -84,9 +84,17 @@ spec fn are_as_typed(locks: [Lock], lamps: [Lamp], phrases: Phrases) -> Bool {
   }
 }
 
+spec fn wants_as_typed(goal: Goal?, phrases: Phrases) -> Bool {
+  every phrase in phrases.rest {
+    phrase.key != "want" or goal is some(made) and phrase.has_color(made.wanted)
+  }
+}
+
 spec fn has_cue(cues: [Cue], lamps: [Lamp], entry: Entry) -> Bool {
   cue_phrases(entry) returns phrases and any cue in cues {
-    phrases.head.is_naming(cue.name) and are_as_typed(cue.locks, lamps, phrases)
+    phrases.head.is_naming(cue.name)
+      and are_as_typed(cue.locks, lamps, phrases)
+      and wants_as_typed(cue.goal, phrases)
   }
 }
 
@@ -382,6 +390,8 @@ fn Draft.locks_of(self, phrases: Phrases) -> List<Lock> {
 }
 
 fn Draft.goal_of(self, phrases: Phrases) -> Goal? {
+  claim if succeeds { wants_as_typed(result, phrases) }
+
   places = phrases.each_of("on") + phrases.each_of("face") + phrases.each_of("spot")
   if places.is_empty() and phrases.optional("want") is none { return none }
 

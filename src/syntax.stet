@@ -1,5 +1,6 @@
 // The words of a show file. An entry starts at the left margin, and indented lines continue it.
 // It's made of phrases, such as `lamp left`, `at -3 4 -2` and `beam 40`.
+import colors
 import scan
 
 pub data Mistake { line: Int, message: Text }
@@ -90,6 +91,10 @@ pub spec fn Phrase.is_naming(self, name: Str) -> Bool {
 
 pub spec fn Phrase.has_number(self, at: Size, number: Int) -> Bool {
   at < @values.size and parsed_int(@values[at].text) == number
+}
+
+pub spec fn Phrase.has_color(self, color: colors.Color) -> Bool {
+  @values.size > 0 and colors.parse(@values[0].text) == color
 }
 
 // An entry's first phrase, and the rest, which may come in any order.
