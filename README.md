@@ -59,22 +59,24 @@ A point is X Y Z in meters, from the middle of the stage's front edge: X to the 
 
 The proofs are about runs that don't crash.
 
-- **Filters.** A filter, or a stack of them, never adds light to any band. A lamp's beam has no more in any band than its bulb gives, or than any one of its filters lets through. Reading spectra from the file is only tested.
-- **Ranges and locks.** Each lamp that you type is in the show with the range, level and lock that you gave it, and each cue with its locks. Every planned level is a whole number in its lamp's range, and a lamp that's locked, for the show or for the cue, keeps its level. Planning refuses a cue only if its locks can't all hold. The sheet prints each planned level after its own lamp's name, and the card is given a tile that says the same. Splitting the file into entries and words, the usual values, the order of the cues and drawing a tile are only tested.
-- **The closest levels.** The search is given the whole range of every unlocked lamp that adds any light to the spot. Each of those mixes either misses by at least the bound that the search reports, or is in a group of mixes whose *floor*, the least that any of them could miss by, is at least that bound. If the cue's miss is ΔE 0.05 or more above the bound, the sheet says that the search was cut short. That floors are never too high, and that no miss or floor is NaN, is only tested.
-- **The achieved color.** A cue that wants a color always gets an achieved color and a miss. Both are worked out from the very levels that were planned, and both are on the sheet. The light and color formulas behind them are only tested.
+- **Filters.** A filter, or a stack of them, never adds light to any band. A lamp's beam has no more in any band than its bulb gives, or than any one of its filters lets through. Reading spectra from the file, and giving each lamp the bulb and filters that it names, are only tested.
+- **Ranges and locks.** Each lamp that you type is in the show with the range, level and lock that you gave it, and each cue with its locks. Every planned level is a whole number in its lamp's range, and a lamp that's locked, for the show or for the cue, keeps its level. Just those lamps are marked as locked, and in a cue that wants no color the others rest. Planning refuses a cue only if its locks can't all hold. The sheet prints each planned level after its own lamp's name, and the card is given a tile that says the same. Splitting the file into entries and words, the usual values, the order and number of the cues, that a cue has no lock that you didn't type, and drawing a tile are only tested.
+- **The closest levels.** The search is given the whole range of every unlocked lamp that adds any light to the spot. Each of those mixes either misses by at least the bound that the search reports, or is in a group of mixes whose *floor*, the least that any of them could miss by, is at least that bound. If the cue's miss is ΔE 0.05 or more above the bound, the sheet says that the search was cut short. Which lamps reach the spot, that floors are never too high, that no miss or floor is NaN, and that a search ever finishes without that note are only tested.
+- **The achieved color.** A cue wants the color that you typed, and always gets an achieved color and a miss. Both are worked out from the very levels that were planned, and both are on the sheet and are given to the card. The miss is called reached just if it's at most 2.3, and out of reach only if the search's bound is over that too. Finding the spot, and the light and color formulas, are only tested.
 - **Pictures.** A run that succeeds draws every cue at the levels on its sheet, and every lamp alone at full. Rendering a picture, putting it on the right card, encoding it and saving it are only tested.
-- **Warnings.** Every actor's costume is compared, at the cue's own levels. A cue has a warning that names each two that are nearer than the show's `alike`, and no others, or just one if there are three or more and they all are. Each warning is on the sheet, and is given to the card. Measuring the costumes' colors is only tested.
+- **Warnings.** Every actor's costume is compared, at the cue's own levels. A cue has a warning that names each two that are nearer than the show's `alike`, and no others, or just one if there are three or more and they all are. Each warning is on the sheet, and is given to the card. Reading `alike`, the formula for ΔE94 and measuring the costumes' colors are only tested.
 - **Mistakes.** If the show is refused for a mistake, no file is written and no sheet is printed. Finding the mistakes, and their line numbers, is only tested.
 
 ## What's only tested
 
 - The whole command, against a plain model, on generated shows in which up to four lamps light a wall. No allowed mix comes closer, the sheet has just the model's lines, each card says what the sheet does, and each pixel is within one step of the model's.
-- The floors, against trying every mix, with up to five lamps. With more than about six lamps on one spot, the search may be cut short, and with 24 it often is. The cue then says so, and how much closer any levels could be.
-- A costume's color, against its average in a close-up, and against the formula for a column.
+- The floors, against trying every mix, with up to five lamps. With more than about six lamps on one spot, or four of the same color, the search may be cut short, and with 24 it often is. The cue then says so, and how much closer any levels could be.
+- A costume's color, against its average in a close-up with and without scenery in the way, and against the formula for a column.
 - Shadows, beams and the slant of surfaces, and the color formulas against published values.
+- Spots on edges and corners, flush surfaces, and lamps that only just reach a spot or miss it.
+- That a card's words fit, in a font as wide as Arial Bold.
 - That damaged shows don't crash it, and that other programs can read its SVG and PNG.
 
 That some of each costume was seen when it's measured is checked on every run.
 
-On four cores the example takes half a second. A show of 24 lamps, 30 actors and 20 cues takes 8 seconds and 170 MB.
+On four cores the example takes half a second. A show of 24 lamps, 30 actors and 20 cues takes 8 seconds and 170 MB. Twice the width takes about four times as much of each.

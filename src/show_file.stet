@@ -407,7 +407,7 @@ fn Draft.goal_of(self, phrases: Phrases) -> Goal? {
   Goal { spot: Spot { patch: seen.patch, label: @set.describe(seen) }, wanted }
 }
 
-// A spot is always something that the seat sees, so that the picture shows its color.
+// Nothing is ever between the seat and a spot, though the spot may be outside the picture.
 fn Draft.sighting_of(self, place: Phrase) -> Sighting {
   if place.key == "spot" { return @seen_toward(point_of(place), place) }
 
