@@ -79,4 +79,4 @@ The proofs are about runs that don't crash.
 
 That some of each costume was seen when it's measured is checked on every run.
 
-On four cores the example takes half a second. A show of 24 lamps, 30 actors and 20 cues takes 8 seconds and 170 MB. Twice the width takes about four times as much of each.
+On four cores the example takes half a second. A show of 24 lamps, 30 actors and 20 cues takes 8 seconds and 170 MB. Twice the width takes three or four times as much of each.
