@@ -25,6 +25,21 @@ pub fn Dimmer.choices(self) -> Span {
   if @is_locked { Span.only(@level) } else { @range }
 }
 
+// Returns the choices that are at most `max_move` from where the lamp rests.
+pub fn Dimmer.choices_within(self, max_move: Level?) -> Span {
+  claim every level: Level {
+    result.has(level) == (@allows(level) and is_near(level, @level, max_move))
+  }
+
+  all = @choices()
+  most = max_move else return all
+  Span { low: @level - min(most, @level - all.low), high: @level + min(most, all.high - @level) }
+}
+
+pub spec fn is_near(level: Int, rest: Int, max_move: Level?) -> Bool {
+  if max_move is some(most) { rest - most <= level <= rest + most } else { true }
+}
+
 // Returns none if the level is out of range, or the lamp is already locked at another one.
 pub fn Dimmer.locked_at(self, level: Level) -> Dimmer? {
   claim (result is not none) == @allows(level)

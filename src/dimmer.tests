@@ -11,3 +11,10 @@ test "a locked lamp can't be locked at another level" {
   expect locked.locked_at(40) == locked
   expect locked.locked_at(41) is none
 }
+
+test "a lamp's moves stop at the ends of its range" {
+  resting = Dimmer { ..free, level: 30 }
+  expect resting.choices_within(0) == Span.only(30)
+  expect resting.choices_within(25) == Span { low: 10, high: 55 }
+  expect resting.choices_within(65_535) == free.range and resting.choices_within(none) == free.range
+}

@@ -70,7 +70,7 @@ const every_phrase = """
   lamp =k at 0 3 -3 aim 0 1 2 beam 50 soft 20 power 90 bulb b filter f range 5 90 level 9
   lamp =m at 0 3 -3 aim 0 1 2 beam 50 lock 9
   cue =x want red on A lock k 7
-  cue =y want red face A
+  cue =y want red face A within 200
   cue =z want red spot 0 3 4
   """
 

@@ -43,12 +43,17 @@ pub fn check_locks(entered: Show, cue: Cue) {
   _ = with_locks(entered.lamps, cue.locks)
 }
 
-// Every unlocked lamp that adds any light to the spot has its whole range, and the others rest.
-spec fn are_all_choices(spans: [Span], lamps: [Lamp], locks: [Lock], steps: [Color]) -> Bool {
+// An unlocked lamp that adds any light to the spot has all of its range that's near enough to where
+// it rests, and the others rest.
+spec fn are_all_choices(spans: [Span], lamps: [Lamp], cue: Cue, steps: [Color]) -> Bool {
   spans.size == lamps.size and steps.size == lamps.size and every at, lamp in lamps {
-    if not lamp.dimmer.is_locked and every lock in locks { lock.lamp != at } {
-      spans[at]
-        == if steps[at] == color.black { Span.only(lamp.dimmer.level) } else { lamp.dimmer.range }
+    if not lamp.dimmer.is_locked and every lock in cue.locks { lock.lamp != at } {
+      every level: Level {
+        spans[at].has(level)
+          == (lamp.dimmer.range.has(level)
+            and dimmer.is_near(level, lamp.dimmer.level, cue.max_move)
+            and (steps[at] != color.black or level == lamp.dimmer.level))
+      }
     }
   }
 }
@@ -93,7 +98,7 @@ pub fn plan(entered: Show, cue: Cue) -> Plan {
       identical(outcome.goal, goal)
         and identical(mixer.steps, entered.steps_at(goal.spot.patch))
         and identical(mixer.wanted, color.of_screen(goal.wanted))
-        and are_all_choices(spans, entered.lamps, cue.locks, mixer.steps)
+        and are_all_choices(spans, entered.lamps, cue, mixer.steps)
         and result.levels() == solution.levels
         and identical(outcome.least_miss, solution.least_miss)
     }
@@ -106,7 +111,7 @@ pub fn plan(entered: Show, cue: Cue) -> Plan {
   }
 
   mixer = Mixer { steps: entered.steps_at(goal.spot.patch), wanted: color.of_screen(goal.wanted) }
-  solution = solver.solve(mixer, spans_to_search(dimmers, mixer.steps))
+  solution = solver.solve(mixer, spans_to_search(dimmers, cue.max_move, mixer.steps))
   outcome = Outcome {
     goal,
     achieved: mixer.color_at(solution.levels),
@@ -158,9 +163,13 @@ fn refusal(lock: Lock, name: Str, held: Dimmer) -> Mistake {
 }
 
 // A lamp that adds nothing to the spot is there to light something else, so it isn't moved.
-fn spans_to_search(dimmers: [Dimmer], steps: [Color]) -> List<Span> {
+fn spans_to_search(dimmers: [Dimmer], max_move: Level?, steps: [Color]) -> List<Span> {
   List.filled_by(dimmers.size, at => {
-    if steps[at] == color.black { Span.only(dimmers[at].level) } else { dimmers[at].choices() }
+    if steps[at] == color.black {
+      Span.only(dimmers[at].level)
+    } else {
+      dimmers[at].choices_within(max_move)
+    }
   })
 }
 

@@ -50,6 +50,14 @@ test "locks hold, even when they put the color out of reach" {
   expect outcome_of(more).verdict() == :out_of_reach
 }
 
+test "'within' keeps each unlocked lamp near its rest, and the verdict counts only those levels" {
+  narrow = rig.replace("150\n", "150 range 0 10\n").replace("range 5 80", "range 5 15")
+  entered = show_file.parse("{narrow}\ncue a want gray on backdrop")
+  expect planned("cue a within 10 want gray on backdrop") == plan(entered, entered.cues[0])
+  expect planned("cue a within 0 want gray on backdrop lock red 90").levels() == [90, 0, 5, 33]
+  expect outcome_of("cue a within 10 want gray on backdrop").verdict() == :out_of_reach
+}
+
 test "a spot that no lamp lights is black, and misses white by 100" {
   outcome = outcome_of("cue a want white spot -3.9 0 0.1")
   expect outcome.achieved == color.black and outcome.miss.is_near(100.0, 1e-3)

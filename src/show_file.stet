@@ -90,11 +90,18 @@ spec fn wants_as_typed(goal: Goal?, phrases: Phrases) -> Bool {
   }
 }
 
+spec fn moves_as_typed(max_move: Level?, phrases: Phrases) -> Bool {
+  every phrase in phrases.rest {
+    phrase.key != "within" or max_move is some(most) and phrase.has_number(0, most)
+  }
+}
+
 spec fn has_cue(cues: [Cue], lamps: [Lamp], entry: Entry) -> Bool {
   cue_phrases(entry) returns phrases and any cue in cues {
     phrases.head.is_naming(cue.name)
       and are_as_typed(cue.locks, lamps, phrases)
       and wants_as_typed(cue.goal, phrases)
+      and moves_as_typed(cue.max_move, phrases)
   }
 }
 
@@ -363,7 +370,9 @@ fn dimmer_of(phrases: Phrases, full: Level) -> Dimmer {
 }
 
 fn cue_phrases(entry: Entry) -> Phrases {
-  entry.read("cue NAME", ["want COLOR", "on NAME", "face NAME", "spot X Y Z", "lock NAME LEVEL"])
+  entry.read("cue NAME", [
+    "want COLOR", "on NAME", "face NAME", "spot X Y Z", "lock NAME LEVEL", "within LEVELS",
+  ])
 }
 
 fn Draft.add_cue(edit self, entry: Entry) {
@@ -376,7 +385,19 @@ fn Draft.add_cue(edit self, entry: Entry) {
 
   phrases = cue_phrases(entry)
   locks = @locks_of(phrases)
-  @cues.push(Cue { name: phrases.head.name(), locks, goal: @goal_of(phrases) })
+  @cues.push(Cue {
+    name: phrases.head.name(),
+    locks,
+    goal: @goal_of(phrases),
+    max_move: @max_move_of(phrases),
+  })
+}
+
+fn Draft.max_move_of(self, phrases: Phrases) -> Level? {
+  claim if succeeds { moves_as_typed(result, phrases) }
+
+  given = try phrases.optional("within")
+  Level(given.whole(0, 0, @full))
 }
 
 fn Draft.locks_of(self, phrases: Phrases) -> List<Lock> {

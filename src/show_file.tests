@@ -112,6 +112,7 @@ test "a cue may only lock lamps" {
 test "mistakes in a cue are refused" {
   expect mistake_in("cue a lock fill 3") == "5: there's no lamp named 'fill'"
   expect mistake_in("cue a lock key 2.5") == "5: lock needs a whole number from 0 to 100, not 2.5"
+  expect mistake_in("cue a within 3\n within 3") == "6: 'within' is given twice"
   expect mistake_in("cue a on floor") == "5: this cue needs 'want'"
   expect mistake_in("cue a want red {each("", "on floor spot 0 0 1")}")
     == "5: 'want' needs just one of 'on', 'face' and 'spot'"
@@ -183,6 +184,9 @@ test "a number at its limit is accepted, and one beyond it is refused" {
     ("lamp b at 0 4 0 aim 0 0 0 beam 9 soft", "100", "101"),
     ("seat at 0 2 -9 aim 0 2 0 angle", "179", "180"),
     ("cue a lock key", "100", "101"),
+    ("cue a within", "100", "101"),
+    ("cue a within", "0", "-1"),
+    ("cue a within", "2", "2.5"),
   )
   expect mistake_in("{entry} {limit}") == "none"
   refusal = mistake_in("{entry} {beyond}")
