@@ -62,6 +62,7 @@ pub fn of_cue(entered: Show, page: Page, picture: Picture) -> Text {
     fader(entered.lamps[at], setting.level, entered.full, sheet.level_text(setting))
   }))
 
+  if page.from is some(title) { card.add_line("From {title}", ink) }
   if page.plan.outcome is some(outcome) { card.add_outcome(entered, outcome) }
   card.add_tiles("Costumes", page.costumes.map(((costume, look)) => {
     Tile { fill: look.on_screen(), heading: costume.wearer, detail: costume.fabric }

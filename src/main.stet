@@ -7,10 +7,10 @@ import parallel
 import system
 import ./card
 import ./costumes
-import ./planning
+import ./planning { Plan }
 import ./render { Layer, Picture, Width }
 import ./sheet { Page }
-import ./show { Show }
+import ./show { Cue, Show }
 import ./show_file
 import ./syntax { Mistake }
 
@@ -92,24 +92,45 @@ fn write_pictures(options: Options, entered: Show, pages: [Page]) {
   }
 }
 
-fn pages_of(entered: Show) -> List<Page> {
-  // Each cue has a page, with its own plan and the whole cast.
+fn base_of(cue: Cue, plans: [Plan]) -> Plan? { plans[try cue.from] }
+
+fn plans_of(entered: Show) -> List<Plan> {
+  // Each cue has its own plan, which builds on the plan of the cue that it's from.
   claim if succeeds { result.size == entered.cues.size }
   claim if succeeds {
     every at, cue in entered.cues {
-      made = planning.plan(entered, cue)
-      identical(result[at], sheet.page(entered, at, made, costumes.measure(entered)))
+      identical(result[at], planning.plan(entered, cue, base_of(cue, result)))
     }
   }
 
   // Locks are checked first, since a proof can't follow a parallel loop that may fail.
   for cue in entered.cues { planning.check_locks(entered, cue) }
 
-  worn = costumes.measure(entered)
-  parallel.filled_by(entered.cues.size, at => {
-    made = planning.plan(entered, entered.cues[at]) catch _ { panic("its locks were checked") }
-    sheet.page(entered, at, made, worn)
+  // The cues that start afresh needn't wait for each other.
+  afresh = parallel.filled_by(entered.cues.size, at => {
+    if entered.cues[at].from is not none { return none }
+    some(planning.plan(entered, entered.cues[at]) catch _ { panic("its locks were checked") })
   })
+
+  var plans = List<Plan>()
+  for at, cue in entered.cues {
+    plans.push(afresh[at] else planning.plan(entered, cue, base_of(cue, plans)))
+  }
+
+  plans
+}
+
+fn pages_of(entered: Show) -> List<Page> {
+  // Each cue has a page, with its own plan and the whole cast.
+  claim if succeeds { result.size == entered.cues.size }
+  claim if succeeds {
+    every at, made in plans_of(entered) {
+      identical(result[at], sheet.page(entered, at, made, costumes.measure(entered)))
+    }
+  }
+
+  (plans, worn) = (plans_of(entered), costumes.measure(entered))
+  parallel.filled_by(plans.size, at => sheet.page(entered, at, plans[at], worn))
 }
 
 fn run(options: Options) {

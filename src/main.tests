@@ -71,7 +71,7 @@ const every_phrase = """
   lamp =m at 0 3 -3 aim 0 1 2 beam 50 lock 9
   cue =x want red on A lock k 7
   cue =y want red face A within 200
-  cue =z want red spot 0 3 4
+  cue =z want red spot 0 3 4 from x
   """
 
 test "any word that's wrong or damaged is refused on its own line" with scenarios {
@@ -172,9 +172,7 @@ test "a show with odd words in it is refused or planned, and never crashes" (
   source = words.join(" ")
   {
     entered = show_file.parse(source)
-    worn = costumes.measure(entered)
-    for index, cue in entered.cues {
-      page = sheet.page(entered, index, planning.plan(entered, cue), worn)
+    for page in pages_of(entered) {
       expect page.costumes.all(((_, look)) => look.lab().is_finite())
       expect page.plan.outcome?.miss.is_finite() else true
     }
@@ -369,4 +367,116 @@ test "each cue's warnings follow its own levels and the show's 'alike'" with sce
 test "a suit that's lit from the seat is about as bright as a column" {
   dove = costumes.measure(show_file.parse(grays))[2]
   expect (dove.steps[0].y * 100.0).is_near(0.5 * math.pi / 4.0, 0.01)
+}
+
+// A play's own entries follow these, from line 5.
+const studio = """
+  filter amber 5 8 22 55 82 88 90 90
+  filter steel 70 72 55 35 20 15 18 25
+  fabric muslin 82 84 85 85 85 85 85 85
+  stage size 8 4 4 floor muslin backdrop muslin
+  """
+
+fn run_play(play: Str) -> CommandResult {
+  write_file("play.show", "{studio}\n{play}\n")
+  run_command("play.show out --width 64")
+}
+
+fn expect_sheet(play: Str, due: Str) {
+  with_tool(() => {
+    expect run_play(play) == CommandResult { exit_code: 0, stdout: "{due}\n" }
+  })
+}
+
+fn expect_refusal(play: Str, line: Int) {
+  with_tool(() => {
+    ran = run_play(play)
+    expect ran.exit_code == 1 and ran.stdout == "" and ran.stderr.contains("play.show:{line}:")
+  })
+}
+
+test "a cue takes the levels of the one that it's from, and not its locks or wants" with scenarios {
+  play = """
+    seat at 0 2 -12 aim 0 2 2
+    lamp left at -2 2 -2 aim -2 2 4 beam 20 level 10
+    lamp right at 2 2 -2 aim 2 2 4 beam 20 level 20
+    lamp exit at 3 4 1 aim 3 0 1 beam 20 lock 5
+    cue One want #c0c0c0 spot -2 2 4 lock right 70
+    cue Two from One want #808080 spot 2 2 4
+    cue Three from Two lock left 0
+    cue Back from One
+    cue Plain
+    """
+  expect_sheet(play, """
+    Cue 1: One
+      Levels    left 62, right 70 (locked), exit 5 (locked)
+      Wanted    #c0c0c0 on backdrop
+      Achieved  #c0c0be
+      Miss      ΔE 1.0, reached
+
+    Cue 2: Two
+      Levels    left 62, right 25, exit 5 (locked)
+      From      Cue 1: One
+      Wanted    #808080 on backdrop
+      Achieved  #7f7f7e
+      Miss      ΔE 0.8, reached
+
+    Cue 3: Three
+      Levels    left 0 (locked), right 25, exit 5 (locked)
+      From      Cue 2: Two
+
+    Cue 4: Back
+      Levels    left 62, right 70, exit 5 (locked)
+      From      Cue 1: One
+
+    Cue 5: Plain
+      Levels    left 10, right 20, exit 5 (locked)
+    """)
+}
+
+test "'within' counts from where a lamp rests in this cue, and a lock may go further"
+    with scenarios {
+  play = """
+    seat at 0 2 -12 aim 0 2 2
+    lamp warm at -1 2 -2 aim 0 2 4 beam 90 power 120 filter amber range 0 65 level 50
+    lamp cool at 1 2 -2 aim 0 2 4 beam 90 power 120 filter steel level 30
+    cue Up within 10 want #fee3c9 on backdrop
+    cue More from Up within 10 want #fee3c9 on backdrop
+    cue Snap from More within 0 lock cool 5 want #806437 on backdrop
+    """
+  expect_sheet(play, """
+    Cue 1: Up
+      Levels    warm 60, cool 40
+      Wanted    #fee3c9 on backdrop
+      Achieved  #d3b694
+      Miss      ΔE 17.0, out of reach
+
+    Cue 2: More
+      Levels    warm 65, cool 50
+      From      Cue 1: Up
+      Wanted    #fee3c9 on backdrop
+      Achieved  #dbc0a3
+      Miss      ΔE 12.7, out of reach
+
+    Cue 3: Snap
+      Levels    warm 65, cool 5 (locked)
+      From      Cue 2: More
+      Wanted    #806437 on backdrop
+      Achieved  #d9a53b
+      Miss      ΔE 40.3, out of reach
+    """)
+}
+
+test "a cue can't be from a later one" with scenarios {
+  play = """
+    seat at 0 2 -12 aim 0 2 2
+    lamp left at -2 2 -2 aim -2 2 4 beam 20 level 10
+    lamp right at 2 2 -2 aim 2 2 4 beam 20 level 20
+    lamp exit at 3 4 1 aim 3 0 1 beam 20 lock 5
+    cue One
+    cue Two
+      from Three
+    cue Three
+    """
+  expect_refusal(play, 11)
 }

@@ -36,6 +36,17 @@ spec fn can_all_hold(lamps: [Lamp], locks: [Lock]) -> Bool {
   }
 }
 
+// Where a lamp rests in a cue that doesn't lock it.
+spec fn rest_of(at: Int, lamps: [Lamp], base: Plan?) -> Int {
+  require 0 <= at < lamps.size
+
+  if base is some(earlier) and at < earlier.settings.size and not lamps[at].dimmer.is_locked {
+    earlier.settings[at].level
+  } else {
+    lamps[at].dimmer.level
+  }
+}
+
 // Fails just when `plan` would, without the search.
 pub fn check_locks(entered: Show, cue: Cue) {
   claim succeeds == can_all_hold(entered.lamps, cue.locks)
@@ -45,20 +56,29 @@ pub fn check_locks(entered: Show, cue: Cue) {
 
 // An unlocked lamp that adds any light to the spot has all of its range that's near enough to where
 // it rests, and the others rest.
-spec fn are_all_choices(spans: [Span], lamps: [Lamp], cue: Cue, steps: [Color]) -> Bool {
+spec fn are_all_choices(
+  spans: [Span],
+  lamps: [Lamp],
+  cue: Cue,
+  base: Plan?,
+  steps: [Color],
+) -> Bool {
   spans.size == lamps.size and steps.size == lamps.size and every at, lamp in lamps {
     if not lamp.dimmer.is_locked and every lock in cue.locks { lock.lamp != at } {
       every level: Level {
         spans[at].has(level)
           == (lamp.dimmer.range.has(level)
-            and dimmer.is_near(level, lamp.dimmer.level, cue.max_move)
-            and (steps[at] != color.black or level == lamp.dimmer.level))
+            and dimmer.is_near(level, rest_of(at, lamps, base), cue.max_move)
+            and (steps[at] != color.black or level == rest_of(at, lamps, base)))
       }
     }
   }
 }
 
-pub fn plan(entered: Show, cue: Cue) -> Plan {
+// `base` is the plan of the cue that this one is `from`.
+pub fn plan(entered: Show, cue: Cue, base: Plan? = none) -> Plan {
+  require (base is none) == (cue.from is none)
+
   // A cue is refused only if its locks ask for the impossible.
   claim succeeds == can_all_hold(entered.lamps, cue.locks)
   claim if succeeds { result.settings.size == entered.lamps.size }
@@ -81,7 +101,9 @@ pub fn plan(entered: Show, cue: Cue) -> Plan {
     every at, lamp in entered.lamps {
       is_held = any lock in cue.locks { lock.lamp == at }
       result.settings[at].is_locked == (lamp.dimmer.is_locked or is_held)
-        and (is_held or cue.goal is not none or result.settings[at].level == lamp.dimmer.level)
+        and (is_held
+          or cue.goal is not none
+          or result.settings[at].level == rest_of(at, entered.lamps, base))
     }
   }
 
@@ -98,13 +120,13 @@ pub fn plan(entered: Show, cue: Cue) -> Plan {
       identical(outcome.goal, goal)
         and identical(mixer.steps, entered.steps_at(goal.spot.patch))
         and identical(mixer.wanted, color.of_screen(goal.wanted))
-        and are_all_choices(spans, entered.lamps, cue, mixer.steps)
+        and are_all_choices(spans, entered.lamps, cue, base, mixer.steps)
         and result.levels() == solution.levels
         and identical(outcome.least_miss, solution.least_miss)
     }
   }
 
-  dimmers = with_locks(entered.lamps, cue.locks)
+  dimmers = with_rests(with_locks(entered.lamps, cue.locks), base)
   goal = cue.goal else return Plan {
     settings: settings_of(dimmers, dimmers.map(each => each.level)),
     outcome: none,
@@ -150,6 +172,17 @@ fn with_locks(lamps: [Lamp], locks: [Lock]) -> List<Dimmer> {
   }
 
   dimmers
+}
+
+fn with_rests(dimmers: [Dimmer], base: Plan?) -> List<Dimmer> {
+  earlier = base else return dimmers
+  List.filled_by(dimmers.size, at => {
+    if dimmers[at].is_locked {
+      dimmers[at]
+    } else {
+      Dimmer { ..dimmers[at], level: earlier.settings[at].level }
+    }
+  })
 }
 
 fn refusal(lock: Lock, name: Str, held: Dimmer) -> Mistake {

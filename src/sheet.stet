@@ -4,8 +4,15 @@ import ./costumes { Costume, Looks }
 import ./planning { Outcome, Plan, Setting }
 import ./show { Lamp, Show }
 
-// All that's said about one cue, here and on its card. Each costume comes with its color.
-pub data Page { title: Text, plan: Plan, costumes: List<(Costume, Color)>, warnings: List<Text> }
+// All that's said about one cue, here and on its card. `from` is the title of the cue that it
+// builds on. Each costume comes with its color.
+pub data Page {
+  title: Text,
+  from: Text?,
+  plan: Plan,
+  costumes: List<(Costume, Color)>,
+  warnings: List<Text>,
+}
 
 // There's a warning for every two costumes that look alike and for no others, or else just one, to
 // say that they all do.
@@ -48,12 +55,15 @@ pub fn page(entered: Show, index: Size, made: Plan, worn: [Costume]) -> Page {
 
   looks = costumes.looks(worn, made.levels(), entered.alike_below)
   Page {
-    title: "Cue {index + 1}: {entered.cues[index].name}",
+    title: title_of(entered, index),
+    from: entered.cues[index].from.map(base => title_of(entered, base)),
     plan: made,
     costumes: List.filled_by(worn.size, at => (worn[at], looks.colors[at])),
     warnings: warnings(worn, looks),
   }
 }
+
+fn title_of(entered: Show, index: Size) -> Text { "Cue {index + 1}: {entered.cues[index].name}" }
 
 pub fn level_text(setting: Setting) -> Text {
   claim result.bytes
@@ -150,6 +160,7 @@ pub fn Page.printed(self, entered: Show) -> Text {
   claim every warning in @warnings { result.contains(row("Warning", warning)) }
 
   var text = "{@title}\n{row("Levels", levels_text(entered.lamps, @plan.settings))}"
+  if @from is some(title) { text += row("From", title) }
   if @plan.outcome is some(outcome) {
     text += row("Wanted", "{outcome.goal.wanted} on {outcome.goal.spot.label}")
     text += row("Achieved", achieved_text(outcome))

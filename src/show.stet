@@ -15,8 +15,15 @@ pub data Lock { lamp: Size, level: Level, line: Int }
 pub data Spot { patch: Patch, label: Text }
 pub data Goal { spot: Spot, wanted: colors.Color }
 
-// An unlocked lamp stays within `max_move` of where it rests.
-pub data Cue { name: Text, locks: List<Lock>, goal: Goal?, max_move: Level? = none }
+// Each lamp rests at the level that the cue at position `from` gave it, or else at its own. Unless
+// it's locked, it stays within `max_move` of that.
+pub data Cue {
+  name: Text,
+  locks: List<Lock>,
+  goal: Goal?,
+  from: Size? = none,
+  max_move: Level? = none,
+}
 
 // `full` is the level at which a lamp gives all its light. Two costumes look alike if their ΔE94 is
 // less than `alike_below`.

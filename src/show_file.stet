@@ -96,11 +96,23 @@ spec fn moves_as_typed(max_move: Level?, phrases: Phrases) -> Bool {
   }
 }
 
+// `from` means the nearest earlier cue with that name.
+spec fn builds_as_typed(from: Size?, earlier: [Cue], phrases: Phrases) -> Bool {
+  every phrase in phrases.rest {
+    phrase.key != "from"
+      or from is some(at)
+        and at < earlier.size
+        and phrase.is_naming(earlier[at].name)
+        and every later in at + 1..earlier.size { not phrase.is_naming(earlier[later].name) }
+  }
+}
+
 spec fn has_cue(cues: [Cue], lamps: [Lamp], entry: Entry) -> Bool {
-  cue_phrases(entry) returns phrases and any cue in cues {
+  cue_phrases(entry) returns phrases and any at, cue in cues {
     phrases.head.is_naming(cue.name)
       and are_as_typed(cue.locks, lamps, phrases)
       and wants_as_typed(cue.goal, phrases)
+      and builds_as_typed(cue.from, cues[..at], phrases)
       and moves_as_typed(cue.max_move, phrases)
   }
 }
@@ -371,7 +383,8 @@ fn dimmer_of(phrases: Phrases, full: Level) -> Dimmer {
 
 fn cue_phrases(entry: Entry) -> Phrases {
   entry.read("cue NAME", [
-    "want COLOR", "on NAME", "face NAME", "spot X Y Z", "lock NAME LEVEL", "within LEVELS",
+    "want COLOR", "on NAME", "face NAME", "spot X Y Z", "lock NAME LEVEL", "from NAME",
+    "within LEVELS",
   ])
 }
 
@@ -389,8 +402,18 @@ fn Draft.add_cue(edit self, entry: Entry) {
     name: phrases.head.name(),
     locks,
     goal: @goal_of(phrases),
+    from: @base_of(phrases),
     max_move: @max_move_of(phrases),
   })
+}
+
+fn Draft.base_of(self, phrases: Phrases) -> Size? {
+  claim if succeeds { builds_as_typed(result, @cues, phrases) }
+
+  named = try phrases.optional("from")
+  at = @cues.find_last_where(cue => cue.name == named.name())
+    else fail named.mistake_at(0, "there's no earlier cue named '{named.name()}'")
+  at
 }
 
 fn Draft.max_move_of(self, phrases: Phrases) -> Level? {

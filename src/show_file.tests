@@ -109,6 +109,14 @@ test "a cue may only lock lamps" {
     == Cue { name: "a", locks: [Lock { lamp: 0, level: 40, line: 5 }], goal: none }
 }
 
+test "'from' means the nearest earlier cue with that name" {
+  cues = with_basics("cue a\ncue a\ncue b\ncue a from a\ncue c from b\ncue b").cues
+  expect cues.map(cue => cue.from) == [none, none, none, 1, 2, none]
+  expect mistake_in("cue a from\n b\ncue b") == "6: there's no earlier cue named 'b'"
+  expect mistake_in("cue a from a") == "5: there's no earlier cue named 'a'"
+  expect mistake_in("cue a\ncue b from a\n from a") == "7: 'from' is given twice"
+}
+
 test "mistakes in a cue are refused" {
   expect mistake_in("cue a lock fill 3") == "5: there's no lamp named 'fill'"
   expect mistake_in("cue a lock key 2.5") == "5: lock needs a whole number from 0 to 100, not 2.5"
