@@ -83,6 +83,12 @@ pub fn Color.lab_change(self, added: Color) -> Vec3<F64> {
   opponents(curve_slope(@x) * added.x, curve_slope(@y) * added.y, curve_slope(@z) * added.z)
 }
 
+// Returns `lab_change` for each of the lights, but works out the curve's slopes just once.
+pub fn Color.lab_changes(self, lights: [Color]) -> List<Vec3<F64>> {
+  (x, y, z) = (curve_slope(@x), curve_slope(@y), curve_slope(@z))
+  lights.map(added => opponents(x * added.x, y * added.y, z * added.z))
+}
+
 // Returns ΔE (1976). Black and white are 100 apart.
 pub fn difference(first: Color, second: Color) -> F64 { (first.lab() - second.lab()).length() }
 

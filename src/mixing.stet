@@ -3,8 +3,9 @@ import vectors { Vec3 }
 import ./color { Color }
 import ./dimmer { Level, Span }
 
-// `steps` has the color that one level of each lamp adds to the spot.
-pub data Mixer { steps: List<Color>, wanted: Color }
+// `steps` has the color that one level of each lamp adds to the spot. In a total, the miss counts
+// `weight` times.
+pub data Mixer { steps: List<Color>, wanted: Color, weight: F64 = 1.0 }
 
 pub spec fn mix_of_first(count: Int, steps: [Color], levels: [Level]) -> Color {
   if count <= 0 or count > min(steps.size, levels.size) { return color.black }
@@ -26,6 +27,24 @@ pub fn Mixer.color_at(self, levels: [Level]) -> Color { mix(@steps, levels) }
 
 pub fn Mixer.miss_at(self, levels: [Level]) -> F64 { color.difference(@color_at(levels), @wanted) }
 
+pub spec fn total_of_first(count: Int, mixers: [Mixer], levels: [Level]) -> F64 {
+  if count <= 0 or count > mixers.size { return 0.0 }
+  last = mixers[count - 1]
+  total_of_first(count - 1, mixers, levels)
+    + last.weight * color.difference(mix_of_first(levels.size, last.steps, levels), last.wanted)
+}
+
+pub fn total_miss(mixers: [Mixer], levels: [Level]) -> F64 {
+  require every mixer in mixers { mixer.steps.size == levels.size }
+
+  claim never panics
+  claim identical(result, total_of_first(mixers.size, mixers, levels))
+
+  var total = 0.0
+  for mixer in mixers { total += mixer.weight * mixer.miss_at(levels) }
+  total
+}
+
 pub spec fn is_within(levels: [Level], spans: [Span]) -> Bool {
   levels.size == spans.size and every lamp in 0..spans.size { spans[lamp].has(levels[lamp]) }
 }
@@ -46,9 +65,9 @@ pub fn Mixer.estimate(self, spans: [Span], start: [Level]) -> List<Level> {
   List.filled_by(spans.size, lamp => nearest_level(levels[lamp], spans[lamp]))
 }
 
-fn Mixer.coarseness(self, lamp: Int) -> F64 { @wanted.lab_change(@steps[lamp]).length() }
+pub fn Mixer.coarseness(self, lamp: Int) -> F64 { @wanted.lab_change(@steps[lamp]).length() }
 
-fn nearest_level(level: F64, span: Span) -> Level {
+pub fn nearest_level(level: F64, span: Span) -> Level {
   claim span.has(result)
 
   Level(level.round().to_int_clamped(span.low, span.high))

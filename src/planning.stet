@@ -116,8 +116,9 @@ pub fn plan(entered: Show, cue: Cue, base: Plan? = none) -> Plan {
 
   // The search is given all that the cue allows, and its answer and its doubt are passed on.
   claim if succeeds and cue.goal is some(goal) and result.outcome is some(outcome) {
-    any solver.solve(mixer, spans, _) returned solution {
-      identical(outcome.goal, goal)
+    any solver.solve(mixers, spans, _) returned solution {
+      mixers is [mixer]
+        and identical(outcome.goal, goal)
         and identical(mixer.steps, entered.steps_at(goal.spot.patch))
         and identical(mixer.wanted, color.of_screen(goal.wanted))
         and are_all_choices(spans, entered.lamps, cue, base, mixer.steps)
@@ -133,7 +134,7 @@ pub fn plan(entered: Show, cue: Cue, base: Plan? = none) -> Plan {
   }
 
   mixer = Mixer { steps: entered.steps_at(goal.spot.patch), wanted: color.of_screen(goal.wanted) }
-  solution = solver.solve(mixer, spans_to_search(dimmers, cue.max_move, mixer.steps))
+  solution = solver.solve([mixer], spans_to_search(dimmers, cue.max_move, mixer.steps))
   outcome = Outcome {
     goal,
     achieved: mixer.color_at(solution.levels),

@@ -1,7 +1,9 @@
-// Finds the whole-number levels that bring a spot closest to a wanted color, by branch and bound.
+// Finds the whole-number levels that bring spots closest to their wanted colors, by branch and
+// bound. A miss here is the total of the spots' weighted misses.
 import ./color { Color }
+import ./compromise
 import ./dimmer { Level, Span }
-import ./mixing { Mixer, is_within }
+import ./mixing { Mixer, is_within, total_miss }
 
 // No allowed levels miss by less than `least_miss`. That's these levels' own miss, unless the
 // search ran out of splits.
@@ -24,44 +26,48 @@ spec fn is_inside(part: [Span], whole: [Span]) -> Bool {
   }
 }
 
+spec fn have_lamps(mixers: [Mixer], count: Int) -> Bool {
+  every mixer in mixers { mixer.steps.size == count }
+}
+
 // No miss or floor in these spans is NaN, which can't be put in order.
-spec fn has_no_nan(mixer: Mixer, spans: [Span]) -> Bool {
-  spans.size == mixer.steps.size
+spec fn has_no_nan(mixers: [Mixer], spans: [Span]) -> Bool {
+  have_lamps(mixers, spans.size)
     and (every levels: List<Level> {
-      if is_within(levels, spans) { not mixer.miss_at(levels).is_nan() }
+      if is_within(levels, spans) { not total_miss(mixers, levels).is_nan() }
     })
     and every part: List<Span> {
-      if is_inside(part, spans) { not survey(mixer, part).floor.is_nan() }
+      if is_inside(part, spans) { not survey(mixers, part).floor.is_nan() }
     }
 }
 
 // The mix misses by at least this much, or lies in a region whose floor says that it does.
-spec fn is_ruled_out(mixer: Mixer, levels: List<Level>, least: F64) -> Bool {
-  levels.size == mixer.steps.size
-    and (mixer.miss_at(levels) >= least or any part: List<Span> {
-      is_within(levels, part) and survey(mixer, part).floor >= least
+spec fn is_ruled_out(mixers: [Mixer], levels: List<Level>, least: F64) -> Bool {
+  have_lamps(mixers, levels.size)
+    and (total_miss(mixers, levels) >= least or any part: List<Span> {
+      is_within(levels, part) and survey(mixers, part).floor >= least
     })
 }
 
-pub fn solve(mixer: Mixer, spans: [Span], max_splits: Size = usual_splits) -> Solution {
+pub fn solve(mixers: [Mixer], spans: [Span], max_splits: Size = usual_splits) -> Solution {
   claim is_within(result.levels, spans)
 
   // No mix is overlooked, even if the search is cut short. That floors are true is only tested.
-  claim if has_no_nan(mixer, spans) {
+  claim if has_no_nan(mixers, spans) {
     every levels: List<Level> {
-      if is_within(levels, spans) { is_ruled_out(mixer, levels, result.least_miss) }
+      if is_within(levels, spans) { is_ruled_out(mixers, levels, result.least_miss) }
     }
   }
 
-  guess = first_guess(mixer, spans)
-  var search = Search { best_miss: mixer.miss_at(guess), best: guess, waiting: Heap() }
-  search.consider(mixer, spans, spans)
+  guess = first_guess(mixers, spans)
+  var search = Search { best_miss: total_miss(mixers, guess), best: guess, waiting: Heap() }
+  search.consider(mixers, spans, spans)
   for _ in 0..max_splits {
     invariant search.keeps_to(spans)
-    invariant if has_no_nan(mixer, spans) { search.is_in_order(mixer) }
-    invariant if has_no_nan(mixer, spans) {
+    invariant if has_no_nan(mixers, spans) { search.is_in_order(mixers) }
+    invariant if has_no_nan(mixers, spans) {
       every levels: List<Level> {
-        if is_within(levels, spans) { search.covers(mixer, levels) }
+        if is_within(levels, spans) { search.covers(mixers, levels) }
       }
     }
 
@@ -69,18 +75,21 @@ pub fn solve(mixer: Mixer, spans: [Span], max_splits: Size = usual_splits) -> So
     if region.floor >= search.best_miss { break }
 
     // A single mix has no halves, but it's the region's middle, which has been tried.
-    prove if has_no_nan(mixer, spans) {
-      is_surveyed(region, mixer) and region.middle_miss >= search.best_miss
+    prove if has_no_nan(mixers, spans) {
+      is_surveyed(region, mixers) and region.middle_miss >= search.best_miss
     }
 
-    prove if has_no_nan(mixer, spans) { mixer.miss_at(middles(region.spans)) >= search.best_miss }
-    prove if has_no_nan(mixer, spans) {
-      is_ruled_out(mixer, middles(region.spans), search.best_miss)
+    prove if has_no_nan(mixers, spans) {
+      total_miss(mixers, middles(region.spans)) >= search.best_miss
     }
 
-    (lower, upper) = halves(mixer, region.spans) else continue
-    search.consider(mixer, lower, spans)
-    search.consider(mixer, upper, spans)
+    prove if has_no_nan(mixers, spans) {
+      is_ruled_out(mixers, middles(region.spans), search.best_miss)
+    }
+
+    (lower, upper) = halves(mixers, region.spans) else continue
+    search.consider(mixers, lower, spans)
+    search.consider(mixers, upper, spans)
   }
 
   least_miss = min(search.best_miss, search.waiting.peek()?.floor else search.best_miss)
@@ -94,41 +103,41 @@ spec fn Search.keeps_to(self, spans: [Span]) -> Bool {
   is_within(@best, spans) and every region in @waiting.items() { is_inside(region.spans, spans) }
 }
 
-spec fn Search.is_in_order(self, mixer: Mixer) -> Bool {
+spec fn Search.is_in_order(self, mixers: [Mixer]) -> Bool {
   is_heap(@waiting.items(), is_more_promising)
     and not @best_miss.is_nan()
     and every region in @waiting.items() {
-      is_surveyed(region, mixer) and not region.floor.is_nan() and region.middle_miss >= @best_miss
+      is_surveyed(region, mixers) and not region.floor.is_nan() and region.middle_miss >= @best_miss
     }
 }
 
-spec fn is_surveyed(region: Region, mixer: Mixer) -> Bool {
-  region.spans.size == mixer.steps.size and identical(region, survey(mixer, region.spans))
+spec fn is_surveyed(region: Region, mixers: [Mixer]) -> Bool {
+  have_lamps(mixers, region.spans.size) and identical(region, survey(mixers, region.spans))
 }
 
-spec fn Search.covers(self, mixer: Mixer, levels: List<Level>) -> Bool {
-  is_ruled_out(mixer, levels, @best_miss)
+spec fn Search.covers(self, mixers: [Mixer], levels: List<Level>) -> Bool {
+  is_ruled_out(mixers, levels, @best_miss)
     or any region in @waiting.items() { is_within(levels, region.spans) }
 }
 
 // Tries the middle of a part of the whole, and keeps the part if it may hold a closer mix.
-fn Search.consider(edit self, mixer: Mixer, part: [Span], whole: [Span]) {
+fn Search.consider(edit self, mixers: [Mixer], part: [Span], whole: [Span]) {
   proved require @keeps_to(whole) and is_inside(part, whole)
-  proved require if has_no_nan(mixer, whole) { @is_in_order(mixer) }
+  proved require if has_no_nan(mixers, whole) { @is_in_order(mixers) }
 
   claim @keeps_to(whole)
-  claim if has_no_nan(mixer, whole) { @is_in_order(mixer) }
-  claim if has_no_nan(mixer, whole) {
+  claim if has_no_nan(mixers, whole) { @is_in_order(mixers) }
+  claim if has_no_nan(mixers, whole) {
     every levels: List<Level> {
-      if is_within(levels, part) or (old self).covers(mixer, levels) { @covers(mixer, levels) }
+      if is_within(levels, part) or (old self).covers(mixers, levels) { @covers(mixers, levels) }
     }
   }
 
-  region = survey(mixer, part)
-  prove if has_no_nan(mixer, whole) { not region.floor.is_nan() }
-  prove if has_no_nan(mixer, whole) { not region.middle_miss.is_nan() }
-  prove if has_no_nan(mixer, whole) { is_surveyed(region, mixer) }
-  prove if has_no_nan(mixer, whole) {
+  region = survey(mixers, part)
+  prove if has_no_nan(mixers, whole) { not region.floor.is_nan() }
+  prove if has_no_nan(mixers, whole) { not region.middle_miss.is_nan() }
+  prove if has_no_nan(mixers, whole) { is_surveyed(region, mixers) }
+  prove if has_no_nan(mixers, whole) {
     is_strict_weak_order(@waiting.items() + [region], is_more_promising)
   }
 
@@ -141,13 +150,13 @@ fn Search.consider(edit self, mixer: Mixer, part: [Span], whole: [Span]) {
 }
 
 // An estimate can settle in the wrong valley, so this starts from three places.
-fn first_guess(mixer: Mixer, spans: [Span]) -> List<Level> {
+fn first_guess(mixers: [Mixer], spans: [Span]) -> List<Level> {
   claim is_within(result, spans)
 
-  var best = mixer.estimate(spans, middles(spans))
+  var best = compromise.estimate(mixers, spans, middles(spans))
   for start in [spans.map(span => span.low), spans.map(span => span.high)] {
-    guess = mixer.estimate(spans, start)
-    if mixer.miss_at(guess) < mixer.miss_at(best) { best = guess }
+    guess = compromise.estimate(mixers, spans, start)
+    if total_miss(mixers, guess) < total_miss(mixers, best) { best = guess }
   }
 
   best
@@ -159,8 +168,8 @@ fn middles(spans: [Span]) -> List<Level> {
   spans.map(span => span.middle())
 }
 
-// Splits the span that changes the color most. A single mix has no halves.
-fn halves(mixer: Mixer, spans: [Span]) -> (List<Span>, List<Span>)? {
+// Splits the span that changes the colors most. A single mix has no halves.
+fn halves(mixers: [Mixer], spans: [Span]) -> (List<Span>, List<Span>)? {
   claim if result is some((lower, upper)) { is_inside(lower, spans) and is_inside(upper, spans) }
 
   // No mix falls between the halves.
@@ -173,7 +182,7 @@ fn halves(mixer: Mixer, spans: [Span]) -> (List<Span>, List<Span>)? {
     }
   }
 
-  middle = mixer.color_at(middles(spans))
+  effects = level_effects(mixers, middles(spans))
   var widest: Size? = none, widest_effect = 0.0
   for lamp, span in spans {
     invariant if widest is none {
@@ -181,7 +190,7 @@ fn halves(mixer: Mixer, spans: [Span]) -> (List<Span>, List<Span>)? {
     }
 
     if span.low == span.high { continue }
-    effect = middle.lab_change(mixer.steps[lamp]).length() * F64(span.high - span.low)
+    effect = effects[lamp] * F64(span.high - span.low)
     if widest is none or effect > widest_effect {
       widest = lamp
       widest_effect = effect
@@ -195,14 +204,73 @@ fn halves(mixer: Mixer, spans: [Span]) -> (List<Span>, List<Span>)? {
   (lower, upper)
 }
 
-// A miss is at least its own length along any one direction in CIELAB, and this takes the direction
-// in which the region's middle misses. That length is a weighted sum of the curves of x, y and z.
-// With a straight line under each term, it's linear in the levels, and so least at a corner.
-fn survey(mixer: Mixer, spans: [Span]) -> Region {
-  require spans.size == mixer.steps.size
+// Returns how much one more level of each lamp would change the colors.
+fn level_effects(mixers: [Mixer], levels: [Level]) -> List<F64> {
+  var effects = List.filled(levels.size, 0.0)
+  for mixer in mixers {
+    for lamp, change in mixer.color_at(levels).lab_changes(mixer.steps) {
+      effects[lamp] += mixer.weight * change.length()
+    }
+  }
+
+  effects
+}
+
+// The spots' planes add up to one that's under the total. So do just those that stay above 0, since
+// no miss is negative. Either sum may give the higher floor.
+fn survey(mixers: [Mixer], spans: [Span]) -> Region {
+  require every mixer in mixers { mixer.steps.size == spans.size }
 
   claim never panics
   claim result.spans == spans
+  claim identical(result.middle_miss, total_miss(mixers, middles(spans)))
+
+  planes = mixers.map(mixer => plane_under(mixer, spans))
+  var middle_miss = 0.0, all = 0.0, positive = 0.0
+  for at, plane in planes {
+    invariant identical(middle_miss, mixing.total_of_first(at, mixers, middles(spans)))
+
+    middle_miss += mixers[at].weight * plane.middle_miss
+    all += mixers[at].weight * plane.height
+    if plane.is_positive { positive += mixers[at].weight * plane.height }
+  }
+
+  for lamp, span in spans {
+    var slope_of_all = 0.0, slope_of_positive = 0.0
+    for at, plane in planes {
+      slope = mixers[at].weight * slope_along(mixers[at].steps[lamp], plane.slopes)
+      slope_of_all += slope
+      if plane.is_positive { slope_of_positive += slope }
+    }
+
+    all += drop_over(span, slope_of_all)
+    positive += drop_over(span, slope_of_positive)
+  }
+
+  Region { spans, floor: max(all, positive), middle_miss }
+}
+
+fn slope_along(step: Color, slopes: Color) -> F64 {
+  slopes.x * step.x + slopes.y * step.y + slopes.z * step.z
+}
+
+// Returns the change from the span's middle to whichever end is downhill.
+fn drop_over(span: Span, slope: F64) -> F64 {
+  corner = if slope > 0.0 { span.low } else { span.high }
+  slope * (F64(corner) - F64(span.middle()))
+}
+
+// A linear function that's under one spot's miss all through a region. `height` is its value at the
+// middle.
+data Plane { middle_miss: F64, height: F64, slopes: Color, is_positive: Bool }
+
+// A miss is at least its own length along any one direction in CIELAB, and this takes the direction
+// in which the region's middle misses. That length is a weighted sum of the curves of x, y and z.
+// With a straight line under each term, it's linear in the levels.
+fn plane_under(mixer: Mixer, spans: [Span]) -> Plane {
+  require spans.size == mixer.steps.size
+
+  claim never panics
   claim spans.size <= mixer.steps.size
     and identical(result.middle_miss, mixer.miss_at(middles(spans)))
 
@@ -220,15 +288,14 @@ fn survey(mixer: Mixer, spans: [Span]) -> Region {
   x = line_under(along.dot(color.opponents(1.0, 0.0, 0.0)), darkest.x, middle.x, brightest.x)
   y = line_under(along.dot(color.opponents(0.0, 1.0, 0.0)), darkest.y, middle.y, brightest.y)
   z = line_under(along.dot(color.opponents(0.0, 0.0, 1.0)), darkest.z, middle.z, brightest.z)
-  var floor = error.length() - x.gap - y.gap - z.gap
+  height = error.length() - x.gap - y.gap - z.gap
+  slopes = Color { x: x.slope, y: y.slope, z: z.slope }
+  var lowest = height
   for lamp, span in spans {
-    step = mixer.steps[lamp]
-    slope = x.slope * step.x + y.slope * step.y + z.slope * step.z
-    corner = if slope > 0.0 { span.low } else { span.high }
-    floor += slope * (F64(corner) - F64(span.middle()))
+    lowest += drop_over(span, slope_along(mixer.steps[lamp], slopes))
   }
 
-  Region { spans, floor: max(floor, 0.0), middle_miss: error.length() }
+  Plane { middle_miss: error.length(), height, slopes, is_positive: lowest > 0.0 }
 }
 
 // `gap` is how far under the weighted curve the line is, at the middle.

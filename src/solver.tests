@@ -9,11 +9,11 @@ fn step(filter: Spectrum, full: F64) -> Color {
 fn shown(rgb: [u8; 3]) -> Color { color.of_screen(colors.rgb(rgb[0], rgb[1], rgb[2])) }
 
 // The plain model, which tries every mix.
-fn least_miss_of_all(mixer: Mixer, spans: [Span], chosen: [Level] = []) -> F64 {
-  span = spans.get(chosen.size) else return mixer.miss_at(chosen)
+fn least_miss_of_all(mixers: [Mixer], spans: [Span], chosen: [Level] = []) -> F64 {
+  span = spans.get(chosen.size) else return total_miss(mixers, chosen)
   var least = F64.infinity()
   for level in Int(span.low)..=Int(span.high) {
-    least = min(least, least_miss_of_all(mixer, spans, chosen + [Level(level)]))
+    least = min(least, least_miss_of_all(mixers, spans, chosen + [Level(level)]))
   }
 
   least
@@ -31,8 +31,8 @@ fn small_rig(lamps: [SmallLamp], wanted: [u8; 3]) -> (Mixer, List<Span>) {
 
 test "no mix comes closer than the solution" (lamps: [SmallLamp; 4], wanted: [u8; 3]) {
   (mixer, spans) = small_rig(lamps, wanted)
-  solution = solve(mixer, spans)
-  least = least_miss_of_all(mixer, spans)
+  solution = solve([mixer], spans)
+  least = least_miss_of_all([mixer], spans)
   expect mixer.miss_at(solution.levels).is_near(least, 1e-9)
   expect solution.least_miss.is_near(least, 1e-9)
 }
@@ -43,14 +43,14 @@ test "a search that's cut short never overstates the least miss" (
   splits: Few,
 ) {
   (mixer, spans) = small_rig(lamps, wanted)
-  expect solve(mixer, spans, splits).least_miss <= least_miss_of_all(mixer, spans) + 1e-9
+  expect solve([mixer], spans, splits).least_miss <= least_miss_of_all([mixer], spans) + 1e-9
 }
 
 // The first guess is often the best already, which would hide a floor that's too high.
 test "no mix in a region is under its floor" (lamps: [SmallLamp; 3], wanted: [u8; 3]) {
   (mixer, spans) = small_rig(lamps, wanted)
-  region = survey(mixer, spans)
-  expect region.floor <= least_miss_of_all(mixer, spans) + 1e-9
+  region = survey([mixer], spans)
+  expect region.floor <= least_miss_of_all([mixer], spans) + 1e-9
   expect region.middle_miss == mixer.miss_at(middles(spans))
 }
 
@@ -71,8 +71,8 @@ fn large_rig(count: Size, edit rng: random.Rng) -> Mixer {
 test "three lamps at full size match the plain model" {
   var rng = random.new(each(1, 2, 3))
   (mixer, spans) = (large_rig(3, edit rng), [Span { low: 0, high: 100 }; 3])
-  solution = solve(mixer, spans)
-  expect mixer.miss_at(solution.levels).is_near(least_miss_of_all(mixer, spans), 1e-9)
+  solution = solve([mixer], spans)
+  expect mixer.miss_at(solution.levels).is_near(least_miss_of_all([mixer], spans), 1e-9)
   expect solution.least_miss == mixer.miss_at(solution.levels)
 }
 
@@ -81,11 +81,11 @@ test "a large rig finds a color that it can make" {
   rig = large_rig(24, edit rng)
   made = List.filled_by(24, _ => Level(rng.below(101)))
   mixer = Mixer { ..rig, wanted: rig.color_at(made) }
-  expect mixer.miss_at(solve(mixer, [Span { low: 0, high: 100 }; 24], 1000).levels) < 0.1
+  expect mixer.miss_at(solve([mixer], [Span { low: 0, high: 100 }; 24], 1000).levels) < 0.1
 }
 
 test "with no lamps, the spot stays black" {
-  solution = solve(Mixer { steps: [], wanted: shown([255, 255, 255]) }, [])
+  solution = solve([Mixer { steps: [], wanted: shown([255, 255, 255]) }], [])
   expect solution.levels.is_empty() and solution.least_miss.is_near(100.0, 1e-3)
 }
 
@@ -110,13 +110,59 @@ test "no level of one free lamp is under the floor, whatever the others add" (se
   for lamp in 0..5 {
     var spans = copy held
     spans[lamp] = Span { low: Level(rng.below(20)), high: Level(20 + rng.below(236)) }
-    expect survey(mixer, spans).floor <= least_miss_of_all(mixer, spans) + 1e-9
+    expect survey([mixer], spans).floor <= least_miss_of_all([mixer], spans) + 1e-9
   }
 }
 
 test "a search of six lamps leaves no doubt that's worth a note" {
   var rng = random.new(u32(each(0..20)))
   mixer = large_rig(6, edit rng)
-  solution = solve(mixer, [Span { low: 0, high: 255 }; 6])
+  solution = solve([mixer], [Span { low: 0, high: 255 }; 6])
   expect mixer.miss_at(solution.levels) - solution.least_miss < 0.05
+}
+
+// Each lamp misses some of the spots. Half of the colors can be made, if the others are ignored.
+fn several_spots(count: Size, spans: [Span], edit rng: random.Rng) -> List<Mixer> {
+  List.filled_by(count, _ => {
+    rig = large_rig(spans.size, edit rng)
+    steps = List.filled_by(spans.size, lamp => {
+      rig.steps[lamp] * (F64(rng.below(4)) * 50.0 / F64(Int(spans[lamp].high) + 1))
+    })
+
+    made = mixing.mix(
+      steps,
+      spans.map(span => span.low + Level(rng.below(Int(span.high) - span.low + 1))),
+    )
+    wanted = if rng.below(2) == 0 { made } else { rig.wanted }
+    Mixer { steps, wanted, weight: [1.0, 1.0, 3.0, 100.0][rng.below(4)] }
+  })
+}
+
+fn any_spans(count: Size, max_room: Size, edit rng: random.Rng) -> List<Span> {
+  List.filled_by(count, _ => {
+    low = Level(rng.below(2) * rng.below(30))
+    Span { low, high: low + Level(rng.below(max_room + 1)) }
+  })
+}
+
+test "with several spots, no mix has a smaller total than the solution or the floor" (seed: u32) {
+  var rng = random.new(seed)
+  for (lamps, room) in [(1, 200), (2, 20), (4, 5)] {
+    spans = any_spans(Size(lamps), Size(room), edit rng)
+    mixers = several_spots(2 + rng.below(4), spans, edit rng)
+    (solution, least) = (solve(mixers, spans), least_miss_of_all(mixers, spans))
+    expect total_miss(mixers, solution.levels).is_near(least, 1e-9)
+    expect solution.least_miss == total_miss(mixers, solution.levels)
+    expect survey(mixers, spans).floor <= least + 1e-9
+    expect solve(mixers, spans, rng.below(30)).least_miss <= least + 1e-9
+  }
+}
+
+test "a large rig finds four colors that it can make at once, before any search" {
+  var rng = random.new(u32(each(0..10)))
+  spans = [Span { low: 0, high: each(255, 65_535) }; 12]
+  made = spans.map(span => Level(rng.below(span.high)))
+  mixers = several_spots(4, spans, edit rng).map(rig => Mixer { ..rig, wanted: rig.color_at(made) })
+  levels = first_guess(mixers, spans)
+  expect mixers.all(mixer => mixer.miss_at(levels) < 1.0)
 }
