@@ -93,7 +93,58 @@ pub fn solve(mixers: [Mixer], spans: [Span], max_splits: Size = usual_splits) ->
   }
 
   least_miss = min(search.best_miss, search.waiting.peek()?.floor else search.best_miss)
-  Solution { levels: search.best, least_miss }
+
+  // One spot isn't touched up, since that would change the levels of shows that are already
+  // planned.
+  levels = if mixers.size > 1 { touched_up(mixers, spans, search.best) } else { search.best }
+  Solution { levels, least_miss }
+}
+
+// Chasing smaller gains than this could take very long on a fine desk.
+const least_gain = 0.01
+
+// Moves one lamp at a time, for as long as any level of any lamp gains enough.
+fn touched_up(mixers: [Mixer], spans: [Span], take levels: List<Level>) -> List<Level> {
+  proved require is_within(levels, spans)
+
+  claim is_within(result, spans)
+
+  while with_one_moved(mixers, spans, levels) is some(closer) {
+    invariant is_within(levels, spans)
+
+    levels = closer
+  }
+
+  levels
+}
+
+fn with_one_moved(mixers: [Mixer], spans: [Span], levels: [Level]) -> List<Level>? {
+  proved require is_within(levels, spans)
+
+  claim if result is some(closer) { is_within(closer, spans) }
+
+  bar = total_miss(mixers, levels) - least_gain
+  for lamp in 0..spans.size {
+    if any_mix_under(bar, mixers, freeing(lamp, spans, levels)) is some(closer) { return closer }
+  }
+
+  none
+}
+
+// Returns spans that hold every other lamp at its level.
+fn freeing(lamp: Int, spans: [Span], levels: [Level]) -> List<Span> {
+  List.filled_by(spans.size, at => if at == lamp { spans[at] } else { Span.only(levels[at]) })
+}
+
+fn any_mix_under(bar: F64, mixers: [Mixer], spans: [Span]) -> List<Level>? {
+  claim if result is some(levels) { is_within(levels, spans) }
+
+  region = survey(mixers, spans)
+  if region.floor >= bar { return none }
+  if region.middle_miss < bar { return middles(spans) }
+
+  (lower, upper) = try halves(mixers, spans)
+  any_mix_under(bar, mixers, lower) else any_mix_under(bar, mixers, upper)
 }
 
 // The best mix so far, and the regions that may still hold a better one.

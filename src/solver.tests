@@ -166,3 +166,23 @@ test "a large rig finds four colors that it can make at once, before any search"
   levels = first_guess(mixers, spans)
   expect mixers.all(mixer => mixer.miss_at(levels) < 1.0)
 }
+
+fn most_that_one_lamp_gains(mixers: [Mixer], spans: [Span], levels: [Level]) -> F64 {
+  var most = 0.0
+  for lamp, span in spans {
+    var line = levels.map(level => Span.only(level))
+    line[lamp] = span
+    most = max(most, total_miss(mixers, levels) - least_miss_of_all(mixers, line))
+  }
+
+  most
+}
+
+test "however short the search, no change to one lamp lowers the total by 0.05" (seed: u32) {
+  var rng = random.new(seed)
+  spans = any_spans(12, [3, 100, 255][rng.below(3)], edit rng)
+  mixers = several_spots(2 + rng.below(4), spans, edit rng)
+  from_darkness = touched_up(mixers, spans, spans.map(span => span.low))
+  expect most_that_one_lamp_gains(mixers, spans, from_darkness) < 0.05
+  expect most_that_one_lamp_gains(mixers, spans, solve(mixers, spans, 0).levels) < 0.05
+}
