@@ -4,7 +4,7 @@ import colors
 import markup
 import ./color
 import ./dimmer { Level }
-import ./planning { Outcome }
+import ./planning { Plan }
 import ./png
 import ./render { Picture }
 import ./sheet { Page }
@@ -44,8 +44,8 @@ pub fn of_cue(entered: Show, page: Page, picture: Picture) -> Text {
     }
   }
 
-  // However far off the wanted color is, the card is given what was achieved, and the miss.
-  claim if page.plan.outcome is some(outcome) {
+  // However far off a wanted color is, the card is given what was achieved, and the miss.
+  claim every outcome in page.plan.outcomes {
     Card.add_line(text: "Miss: {sheet.miss_text(outcome)}") called
       and any Card.add_tiles(_, _, tiles) returned _ {
         any tile in tiles {
@@ -63,7 +63,13 @@ pub fn of_cue(entered: Show, page: Page, picture: Picture) -> Text {
   }))
 
   if page.from is some(title) { card.add_line("From {title}", ink) }
-  if page.plan.outcome is some(outcome) { card.add_outcome(entered, outcome) }
+  for at in 0..page.plan.outcomes.size { card.add_outcome(entered, page.plan, at) }
+  if sheet.total_text(page.plan) is some(total) {
+    card.bottom += margin / 2
+    card.add_line("Total: {total}", ink)
+    card.add_doubt(page.plan)
+  }
+
   card.add_tiles("Costumes", page.costumes.map(((costume, look)) => {
     Tile { fill: look.on_screen(), heading: costume.wearer, detail: costume.fabric }
   }))
@@ -106,7 +112,8 @@ fn Card.new(picture: Picture, title: Str) -> Card {
   Card { parts: [top], bottom: picture_height + 48 }
 }
 
-fn Card.add_outcome(edit self, entered: Show, outcome: Outcome) {
+fn Card.add_outcome(edit self, entered: Show, made: Plan, at: Size) {
+  (outcome, is_alone) = (made.outcomes[at], made.outcomes.size == 1)
   if entered.view.place_of(outcome.goal.spot.patch.point) is some(place) {
     (x, y) = ((place.x * F64(width)).to_fixed(1), (place.y * F64(picture_height)).to_fixed(1))
     @parts.push("""
@@ -115,7 +122,8 @@ fn Card.add_outcome(edit self, entered: Show, outcome: Outcome) {
       """)
   }
 
-  @add_tiles("Spot, on {outcome.goal.spot.label}", [
+  name = if is_alone { "Spot" } else { "Spot {at + 1}" }
+  @add_tiles("{name}, on {outcome.goal.spot.label}", [
     Tile { fill: outcome.goal.wanted, heading: "Wanted", detail: "{outcome.goal.wanted}" },
     Tile {
       fill: outcome.achieved.on_screen(),
@@ -127,8 +135,12 @@ fn Card.add_outcome(edit self, entered: Show, outcome: Outcome) {
     "Miss: {sheet.miss_text(outcome)}",
     if outcome.verdict() is :reached { ink } else { amber },
   )
-  if sheet.doubt_text(outcome) is some(doubt) { @add_line(doubt, amber) }
+  if is_alone { @add_doubt(made) }
   if sheet.view_text(entered, outcome) is some(note) { @add_line(note, amber) }
+}
+
+fn Card.add_doubt(edit self, made: Plan) {
+  if sheet.doubt_text(made) is some(doubt) { @add_line(doubt, amber) }
 }
 
 fn Card.add_tiles(edit self, heading: Str, tiles: [Tile]) {

@@ -72,6 +72,7 @@ const every_phrase = """
   cue =x want red on A lock k 7
   cue =y want red face A within 200
   cue =z want red spot 0 3 4 from x
+  cue =w want red on A weight 2 want tan face A
   """
 
 test "any word that's wrong or damaged is refused on its own line" with scenarios {
@@ -174,7 +175,7 @@ test "a show with odd words in it is refused or planned, and never crashes" (
     entered = show_file.parse(source)
     for page in pages_of(entered) {
       expect page.costumes.all(((_, look)) => look.lab().is_finite())
-      expect page.plan.outcome?.miss.is_finite() else true
+      expect page.plan.outcomes.all(outcome => outcome.miss.is_finite())
     }
 
     for lamp in entered.lamps { _ = render.layer(entered.set, entered.view, lamp.beam, 16) }
@@ -477,6 +478,112 @@ test "a cue can't be from a later one" with scenarios {
     cue Two
       from Three
     cue Three
+    """
+  expect_refusal(play, 11)
+}
+
+test "one cue lights a face and the sky, and a lamp that lights neither rests" with scenarios {
+  play = """
+    seat at 0 2 -12 aim 0 2 2
+    full 20
+    actor Ann at -2 0 1 wears muslin
+    lamp warm at -4 3 -3 aim -2 1.5 1 beam 80 power 200 filter amber range 2 20
+    lamp cool at 0 3 -3 aim -2 1.5 1 beam 30 power 200 filter steel level 4
+    lamp sky at 1 4 0 aim 0 2 4 beam 50 power 70 filter steel
+    lamp door at 3 4 1 aim 3 0 1 beam 20 level 7
+    cue Morning
+      want #deae90 face Ann
+      want #adb2c0 on backdrop
+    cue Held
+      want #deae90 face Ann
+      want #adb2c0 on backdrop
+      lock sky 3
+    """
+  expect_sheet(play, """
+    Cue 1: Morning
+      Levels    warm 9, cool 12, sky 16, door 7
+      Wanted    #deae90 on Ann's face
+      Achieved  #deae90
+      Miss      ΔE 0.2, reached
+      Wanted    #adb2c0 on backdrop
+      Achieved  #adb2c0
+      Miss      ΔE 0.3, reached
+      Total     ΔE 0.5
+
+    Cue 2: Held
+      Levels    warm 9, cool 12, sky 3 (locked), door 7
+      Wanted    #deae90 on Ann's face
+      Achieved  #deae90
+      Miss      ΔE 0.2, reached
+      Wanted    #adb2c0 on backdrop
+      Achieved  #a9895a
+      Miss      ΔE 40.0, out of reach
+      Total     ΔE 40.2
+    """)
+}
+
+test "each want has its own note, and a name means the nearest earlier cue" with scenarios {
+  play = """
+    seat at 0 2 -12 aim 2 2 4 angle 10
+    lamp left at -2 2 -2 aim -2 2 4 beam 20 level 10
+    lamp right at 2 2 -2 aim 2 2 4 beam 20 level 20
+    lamp exit at 3 4 1 aim 3 0 1 beam 20 lock 5
+    cue Look lock left 90
+    cue Look want #c0c0c0 spot -2 2 4 want #808080 spot 2 2 4 weight 2
+    cue Look from Look
+    cue Alone spot 2 2 4 weight 4 want #ffffff
+    """
+  expect_sheet(play, """
+    Cue 1: Look
+      Levels    left 90 (locked), right 20, exit 5 (locked)
+
+    Cue 2: Look
+      Levels    left 62, right 25, exit 5 (locked)
+      Wanted    #c0c0c0 on backdrop
+      Achieved  #c0c0be
+      Miss      ΔE 1.0, reached
+      Note      The spot is outside the picture. Another 'seat' could show it.
+      Wanted    #808080 on backdrop
+      Achieved  #7f7f7e
+      Miss      ΔE 0.8, reached
+      Total     ΔE 2.6
+
+    Cue 3: Look
+      Levels    left 62, right 25, exit 5 (locked)
+      From      Cue 2: Look
+
+    Cue 4: Alone
+      Levels    left 10, right 100, exit 5 (locked)
+      Wanted    #ffffff on backdrop
+      Achieved  #edeeeb
+      Miss      ΔE 6.2, out of reach
+    """)
+}
+
+test "each of several wants needs a spot" with scenarios {
+  play = """
+    seat at 0 2 -12 aim 0 2 2
+    lamp left at -2 2 -2 aim -2 2 4 beam 20 level 10
+    lamp right at 2 2 -2 aim 2 2 4 beam 20 level 20
+    lamp exit at 3 4 1 aim 3 0 1 beam 20 lock 5
+    cue One
+      want #c0c0c0 spot -2 2 4
+      want #808080
+      want #404040 spot 2 2 4
+    """
+  expect_refusal(play, 11)
+}
+
+test "a weight can't be 0" with scenarios {
+  play = """
+    seat at 0 2 -12 aim 0 2 2
+    lamp left at -2 2 -2 aim -2 2 4 beam 20 level 10
+    lamp right at 2 2 -2 aim 2 2 4 beam 20 level 20
+    lamp exit at 3 4 1 aim 3 0 1 beam 20 lock 5
+    cue One
+      want #c0c0c0 spot -2 2 4
+      weight 0
+      want #808080 spot 2 2 4
     """
   expect_refusal(play, 11)
 }

@@ -11,8 +11,10 @@ pub data Outcome { goal: Goal, achieved: Color, miss: F64, least_miss: F64 }
 
 pub data Setting { level: Level, is_locked: Bool }
 
-// There's a setting for each of the show's lamps, and an outcome if the cue wants a color.
-pub data Plan { settings: List<Setting>, outcome: Outcome? }
+// There's a setting for each of the show's lamps, and an outcome for each color that the cue wants.
+// `total` adds up their weighted misses, and no levels that the cue allows give less than
+// `least_total`.
+pub data Plan { settings: List<Setting>, outcomes: List<Outcome>, total: F64, least_total: F64 }
 
 pub fn Plan.levels(self) -> List<Level> {
   claim result.size == @settings.size and every at, level in result { level == @settings[at].level }
@@ -54,22 +56,23 @@ pub fn check_locks(entered: Show, cue: Cue) {
   _ = with_locks(entered.lamps, cue.locks)
 }
 
-// An unlocked lamp that adds any light to the spot has all of its range that's near enough to where
+// An unlocked lamp that adds any light to any spot has all of its range that's near enough to where
 // it rests, and the others rest.
 spec fn are_all_choices(
   spans: [Span],
   lamps: [Lamp],
   cue: Cue,
   base: Plan?,
-  steps: [Color],
+  mixers: [Mixer],
 ) -> Bool {
-  spans.size == lamps.size and steps.size == lamps.size and every at, lamp in lamps {
+  spans.size == lamps.size and every at, lamp in lamps {
     if not lamp.dimmer.is_locked and every lock in cue.locks { lock.lamp != at } {
       every level: Level {
         spans[at].has(level)
           == (lamp.dimmer.range.has(level)
             and dimmer.is_near(level, rest_of(at, lamps, base), cue.max_move)
-            and (steps[at] != color.black or level == rest_of(at, lamps, base)))
+            and ((any mixer in mixers { mixer.steps.get(at) != color.black })
+              or level == rest_of(at, lamps, base)))
       }
     }
   }
@@ -102,47 +105,86 @@ pub fn plan(entered: Show, cue: Cue, base: Plan? = none) -> Plan {
       is_held = any lock in cue.locks { lock.lamp == at }
       result.settings[at].is_locked == (lamp.dimmer.is_locked or is_held)
         and (is_held
-          or cue.goal is not none
+          or not cue.goals.is_empty()
           or result.settings[at].level == rest_of(at, entered.lamps, base))
     }
   }
 
-  // A wanted color always gets an outcome, which is about the levels that the plan really has.
-  claim if succeeds { (result.outcome is none) == (cue.goal is none) }
-  claim if succeeds and cue.goal is some(goal) and result.outcome is some(outcome) {
-    identical(outcome.achieved, mixing.mix(entered.steps_at(goal.spot.patch), result.levels()))
-      and identical(outcome.miss, color.difference(outcome.achieved, color.of_screen(goal.wanted)))
+  // Each wanted color gets an outcome, which is about the levels that the plan really has.
+  claim if succeeds { result.outcomes.size == cue.goals.size }
+  claim if succeeds {
+    every at, goal in cue.goals {
+      outcome = result.outcomes[at]
+      identical(outcome.goal, goal)
+        and identical(
+          outcome.achieved,
+          mixing.mix(entered.steps_at(goal.spot.patch), result.levels()),
+        )
+        and identical(
+          outcome.miss,
+          color.difference(outcome.achieved, color.of_screen(goal.wanted)),
+        )
+    }
   }
 
   // The search is given all that the cue allows, and its answer and its doubt are passed on.
-  claim if succeeds and cue.goal is some(goal) and result.outcome is some(outcome) {
+  claim if succeeds and not cue.goals.is_empty() {
     any solver.solve(mixers, spans, _) returned solution {
-      mixers is [mixer]
-        and identical(outcome.goal, goal)
-        and identical(mixer.steps, entered.steps_at(goal.spot.patch))
-        and identical(mixer.wanted, color.of_screen(goal.wanted))
-        and are_all_choices(spans, entered.lamps, cue, base, mixer.steps)
+      identical(mixers, mixers_of(entered, cue.goals))
+        and are_all_choices(spans, entered.lamps, cue, base, mixers)
         and result.levels() == solution.levels
-        and identical(outcome.least_miss, solution.least_miss)
+        and identical(result.total, mixing.total_miss(mixers, solution.levels))
+        and identical(result.least_total, solution.least_miss)
     }
   }
 
   dimmers = with_rests(with_locks(entered.lamps, cue.locks), base)
-  goal = cue.goal else return Plan {
-    settings: settings_of(dimmers, dimmers.map(each => each.level)),
-    outcome: none,
+  if cue.goals.is_empty() {
+    settings = settings_of(dimmers, dimmers.map(each => each.level))
+    return Plan { settings, outcomes: [], total: 0.0, least_total: 0.0 }
   }
 
-  mixer = Mixer { steps: entered.steps_at(goal.spot.patch), wanted: color.of_screen(goal.wanted) }
-  solution = solver.solve([mixer], spans_to_search(dimmers, cue.max_move, mixer.steps))
-  outcome = Outcome {
-    goal,
-    achieved: mixer.color_at(solution.levels),
-    miss: mixer.miss_at(solution.levels),
-    least_miss: solution.least_miss,
+  mixers = mixers_of(entered, cue.goals)
+  solution = solver.solve(mixers, spans_to_search(dimmers, cue.max_move, mixers))
+  outcomes = List.filled_by(mixers.size, at => {
+    mixer = mixers[at]
+    alone = if mixers.size == 1 { solution } else { solve_alone(mixer, dimmers, cue.max_move) }
+    Outcome {
+      goal: cue.goals[at],
+      achieved: mixer.color_at(solution.levels),
+      miss: mixer.miss_at(solution.levels),
+      least_miss: alone.least_miss,
+    }
+  })
+
+  Plan {
+    settings: settings_of(dimmers, solution.levels),
+    outcomes,
+    total: mixing.total_miss(mixers, solution.levels),
+    least_total: solution.least_miss,
+  }
+}
+
+// A lone want's weight is left out, so that it can't even change how a tie is rounded.
+fn mixers_of(entered: Show, goals: [Goal]) -> List<Mixer> {
+  claim result.size == goals.size
+  claim every at, goal in goals {
+    identical(result[at].steps, entered.steps_at(goal.spot.patch))
+      and identical(result[at].wanted, color.of_screen(goal.wanted))
+      and identical(result[at].weight, if goals.size == 1 { 1.0 } else { F64(goal.weight) })
   }
 
-  Plan { settings: settings_of(dimmers, solution.levels), outcome }
+  goals.map(goal => Mixer {
+    steps: entered.steps_at(goal.spot.patch),
+    wanted: color.of_screen(goal.wanted),
+    weight: if goals.size == 1 { 1.0 } else { F64(goal.weight) },
+  })
+}
+
+// Searches for one color as if the cue wanted no other.
+fn solve_alone(mixer: Mixer, dimmers: [Dimmer], max_move: Level?) -> solver.Solution {
+  alone = [Mixer { ..mixer, weight: 1.0 }]
+  solver.solve(alone, spans_to_search(dimmers, max_move, alone))
 }
 
 // Says that these are the lamps' own dimmers, changed only by the locks.
@@ -196,10 +238,10 @@ fn refusal(lock: Lock, name: Str, held: Dimmer) -> Mistake {
   Mistake { line: lock.line, message: "lamp '{name}' {reason}" }
 }
 
-// A lamp that adds nothing to the spot is there to light something else, so it isn't moved.
-fn spans_to_search(dimmers: [Dimmer], max_move: Level?, steps: [Color]) -> List<Span> {
+// A lamp that adds nothing to any spot is there to light something else, so it isn't moved.
+fn spans_to_search(dimmers: [Dimmer], max_move: Level?, mixers: [Mixer]) -> List<Span> {
   List.filled_by(dimmers.size, at => {
-    if steps[at] == color.black {
+    if mixers.all(mixer => mixer.steps[at] == color.black) {
       Span.only(dimmers[at].level)
     } else {
       dimmers[at].choices_within(max_move)

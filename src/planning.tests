@@ -20,7 +20,7 @@ fn planned(more: Str) -> Plan {
   plan(entered, entered.cues[0])
 }
 
-fn outcome_of(more: Str) -> Outcome { planned(more).outcome else panic("no outcome") }
+fn outcome_of(more: Str) -> Outcome { planned(more).outcomes[0] }
 
 test "a cue that wants no color has its locks, and the other lamps rest" {
   expect planned("cue a lock green 70").levels() == [0, 70, 5, 33]
@@ -84,7 +84,7 @@ test "the picture shows the achieved color at the spot" {
   entered =
     show_file.parse("{rig}\nfull 255\ncue a want {each("tan", "cyan", "navy")} spot 0.5 2.5 4")
   made = plan(entered, entered.cues[0])
-  outcome = made.outcome else panic("no outcome")
+  outcome = made.outcomes[0]
   layers = entered.lamps.map(lamp => render.layer(entered.set, entered.view, lamp.beam, 64))
   picture = render.blend(layers, made.shares(entered.full), 64)
   place = entered.view.place_of(outcome.goal.spot.patch.point) else panic("out of view")
@@ -122,7 +122,7 @@ test "a bare bulb lights the spot that's straight behind it" {
       cue a want gray spot 0 0 2
       """,
   )
-  expect made.levels() == [7] and made.outcome?.verdict() == :reached
+  expect made.levels() == [7] and made.outcomes[0].verdict() == :reached
 }
 
 // People type round numbers, which put a spot right on a beam's edge or level with its lamp. In
@@ -159,5 +159,5 @@ test "a spot where two lit surfaces meet is lit" {
     cue a want gray spot {spot}
     {flats}
     """)
-  expect made.outcome?.verdict() == :reached
+  expect made.outcomes[0].verdict() == :reached
 }

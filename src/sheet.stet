@@ -96,15 +96,36 @@ pub fn miss_text(outcome: Outcome) -> Text {
   "ΔE {outcome.miss.to_fixed(1)}, {outcome.verdict().words}"
 }
 
+pub fn total_text(made: Plan) -> Text? {
+  claim (result is none) == (made.outcomes.size < 2)
+  claim if result is some(total) { total == "ΔE {made.total.to_fixed(1)}" }
+
+  if made.outcomes.size < 2 { none } else { "ΔE {made.total.to_fixed(1)}" }
+}
+
 // A miss is printed to a tenth, so a smaller doubt than this isn't worth a note.
 const notable_doubt = 0.05
 
-pub fn doubt_text(outcome: Outcome) -> Text? {
-  claim (result is none) == (outcome.miss - outcome.least_miss < 0.05)
+// A total is promised to be the very smallest, so any doubt about that gets a note.
+pub fn doubt_text(made: Plan) -> Text? {
+  claim (result is none)
+    == if made.outcomes.size < 2 {
+      made.total - made.least_total < 0.05
+    } else {
+      made.total <= made.least_total
+    }
+
   claim if result is some(note) { note.starts_with("The search was cut short.") }
 
-  if outcome.miss - outcome.least_miss < notable_doubt { return none }
-  least = (outcome.least_miss * 10.0).floor() / 10.0
+  is_sure = if made.outcomes.size < 2 {
+    made.total - made.least_total < notable_doubt
+  } else {
+    made.total <= made.least_total
+  }
+
+  if is_sure { return none }
+
+  least = (made.least_total * 10.0).floor() / 10.0
   bound = if least > 0.0 { ", but none below ΔE {least.to_fixed(1)}" } else { "" }
   "The search was cut short. Other levels may come closer{bound}."
 }
@@ -151,24 +172,33 @@ fn levels_text(lamps: [Lamp], settings: [Setting]) -> Text {
 pub fn Page.printed(self, entered: Show) -> Text {
   // All that was worked out for the cue gets onto the sheet.
   claim result.starts_with("{@title}\n{row("Levels", levels_text(entered.lamps, @plan.settings))}")
-  claim if @plan.outcome is some(outcome) {
+  claim if @from is some(title) { result.contains(row("From", title)) }
+  claim every outcome in @plan.outcomes {
     result.contains(row("Achieved", achieved_text(outcome)))
       and result.contains(row("Miss", miss_text(outcome)))
-      and if doubt_text(outcome) is some(doubt) { result.contains(row("Note", doubt)) }
+  }
+
+  claim if total_text(@plan) is some(total) { result.contains(row("Total", total)) }
+  claim if not @plan.outcomes.is_empty() and doubt_text(@plan) is some(doubt) {
+    result.contains(row("Note", doubt))
   }
 
   claim every warning in @warnings { result.contains(row("Warning", warning)) }
 
   var text = "{@title}\n{row("Levels", levels_text(entered.lamps, @plan.settings))}"
   if @from is some(title) { text += row("From", title) }
-  if @plan.outcome is some(outcome) {
+
+  // A doubt comes right after the number that it's about.
+  doubt = doubt_text(@plan).map(note => row("Note", note)) else ""
+  for outcome in @plan.outcomes {
     text += row("Wanted", "{outcome.goal.wanted} on {outcome.goal.spot.label}")
     text += row("Achieved", achieved_text(outcome))
     text += row("Miss", miss_text(outcome))
-    if doubt_text(outcome) is some(doubt) { text += row("Note", doubt) }
+    if @plan.outcomes.size == 1 { text += doubt }
     if view_text(entered, outcome) is some(note) { text += row("Note", note) }
   }
 
+  if total_text(@plan) is some(total) { text += row("Total", total) + doubt }
   for warning in @warnings { text += row("Warning", warning) }
   text
 }

@@ -34,25 +34,51 @@ test "a color that's out of reach shows what's achieved, and the miss" {
 test "a search that was cut short, and a color that a screen clips, are both pointed out" {
   entered = one_lamp("want white spot 0 2 4")
   made = planning.plan(entered, entered.cues[0])
-  outcome = made.outcome else panic("no outcome")
+  outcome = made.outcomes[0]
   doubtful = Outcome { ..outcome, achieved: outcome.achieved * 4.0, least_miss: 1.99 }
-  expect page(entered, 0, Plan { ..made, outcome: doubtful }, []).printed(entered).lines()[3..] == [
-    "  Achieved  #ffffff (beyond a screen)",
-    "  Miss      ΔE 23.9, not reached",
-    "  Note      The search was cut short. Other levels may come closer, but none below ΔE 1.9.",
-  ]
-  expect doubt_text(Outcome { ..outcome, least_miss: 0.0 })
+  expect page(entered, 0, Plan { ..made, outcomes: [doubtful], least_total: 1.99 }, [])
+      .printed(entered)
+      .lines()[3..]
+    == [
+      "  Achieved  #ffffff (beyond a screen)",
+      "  Miss      ΔE 23.9, not reached",
+      "  Note      The search was cut short. Other levels may come closer, but none below ΔE 1.9.",
+    ]
+  expect doubt_text(Plan { ..made, least_total: 0.0 })
     == "The search was cut short. Other levels may come closer."
 }
 
 test "a doubt gets a note from ΔE 0.05, and a miss counts as reached up to 2.3" {
   entered = one_lamp("want white spot 0 2 4")
-  outcome = planning.plan(entered, entered.cues[0]).outcome else panic("no outcome")
-  expect doubt_text(Outcome { ..outcome, miss: 5.0, least_miss: 4.951 }) is none
-  expect doubt_text(Outcome { ..outcome, miss: 5.0, least_miss: 4.949 }) is not none
+  made = planning.plan(entered, entered.cues[0])
+  outcome = made.outcomes[0]
+  expect doubt_text(Plan { ..made, total: 5.0, least_total: 4.951 }) is none
+  expect doubt_text(Plan { ..made, total: 5.0, least_total: 4.949 }) is not none
   expect miss_text(Outcome { ..outcome, miss: 2.3, least_miss: 2.3 }) == "ΔE 2.3, reached"
   expect miss_text(Outcome { ..outcome, miss: 2.31, least_miss: 2.3 }) == "ΔE 2.3, not reached"
   expect miss_text(Outcome { ..outcome, miss: 2.31, least_miss: 2.31 }) == "ΔE 2.3, out of reach"
+}
+
+fn labels_when_in_doubt(cue: Str, doubt: F64) -> Text {
+  entered = one_lamp(cue)
+  made = planning.plan(entered, entered.cues[0])
+  doubtful = page(entered, 0, Plan { ..made, least_total: made.total - doubt }, [])
+  Page { ..doubtful, warnings: ["!"] }.printed(entered)
+    .lines()[2..]
+    .map(line => if line.contains("cut short") { "Doubt" } else { line[..12].trim() })
+    .join(" ")
+}
+
+test "a doubt follows the lone miss, or else the total, where even the least is noted" {
+  unseen = "want white spot 3.9 0 0.1"
+  expect labels_when_in_doubt(unseen, 1.0) == "Wanted Achieved Miss Doubt Note Warning"
+  expect labels_when_in_doubt("want white on backdrop {unseen}", each(1.0, 0.001))
+    == "Wanted Achieved Miss Wanted Achieved Miss Note Total Doubt Warning"
+}
+
+test "a lone want's weight changes nothing" {
+  cue = "want {each("white", "#bebebe", "gray")} spot 0 2 4"
+  expect sheet_for("weight 100 {cue}") == sheet_for(cue)
 }
 
 fn warnings_for(lightnesses: [F64]) -> List<Text> {

@@ -13,14 +13,16 @@ pub data Lock { lamp: Size, level: Level, line: Int }
 
 // The label says what the spot is on, as in "Puck's costume".
 pub data Spot { patch: Patch, label: Text }
-pub data Goal { spot: Spot, wanted: colors.Color }
+
+pub type Weight = Int where 1 <= it <= 100
+pub data Goal { spot: Spot, wanted: colors.Color, weight: Weight }
 
 // Each lamp rests at the level that the cue at position `from` gave it, or else at its own. Unless
 // it's locked, it stays within `max_move` of that.
 pub data Cue {
   name: Text,
   locks: List<Lock>,
-  goal: Goal?,
+  goals: List<Goal>,
   from: Size? = none,
   max_move: Level? = none,
 }

@@ -4,7 +4,7 @@ import vectors { vec3 }
 import ./beam { Beam, Optics }
 import ./dimmer { Dimmer, Level, Span }
 import ./seat { Seat }
-import ./show { Cue, Goal, Lamp, Lock, Show, Spot }
+import ./show { Cue, Goal, Lamp, Lock, Show, Spot, Weight }
 import ./solids { Ball, Box, Point, Ray, Solid, Taper }
 import ./spectrum { Percent, Spectrum }
 import ./stage { Cut, Fabric, Figure, Sighting, Stage, Thing }
@@ -84,10 +84,9 @@ spec fn are_as_typed(locks: [Lock], lamps: [Lamp], phrases: Phrases) -> Bool {
   }
 }
 
-spec fn wants_as_typed(goal: Goal?, phrases: Phrases) -> Bool {
-  every phrase in phrases.rest {
-    phrase.key != "want" or goal is some(made) and phrase.has_color(made.wanted)
-  }
+spec fn wants_as_typed(goals: [Goal], phrases: Phrases) -> Bool {
+  wants = phrases.rest.filter(phrase => phrase.key == "want")
+  goals.size == wants.size and every at, goal in goals { wants[at].has_color(goal.wanted) }
 }
 
 spec fn moves_as_typed(max_move: Level?, phrases: Phrases) -> Bool {
@@ -111,7 +110,7 @@ spec fn has_cue(cues: [Cue], lamps: [Lamp], entry: Entry) -> Bool {
   cue_phrases(entry) returns phrases and any at, cue in cues {
     phrases.head.is_naming(cue.name)
       and are_as_typed(cue.locks, lamps, phrases)
-      and wants_as_typed(cue.goal, phrases)
+      and wants_as_typed(cue.goals, phrases)
       and builds_as_typed(cue.from, cues[..at], phrases)
       and moves_as_typed(cue.max_move, phrases)
   }
@@ -383,8 +382,8 @@ fn dimmer_of(phrases: Phrases, full: Level) -> Dimmer {
 
 fn cue_phrases(entry: Entry) -> Phrases {
   entry.read("cue NAME", [
-    "want COLOR", "on NAME", "face NAME", "spot X Y Z", "lock NAME LEVEL", "from NAME",
-    "within LEVELS",
+    "want COLOR", "on NAME", "face NAME", "spot X Y Z", "weight NUMBER", "lock NAME LEVEL",
+    "from NAME", "within LEVELS",
   ])
 }
 
@@ -401,7 +400,7 @@ fn Draft.add_cue(edit self, entry: Entry) {
   @cues.push(Cue {
     name: phrases.head.name(),
     locks,
-    goal: @goal_of(phrases),
+    goals: @goals_of(phrases),
     from: @base_of(phrases),
     max_move: @max_move_of(phrases),
   })
@@ -433,13 +432,29 @@ fn Draft.locks_of(self, phrases: Phrases) -> List<Lock> {
   })
 }
 
-fn Draft.goal_of(self, phrases: Phrases) -> Goal? {
+fn is_place(phrase: Phrase) -> Bool { phrase.key is "on" | "face" | "spot" }
+
+fn Draft.goals_of(self, phrases: Phrases) -> List<Goal> {
   claim if succeeds { wants_as_typed(result, phrases) }
 
-  places = phrases.each_of("on") + phrases.each_of("face") + phrases.each_of("spot")
-  if places.is_empty() and phrases.optional("want") is none { return none }
+  wants = phrases.sections("want")
+  if wants.is_empty() {
+    if phrases.each_of("weight") is [weight, ..] { fail weight.mistake("'weight' needs a 'want'") }
+    if phrases.rest.any(is_place) { fail phrases.head.mistake("this cue needs 'want'") }
+  }
 
-  want = phrases.required("want")
+  first = phrases.rest.first_where(phrase => is_place(phrase) or phrase.key is "want" | "weight")
+  if wants.size > 1 and first is some(early) and early.key != "want" {
+    fail early.mistake("with several wants, '{early.key}' has to come after its own 'want'")
+  }
+
+  wants.map(want => @goal_of(want))
+}
+
+fn Draft.goal_of(self, section: Phrases) -> Goal {
+  claim if succeeds { section.head.has_color(result.wanted) }
+
+  (want, places) = (section.head, section.rest.filter(is_place))
   wanted = colors.parse(want.name())
     else fail want.mistake_at(0, "write a color as #ffd700, or by a name such as gold")
   if wanted.alpha() != 255 {
@@ -448,7 +463,12 @@ fn Draft.goal_of(self, phrases: Phrases) -> Goal? {
 
   [place] = places else fail want.mistake("'want' needs just one of 'on', 'face' and 'spot'")
   seen = @sighting_of(place)
-  Goal { spot: Spot { patch: seen.patch, label: @set.describe(seen) }, wanted }
+  weight = if section.optional("weight") is some(given) { given.whole(0, 1, 100) } else { 1 }
+  Goal {
+    spot: Spot { patch: seen.patch, label: @set.describe(seen) },
+    wanted,
+    weight: Weight(weight),
+  }
 }
 
 // Nothing is ever between the seat and a spot, though the spot may be outside the picture.

@@ -100,13 +100,35 @@ test "a cue's spot is on a costume, a face, scenery or whatever is seen toward a
     ("spot -2 0 2", "floor"),
     ("spot 1 1 1.5", "Ann's costume"),
   )
-  goal = cue_with("want gold {place}").goal else panic("no goal")
+  goal = cue_with("want gold {place}").goals[0]
   expect goal.spot.label == label and goal.wanted == colors.rgb(255, 215, 0)
 }
 
 test "a cue may only lock lamps" {
   expect cue_with("lock key 40")
-    == Cue { name: "a", locks: [Lock { lamp: 0, level: 40, line: 5 }], goal: none }
+    == Cue { name: "a", locks: [Lock { lamp: 0, level: 40, line: 5 }], goals: [] }
+}
+
+test "a spot or a weight belongs to the nearest want before it" {
+  cue = cue_with(
+    "lock key 3 want red weight 7 on Ann want lime within 4 face Ann want blue on floor weight 2"
+  )
+  expect cue.goals.map(goal => "{goal.wanted} {goal.spot.label} {goal.weight}")
+    == ["#ff0000 Ann's costume 7", "#00ff00 Ann's face 1", "#0000ff floor 2"]
+  expect cue_with("weight 7 on Ann want red").goals == cue.goals[..1]
+}
+
+test "a mistake among the wants is refused on the line of the word that's wrong" {
+  (red, tan) = ("want red on floor", "want tan on floor")
+  one_spot = "6: 'want' needs just one of 'on', 'face' and 'spot'"
+  expect mistake_in("cue a {red}\n want blue\n {each("", tan, "on floor on floor")}") == one_spot
+  expect mistake_in("cue a\n on floor\n want red {tan}")
+    == "6: with several wants, 'on' has to come after its own 'want'"
+  expect mistake_in("cue a\n {each("weight 2", "face Ann", "spot 0 0 1")}\n {red} {tan}")
+    .starts_with("6: with several wants")
+  expect mistake_in("cue a\n weight 2\n weight 3") == "6: 'weight' needs a 'want'"
+  expect mistake_in("cue a weight 2 {red}\n weight 2") == "6: 'weight' is given twice"
+  expect mistake_in("cue a {red} weight 2\n weight 2\n {tan}") == "6: 'weight' is given twice"
 }
 
 test "'from' means the nearest earlier cue with that name" {
@@ -143,7 +165,7 @@ test "a chest that's behind the actor's own head is refused, and so is a face be
 
 test "from the wings, a sleeve stands for the chest" {
   cue = cue_with("want red on Ann\nseat at 9 1 1 aim 1 1 1")
-  expect cue.goal?.spot.label == "Ann's costume"
+  expect cue.goals[0].spot.label == "Ann's costume"
 }
 
 test "a stage has its own width, height, depth and fabrics" {
@@ -153,7 +175,7 @@ test "a stage has its own width, height, depth and fabrics" {
   expect floor == Box { low: vec3(-3.0, -0.1, 0.0), high: vec3(3.0, 0.0, 3.0) }
   expect backdrop == Box { low: vec3(-3.0, 0.0, 3.0), high: vec3(3.0, 9.0, 3.1) }
   expect entered.view.place_of(each(floor.low, backdrop.high)) is not none
-  expect entered.cues[0].goal?.spot.patch.reflects == [1, 2, 3, 4, 5, 6, 7, 8]
+  expect entered.cues[0].goals[0].spot.patch.reflects == [1, 2, 3, 4, 5, 6, 7, 8]
 }
 
 test "a column keeps its width, and a cone comes to a point" {
@@ -192,6 +214,9 @@ test "a number at its limit is accepted, and one beyond it is refused" {
     ("lamp b at 0 4 0 aim 0 0 0 beam 9 soft", "100", "101"),
     ("seat at 0 2 -9 aim 0 2 0 angle", "179", "180"),
     ("cue a lock key", "100", "101"),
+    ("cue a want red on floor weight", "1", "0"),
+    ("cue a want red on floor weight", "100", "101"),
+    ("cue a want red on floor weight", "2", "2.5"),
     ("cue a within", "100", "101"),
     ("cue a within", "0", "-1"),
     ("cue a within", "2", "2.5"),
@@ -225,7 +250,7 @@ test "a spot at any corner or edge of a box is on a face that's open and lit" (s
   for point in points { source += "cue a want red spot {typed(point)}\n" }
   entered = with_basics(source)
   for at, cue in entered.cues {
-    patch = cue.goal?.spot.patch else panic("no goal")
+    patch = cue.goals[0].spot.patch
     expect patch.distance < (points[at] - eye).length() + 0.001
     expect entered.steps_at(patch)[1].y > 0.0
 
@@ -237,8 +262,8 @@ test "a spot at any corner or edge of a box is on a face that's open and lit" (s
 }
 
 test "a spot on an edge is on the face that's turned upward" {
-  goal = cue_with("want red spot {each(-3..=3)} 0 {each(0, 4)}\nseat at -9 3 -9 aim 0 0 0").goal
-  expect goal?.spot.label == "floor" and goal?.spot.patch.normal.y == 1.0
+  goal = cue_with("want red spot {each(-3..=3)} 0 {each(0, 4)}\nseat at -9 3 -9 aim 0 0 0").goals[0]
+  expect goal.spot.label == "floor" and goal.spot.patch.normal.y == 1.0
 }
 
 test "a spot at the seat itself is refused" {
@@ -254,7 +279,7 @@ test "a revolve that's flush with its platform is seen all over, from any seat" 
     cue a want red spot {x} 0.8 {2.0 + x}
     {each("", "seat at 0.3 5 -2 aim 0 0.5 2")}
     """)
-  expect entered.cues[0].goal?.spot.label == "revolve"
+  expect entered.cues[0].goals[0].spot.label == "revolve"
 }
 
 test "a spot at a cone's tip is lit, and is on the cone only if that's blunt" (seed: u32) {
@@ -266,6 +291,6 @@ test "a spot at a cone's tip is lit, and is on the cone only if that's blunt" (s
     cone tree at {x} 0 2 size {width} 1 fabric gray
     cue a want red spot {x} 1 2
     """)
-  spot = entered.cues[0].goal?.spot else panic("no goal")
+  spot = entered.cues[0].goals[0].spot
   expect entered.steps_at(spot.patch)[0].y > 0.0 and spot.label == label
 }

@@ -151,6 +151,23 @@ fn phrase_at(words: [Word], form: Str, forms: [Str]) -> Phrase {
 
 pub fn Phrases.each_of(self, key: Str) -> List<Phrase> { @rest.filter(phrase => phrase.key == key) }
 
+// Returns each phrase that has this key as a head, over those that follow it up to the next. Any
+// that come before the first go with the first.
+pub fn Phrases.sections(self, key: Str) -> List<Phrases> {
+  claim result.size == @each_of(key).size
+  claim every at, section in result { section.head == @each_of(key)[at] }
+
+  heads = @each_of(key)
+  var rests: List<List<Phrase>> = [[]], seen = 0
+  for phrase in @rest {
+    if phrase.key == key { seen += 1 }
+    if seen > rests.size { rests.push([]) }
+    if phrase.key != key { rests[rests.size - 1].push(phrase) }
+  }
+
+  List.filled_by(heads.size, at => Phrases { head: heads[at], rest: rests[at] })
+}
+
 pub fn Phrases.optional(self, key: Str) -> Phrase? {
   claim if succeeds and result is some(found) { found.key == key and @rest.has(found) }
   claim if succeeds {
