@@ -587,3 +587,42 @@ test "a weight can't be 0" with scenarios {
     """
   expect_refusal(play, 11)
 }
+
+test "the heavier want wins, and the other is traded off" with scenarios {
+  play = """
+    seat at 0 2 -12 aim 0 2 2
+    lamp warm at -1 2 -2 aim 0 2 4 beam 90 power 120 filter amber
+    lamp cool at 1 2 -2 aim 0 2 4 beam 90 power 120 filter steel
+    cue Left
+      want #e1b15f spot -2 2 4 weight 3
+      want #83a0c2 spot 2 2 4
+    cue Right
+      want #e1b15f spot -2 2 4
+      want #83a0c2 weight 5 spot 2 2 4
+      want #20c040 on backdrop
+    """
+  expect_sheet(play, """
+    Cue 1: Left
+      Levels    warm 70, cool 20
+      Wanted    #e1b15f on backdrop
+      Achieved  #e1b15f
+      Miss      ΔE 0.4, reached
+      Wanted    #83a0c2 on backdrop
+      Achieved  #c6a16c
+      Miss      ΔE 54.2, traded off
+      Total     ΔE 55.4
+
+    Cue 2: Right
+      Levels    warm 25, cool 75
+      Wanted    #e1b15f on backdrop
+      Achieved  #929aaa
+      Miss      ΔE 59.0, traded off
+      Wanted    #83a0c2 on backdrop
+      Achieved  #83a0c2
+      Miss      ΔE 0.4, reached
+      Wanted    #20c040 on backdrop
+      Achieved  #93a8c2
+      Miss      ΔE 92.5, out of reach
+      Total     ΔE 153.4
+    """)
+}

@@ -6,8 +6,9 @@ import ./show { Cue, Goal, Lamp, Lock, Show }
 import ./solver
 import ./syntax { Mistake }
 
-// No levels that the cue allows miss by less than `least_miss`.
-pub data Outcome { goal: Goal, achieved: Color, miss: F64, least_miss: F64 }
+// Leaving the cue's other wants aside, levels that it allows were found to miss by `miss_alone`,
+// and none miss by less than `least_miss`.
+pub data Outcome { goal: Goal, achieved: Color, miss: F64, miss_alone: F64, least_miss: F64 }
 
 pub data Setting { level: Level, is_locked: Bool }
 
@@ -129,7 +130,7 @@ pub fn plan(entered: Show, cue: Cue, base: Plan? = none) -> Plan {
 
   // The search is given all that the cue allows, and its answer and its doubt are passed on.
   claim if succeeds and not cue.goals.is_empty() {
-    any solver.solve(mixers, spans, _) returned solution {
+    any solver.solve(mixers, spans, _, _) returned solution {
       identical(mixers, mixers_of(entered, cue.goals))
         and are_all_choices(spans, entered.lamps, cue, base, mixers)
         and result.levels() == solution.levels
@@ -153,6 +154,7 @@ pub fn plan(entered: Show, cue: Cue, base: Plan? = none) -> Plan {
       goal: cue.goals[at],
       achieved: mixer.color_at(solution.levels),
       miss: mixer.miss_at(solution.levels),
+      miss_alone: mixer.miss_at(alone.levels),
       least_miss: alone.least_miss,
     }
   })
@@ -181,10 +183,10 @@ fn mixers_of(entered: Show, goals: [Goal]) -> List<Mixer> {
   })
 }
 
-// Searches for one color as if the cue wanted no other.
+// Searches for one color as if the cue wanted no other, until it's known whether that's in reach.
 fn solve_alone(mixer: Mixer, dimmers: [Dimmer], max_move: Level?) -> solver.Solution {
   alone = [Mixer { ..mixer, weight: 1.0 }]
-  solver.solve(alone, spans_to_search(dimmers, max_move, alone))
+  solver.solve(alone, spans_to_search(dimmers, max_move, alone), threshold: color.just_noticeable)
 }
 
 // Says that these are the lamps' own dimmers, changed only by the locks.
@@ -259,11 +261,13 @@ fn settings_of(dimmers: [Dimmer], levels: [Level]) -> List<Setting> {
 // A search that was cut short may leave it unknown whether the color can be reached.
 pub table Verdict | words: Str {
   reached         | "reached"
+  traded_off      | "traded off"
   not_reached     | "not reached"
   out_of_reach    | "out of reach"
 }
 
 pub fn Outcome.verdict(self) -> Verdict {
   if @miss <= color.just_noticeable { return :reached }
+  if @miss_alone <= color.just_noticeable { return :traded_off }
   if @least_miss > color.just_noticeable { :out_of_reach } else { :not_reached }
 }

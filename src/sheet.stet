@@ -82,10 +82,13 @@ pub fn achieved_text(outcome: Outcome) -> Text {
 pub fn miss_text(outcome: Outcome) -> Text {
   claim result.starts_with("ΔE {outcome.miss.to_fixed(1)}, ")
 
-  // A miss that shows is never called reached, nor out of reach unless the search made sure.
+  // A miss that shows is never called reached, nor traded off or out of reach unless a search made
+  // sure.
   claim result.ends_with(
     if outcome.miss <= 2.3 {
       ", reached"
+    } else if outcome.miss_alone <= 2.3 {
+      ", traded off"
     } else if outcome.least_miss > 2.3 {
       ", out of reach"
     } else {

@@ -57,6 +57,9 @@ test "a doubt gets a note from ΔE 0.05, and a miss counts as reached up to 2.3"
   expect miss_text(Outcome { ..outcome, miss: 2.3, least_miss: 2.3 }) == "ΔE 2.3, reached"
   expect miss_text(Outcome { ..outcome, miss: 2.31, least_miss: 2.3 }) == "ΔE 2.3, not reached"
   expect miss_text(Outcome { ..outcome, miss: 2.31, least_miss: 2.31 }) == "ΔE 2.3, out of reach"
+  expect miss_text(Outcome { ..outcome, miss_alone: 2.3, least_miss: 0.0 }) == "ΔE 23.9, traded off"
+  expect miss_text(Outcome { ..outcome, miss_alone: 2.31, least_miss: 0.0 })
+    == "ΔE 23.9, not reached"
 }
 
 fn labels_when_in_doubt(cue: Str, doubt: F64) -> Text {

@@ -49,7 +49,13 @@ spec fn is_ruled_out(mixers: [Mixer], levels: List<Level>, least: F64) -> Bool {
     })
 }
 
-pub fn solve(mixers: [Mixer], spans: [Span], max_splits: Size = usual_splits) -> Solution {
+// With a `threshold`, it stops as soon as it knows which side of that the least miss is on.
+pub fn solve(
+  mixers: [Mixer],
+  spans: [Span],
+  max_splits: Size = usual_splits,
+  threshold: F64? = none,
+) -> Solution {
   claim is_within(result.levels, spans)
 
   // No mix is overlooked, even if the search is cut short. That floors are true is only tested.
@@ -70,6 +76,8 @@ pub fn solve(mixers: [Mixer], spans: [Span], max_splits: Size = usual_splits) ->
         if is_within(levels, spans) { search.covers(mixers, levels) }
       }
     }
+
+    if threshold is some(bar) and (search.best_miss <= bar or search.least_miss() > bar) { break }
 
     region = search.waiting.pop(is_more_promising) else break
     if region.floor >= search.best_miss { break }
@@ -92,7 +100,7 @@ pub fn solve(mixers: [Mixer], spans: [Span], max_splits: Size = usual_splits) ->
     search.consider(mixers, upper, spans)
   }
 
-  least_miss = min(search.best_miss, search.waiting.peek()?.floor else search.best_miss)
+  least_miss = search.least_miss()
 
   // One spot isn't touched up, since that would change the levels of shows that are already
   // planned.
@@ -149,6 +157,8 @@ fn any_mix_under(bar: F64, mixers: [Mixer], spans: [Span]) -> List<Level>? {
 
 // The best mix so far, and the regions that may still hold a better one.
 type Search { best: List<Level>, best_miss: F64, waiting: Heap<Region> }
+
+fn Search.least_miss(self) -> F64 { min(@best_miss, @waiting.peek()?.floor else @best_miss) }
 
 spec fn Search.keeps_to(self, spans: [Span]) -> Bool {
   is_within(@best, spans) and every region in @waiting.items() { is_inside(region.spans, spans) }

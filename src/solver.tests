@@ -46,6 +46,19 @@ test "a search that's cut short never overstates the least miss" (
   expect solve([mixer], spans, splits).least_miss <= least_miss_of_all([mixer], spans) + 1e-9
 }
 
+test "a search with a threshold finds which side of it the least miss is on" (
+  lamps: [SmallLamp; 4],
+  wanted: [u8; 3],
+) {
+  (mixer, spans) = small_rig(lamps, wanted)
+  least = least_miss_of_all([mixer], spans)
+  for margin in [1e-6, 3.0] {
+    expect mixer.miss_at(solve([mixer], spans, threshold: least + margin).levels) <= least + margin
+    bound = solve([mixer], spans, threshold: least - margin).least_miss
+    expect least - margin < bound <= least + 1e-9
+  }
+}
+
 // The first guess is often the best already, which would hide a floor that's too high.
 test "no mix in a region is under its floor" (lamps: [SmallLamp; 3], wanted: [u8; 3]) {
   (mixer, spans) = small_rig(lamps, wanted)
