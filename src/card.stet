@@ -2,8 +2,10 @@
 import codec
 import colors
 import markup
+import vectors { vec2 }
 import ./color
 import ./dimmer { Level }
+import ./markers
 import ./planning { Plan }
 import ./png
 import ./render { Picture }
@@ -63,6 +65,7 @@ pub fn of_cue(entered: Show, page: Page, picture: Picture) -> Text {
   }))
 
   if page.from is some(title) { card.add_line("From {title}", ink) }
+  card.add_markers(entered, page.plan)
   for at in 0..page.plan.outcomes.size { card.add_outcome(entered, page.plan, at) }
   if sheet.total_text(page.plan) is some(total) {
     card.bottom += margin / 2
@@ -112,16 +115,17 @@ fn Card.new(picture: Picture, title: Str) -> Card {
   Card { parts: [top], bottom: picture_height + 48 }
 }
 
+fn Card.add_markers(edit self, entered: Show, made: Plan) {
+  size = vec2(F64(width), F64(picture_height))
+  spots = made.outcomes.map(outcome => {
+    entered.view.place_of(outcome.goal.spot.patch.point).map(place => place * size)
+  })
+
+  @parts.append(markers.drawn(spots, size))
+}
+
 fn Card.add_outcome(edit self, entered: Show, made: Plan, at: Size) {
   (outcome, is_alone) = (made.outcomes[at], made.outcomes.size == 1)
-  if entered.view.place_of(outcome.goal.spot.patch.point) is some(place) {
-    (x, y) = ((place.x * F64(width)).to_fixed(1), (place.y * F64(picture_height)).to_fixed(1))
-    @parts.push("""
-      <circle cx="{x}" cy="{y}" r="9" fill="none" stroke="#000" stroke-width="4"/>
-      <circle cx="{x}" cy="{y}" r="9" fill="none" stroke="#fff" stroke-width="2"/>
-      """)
-  }
-
   name = if is_alone { "Spot" } else { "Spot {at + 1}" }
   @add_tiles("{name}, on {outcome.goal.spot.label}", [
     Tile { fill: outcome.goal.wanted, heading: "Wanted", detail: "{outcome.goal.wanted}" },

@@ -1,3 +1,4 @@
+import random
 import ./costumes
 import ./show_file
 
@@ -112,4 +113,43 @@ test "every word on a card fits, however long the names are" (length: u8) {
     lamp "{name}" at 0 3 -3 aim 0 1 2 beam 60
     """)
   expect card.contains("{name} ({name}) look alike") and cut_off(card) == []
+}
+
+// Returns each number on the picture, with its middle.
+fn numbers_on(card: Str) -> List<(Text, markers.Place)> {
+  card.split('<').filter(tag => tag.contains("text-anchor")).map(tag => {
+    (copy (tag.cut('>').1 else "").trim(), vec2(number_in(tag, "x"), number_in(tag, "y") - 5.0))
+  })
+}
+
+test "with several wants, each spot in view has its own number beside its ring" {
+  card = card_for("Dusk want gold spot 0 2 4 want red spot 3.9 2 4 want tan spot 2 3 4")
+  [("1", first), ("3", third)] = numbers_on(card) else panic("the wrong numbers")
+  expect (first - vec2(480.0, 270.0)).length() < 30.0
+    and (third - vec2(778.6, 120.7)).length() < 30.0
+  expect card.count("<circle") == 4 and card.contains(">Spot 2, on backdrop<")
+  expect numbers_on(card_for("Dusk want gold spot 0 2 4")).is_empty()
+}
+
+test "eight numbers stay in the picture and clear of each other and the rings" (seed: u32) {
+  // These are the middle of the picture and two corners. With no spread, the spots are all the
+  // same.
+  (x, y) = each((0.0, 2.0), (3.2, 3.8), (-3.2, 0.2))
+  var rng = random.new(seed), cue = "Dusk"
+  spread = [0.0, 0.1, 0.5][rng.below(3)] * if x > 0.0 { -1.0 } else { 1.0 }
+  for _ in 0..8 {
+    cue += " want gold spot {x + spread * rng.float()} {y + spread * rng.float()} 4"
+  }
+
+  card = card_for(cue)
+  var taken = card.split('<')
+    .filter(tag => tag.starts_with("circle"))
+    .map(tag => { vec2(number_in(tag, "cx"), number_in(tag, "cy")) })
+
+  expect taken.size == 16 and numbers_on(card).size == 8 and cut_off(card) == []
+  for (_, place) in numbers_on(card) {
+    expect 10.0 < place.x < 950.0 and 10.0 < place.y < 530.0
+    expect taken.all(other => (other - place).length() > 24.0)
+    taken.push(place)
+  }
 }
