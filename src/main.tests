@@ -232,11 +232,14 @@ test "the sheet has the closest levels that were allowed, and what they really g
     with scenarios {
   model = wall.small(seed)
   with_tool(() => {
-    for index, lines in sheet_of(model, "ppm") {
+    cues = sheet_of(model, "ppm")
+    for index, lines in cues {
       (cue, levels) = (model.cues[index], levels_in(lines))
-      expect model.mixes(cue).has(levels)
-      expect model.mixes(cue).all(mix => model.miss(cue, mix) > model.miss(cue, levels) - 1e-9)
-      expect lines == model.printed(index, levels)
+      mixes = model.mixes(cue, cues.map(each => levels_in(each)))
+      expect mixes.has(levels)
+      total = model.total(cue, levels)
+      expect mixes.all(mix => model.total(cue, mix) > total - 1e-9)
+      expect lines == model.printed(index, levels, mixes)
     }
   })
 }
@@ -250,11 +253,25 @@ test "a card says what the sheet says" (seed: u32) with scenarios {
   model = wall.small(seed)
   with_tool(() => {
     for index, lines in sheet_of(model, "svg") {
-      rows = lines[1..].map(line => line[12..])
-      var due: List<Text> = [lines[0], "Levels"]
-      for setting in rows[0].split_text(", ") { due += [copy setting[..2], copy setting[3..]] }
-      if rows is [_, wanted, achieved, miss] {
-        due += ["Spot, on backdrop", "Wanted", wanted[..7], "Achieved", achieved, "Miss: {miss}"]
+      count = model.cues[index].wants.size
+      var due: List<Text> = [lines[0], "Levels"], spot = 0
+      for setting in lines[1][12..].split_text(", ") {
+        due += [copy setting[..2], copy setting[3..]]
+      }
+
+      for line in lines[2..] {
+        (label, value) = (line[..12].trim(), line[12..])
+        match label {
+          "From" => due += ["From {value}"]
+          "Wanted" => {
+            spot += 1
+            if count > 1 and spot == 1 { due += List.filled_by(count, ring => "{ring + 1}") }
+            name = if count > 1 { "Spot {spot}" } else { "Spot" }
+            due += ["{name}, on backdrop", "Wanted", value[..7]]
+          }
+          "Achieved" => due += ["Achieved", value]
+          else => due += ["{label}: {value}"]
+        }
       }
 
       expect words_on("cue-0{index + 1}") == due
@@ -288,11 +305,29 @@ test "when closer levels exist, the sheet and the card say that the search was c
     (cue, lines) = (model.cues[0], sheet_of(model, "svg")[0])
 
     // If a better search fails this line, pick a seed that's still too hard for it.
-    expect model.miss(cue, known) < model.miss(cue, levels_in(lines)) - 0.05
+    expect model.total(cue, known) < model.total(cue, levels_in(lines)) - 0.05
 
     note = "The search was cut short. Other levels may come closer."
-    expect lines == model.printed(0, levels_in(lines)) + ["  Note      {note}"]
+    expect lines == model.printed(0, levels_in(lines), [known]) + ["  Note      {note}"]
     expect read_file("out/cue-01.svg") is some(card) and card.contains(">{note}<")
+  })
+}
+
+test "a total that's in doubt has a note after it, and no one lamp can lower it" with scenarios {
+  (rig, known) = wall.crowded(3)
+  want = rig.cues[0].wants[0]
+  cue = wall.Cue { ..rig.cues[0], wants: [want, wall.Want { ..want, weight: 9 }] }
+  model = Wall { ..rig, cues: [cue] }
+  with_tool(() => {
+    lines = sheet_of(model, "svg")[0]
+    (levels, note) = (levels_in(lines), "The search was cut short. Other levels may come closer.")
+    expect lines == model.printed(0, levels, [known]) + ["  Note      {note}"]
+    expect words_on("cue-01").last() == note
+    for lamp, level in levels {
+      var changed = copy levels
+      changed[lamp] = 1 - level
+      expect model.total(cue, changed) > model.total(cue, levels) - 0.05
+    }
   })
 }
 

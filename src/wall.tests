@@ -5,7 +5,8 @@ import random { Rng }
 import ./color { Color }
 import ./spectrum { Energy, Percent, Spectrum }
 
-// A lamp hangs 3 m from the wall and faces it. Places are in meters from the middle of the view.
+// A lamp hangs 3 m from the wall and faces it, or else faces one `side`, 1 or -1, and lights just
+// that half. Places are in meters from the middle of the view.
 pub data Lamp {
   across: F64,
   power: Int,
@@ -14,10 +15,14 @@ pub data Lamp {
   high: Int,
   rest: Int,
   is_locked: Bool = false,
+  side: F64 = 0.0,
 }
 
-// There's a lock or none for each lamp. The spot is the middle of a pixel.
-pub data Cue { locks: List<Int?>, wanted: colors.Color?, pixel: Int }
+// The spot is the middle of a pixel.
+pub data Want { wanted: colors.Color, pixel: Int, weight: Int = 1 }
+
+// There's a lock or none for each lamp.
+pub data Cue { locks: List<Int?>, wants: List<Want>, from: Int? = none, max_move: Int? = none }
 
 pub data Wall { full: Int, paint: Spectrum, lamps: List<Lamp>, cues: List<Cue> }
 
@@ -33,16 +38,28 @@ pub fn Wall.typed(self) -> Text {
   var text = ""
   for index, cue in @cues {
     text += "cue c{index}\n"
-    (x, y) = middle_of(cue.pixel)
-    if cue.wanted is some(wanted) { text += "  want {wanted} spot {x} {2.0 + y} 4\n" }
+    if cue.from is some(base) { text += "  from c{base}\n" }
+    for want in cue.wants {
+      (x, y) = middle_of(want.pixel)
+      text += "  want {want.wanted} spot {x} {2.0 + y} 4\n"
+      if want.weight != 1 { text += "  weight {want.weight}\n" }
+    }
+
+    if cue.max_move is some(most) { text += "  within {most}\n" }
     for lamp, lock in cue.locks {
       if lock is some(level) { text += "  lock l{lamp} {level}\n" }
     }
   }
 
   for index, lamp in @lamps {
+    aim = if lamp.side == 0.0 {
+      "{lamp.across} 3 4 beam 170"
+    } else {
+      "{lamp.across + lamp.side} 3 1 beam 180"
+    }
+
     text += """
-      lamp l{index} at {lamp.across} 3 1 aim {lamp.across} 3 4 beam 170 soft 0 power {lamp.power}
+      lamp l{index} at {lamp.across} 3 1 aim {aim} soft 0 power {lamp.power}
         filter f{index} range {lamp.low} {lamp.high}
         {if lamp.is_locked { "lock" } else { "level" }} {lamp.rest}
       filter f{index} {percents(lamp.filter)}
@@ -60,10 +77,14 @@ pub fn Wall.typed(self) -> Text {
 
 fn percents(shares: Spectrum) -> Text { shares.map(share => "{share}").join(" ") }
 
+fn Lamp.faces(self, pixel: Int) -> Bool { @side * (middle_of(pixel).0 - @across) >= 0.0 }
+
 pub fn Wall.color_at(self, pixel: Int, levels: [Int]) -> Color {
   (x, y) = middle_of(pixel)
   var total = color.black
   for at, lamp in @lamps {
+    if not lamp.faces(pixel) { continue }
+
     var light = spectrum.white
     for band in 0..8 {
       light[band] = Energy(light[band] / 10_000 * lamp.filter[band] * @paint[band])
@@ -77,15 +98,23 @@ pub fn Wall.color_at(self, pixel: Int, levels: [Int]) -> Color {
   total
 }
 
-// Returns every mix that the cue allows.
-pub fn Wall.mixes(self, cue: Cue) -> List<List<Int>> {
+// Returns every mix that the cue allows. `on_sheet` has the levels that were printed for each cue.
+pub fn Wall.mixes(self, cue: Cue, on_sheet: [List<Int>]) -> List<List<Int>> {
   var mixes: List<List<Int>> = [[]]
   for at, lamp in @lamps {
     adds_light = List.filled_by(8, band => lamp.filter[band] * @paint[band]).sum() > 0
-    is_free = cue.wanted is not none and adds_light and not @is_locked(cue, at)
-    held = cue.locks[at] else lamp.rest
-    (low, high) = if is_free { (lamp.low, lamp.high) } else { (held, held) }
-    mixes = mixes.flat_map(mix => List.filled_by(high - low + 1, step => mix + [low + step]))
+      and cue.wants.any(want => lamp.faces(want.pixel))
+    is_free = adds_light and not @is_locked(cue, at)
+    rest = if cue.from is some(base) { on_sheet[base][at] } else { lamp.rest }
+    allowed = List.filled_by(lamp.high - lamp.low + 1, step => lamp.low + step).filter(level => {
+      if is_free {
+        (level - rest).abs() <= (cue.max_move else @full)
+      } else {
+        level == (cue.locks[at] else rest)
+      }
+    })
+
+    mixes = mixes.flat_map(mix => allowed.map(level => mix + [level]))
   }
 
   mixes
@@ -95,27 +124,40 @@ fn Wall.is_locked(self, cue: Cue, lamp: Int) -> Bool {
   @lamps[lamp].is_locked or cue.locks[lamp] is not none
 }
 
-pub fn Wall.miss(self, cue: Cue, levels: [Int]) -> F64 {
-  wanted = cue.wanted else return 0.0
-  color.difference(@color_at(cue.pixel, levels), color.of_screen(wanted))
+fn Wall.miss(self, want: Want, levels: [Int]) -> F64 {
+  color.difference(@color_at(want.pixel, levels), color.of_screen(want.wanted))
 }
 
-// Returns the lines that the sheet should have for a cue, if these levels are the closest.
-pub fn Wall.printed(self, index: Int, levels: [Int]) -> List<Text> {
+pub fn Wall.total(self, cue: Cue, levels: [Int]) -> F64 {
+  cue.wants.sum(want => F64(want.weight) * @miss(want, levels))
+}
+
+// Returns the lines that the sheet should have for a cue, if these levels are the closest of the
+// mixes.
+pub fn Wall.printed(self, index: Int, levels: [Int], mixes: [List<Int>]) -> List<Text> {
   cue = @cues[index]
   settings = List.filled_by(@lamps.size, at => {
     "l{at} {levels[at]}{if @is_locked(cue, at) { " (locked)" } else { "" }}"
   })
 
-  heading: List<Text> = ["Cue {index + 1}: c{index}", "  Levels    {settings.join(", ")}"]
-  wanted = cue.wanted else return heading
-  (achieved, miss) = (@color_at(cue.pixel, levels), @miss(cue, levels))
-  remark = if achieved.is_beyond_screen() { " (beyond a screen)" } else { "" }
-  heading + [
-    "  Wanted    {wanted} on backdrop",
-    "  Achieved  {achieved.on_screen()}{remark}",
-    "  Miss      ΔE {miss.to_fixed(1)}, {if miss <= 2.3 { "reached" } else { "out of reach" }}",
-  ]
+  var lines: List<Text> = ["Cue {index + 1}: c{index}", "  Levels    {settings.join(", ")}"]
+  if cue.from is some(base) { lines.push("  From      Cue {base + 1}: c{base}") }
+  for want in cue.wants {
+    (achieved, miss) = (@color_at(want.pixel, levels), @miss(want, levels))
+    remark = if achieved.is_beyond_screen() { " (beyond a screen)" } else { "" }
+    excuse = if mixes.any(mix => @miss(want, mix) <= 2.3) { "traded off" } else { "out of reach" }
+    lines += [
+      "  Wanted    {want.wanted} on backdrop",
+      "  Achieved  {achieved.on_screen()}{remark}",
+      "  Miss      ΔE {miss.to_fixed(1)}, {if miss <= 2.3 { "reached" } else { excuse }}",
+    ]
+  }
+
+  if cue.wants.size > 1 {
+    lines.push("  Total     ΔE {@total(cue, levels).to_fixed(1)}")
+  }
+
+  lines
 }
 
 // Returns a show with few enough mixes to try them all. On a fine desk, a level adds very little.
@@ -125,8 +167,10 @@ pub fn small(seed: u32) -> Wall {
   lamps = List.filled_by(1 + rng.below(4), _ => {
     low = rng.below(full + 1)
     high = min(low + rng.below(7), full)
+    side = [0.0, 0.0, 0.0, 1.0, -1.0][rng.below(5)]
     Lamp {
-      across: F64(rng.below(7) - 3),
+      across: if side == 0.0 { F64(rng.below(7) - 3) } else { 0.0 },
+      side,
       power: [1, 5, 15, 30, 80][rng.below(5)],
       filter: any_spectrum(edit rng),
       low,
@@ -137,7 +181,7 @@ pub fn small(seed: u32) -> Wall {
   })
 
   rig = Wall { full, paint: any_spectrum(edit rng), lamps, cues: [] }
-  Wall { ..rig, cues: List.filled_by(3, _ => any_cue(rig, edit rng)) }
+  Wall { ..rig, cues: List.filled_by(3, index => any_cue(rig, index, edit rng)) }
 }
 
 // Some have only short or only long waves, so that a lamp may add nothing to the wall.
@@ -148,24 +192,29 @@ fn any_spectrum(edit rng: Rng) -> Spectrum {
   shares
 }
 
-// It wants no color, one that the lamps can nearly make, or any at all.
-fn any_cue(rig: Wall, edit rng: Rng) -> Cue {
+fn any_cue(rig: Wall, index: Int, edit rng: Rng) -> Cue {
   levels = rig.lamps.map(lamp => {
     if lamp.is_locked { lamp.rest } else { lamp.low + rng.below(lamp.high - lamp.low + 1) }
   })
 
-  pixel = rng.below(pixels)
-  wanted: colors.Color? = match rng.below(5) {
-    0 => none
-    1 | 2 => (rig.color_at(pixel, levels) * (1.0 + rng.float() / 5.0)).on_screen()
-    else => colors.rgb(u8(rng.below(256)), u8(rng.below(256)), u8(rng.below(256)))
-  }
-
   Cue {
     locks: levels.map(level => if rng.below(4) == 0 { some(level) } else { none }),
-    wanted,
-    pixel,
+    wants: List.filled_by([0, 1, 1, 2, 2, 4][rng.below(6)], _ => any_want(rig, levels, edit rng)),
+    from: if index > 0 and rng.below(2) == 0 { rng.below(index) } else { none },
+    max_move: if rng.below(3) == 0 { rng.below(min(rig.full, 3) + 1) } else { none },
   }
+}
+
+// It's a color that the lamps nearly make at these levels, or any at all.
+fn any_want(rig: Wall, levels: [Int], edit rng: Rng) -> Want {
+  pixel = rng.below(pixels)
+  wanted = if rng.below(2) == 0 {
+    (rig.color_at(pixel, levels) * (1.0 + rng.float() / 5.0)).on_screen()
+  } else {
+    colors.rgb(u8(rng.below(256)), u8(rng.below(256)), u8(rng.below(256)))
+  }
+
+  Want { wanted, pixel, weight: [1, 1, 2, 100][rng.below(4)] }
 }
 
 // Returns a show with far too many mixes to search, and the one that its cue's color was taken
@@ -180,8 +229,7 @@ pub fn crowded(seed: u32) -> (Wall, List<Int>) {
   known = lamps.map(_ => Int(rng.below(2)))
   cue = Cue {
     locks: List.filled(lamps.size, none),
-    wanted: rig.color_at(0, known).on_screen(),
-    pixel: 0,
+    wants: [Want { wanted: rig.color_at(0, known).on_screen(), pixel: 0 }],
   }
 
   (Wall { ..rig, cues: [cue] }, known)
