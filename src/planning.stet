@@ -1,4 +1,5 @@
 // Works out a cue's levels, and what they achieve.
+import parallel
 import ./color { Color }
 import ./dimmer { Dimmer, Level, Span }
 import ./mixing { Mixer }
@@ -147,7 +148,7 @@ pub fn plan(entered: Show, cue: Cue, base: Plan? = none) -> Plan {
 
   mixers = mixers_of(entered, cue.goals)
   solution = solver.solve(mixers, spans_to_search(dimmers, cue.max_move, mixers))
-  outcomes = List.filled_by(mixers.size, at => {
+  outcomes = parallel.filled_by(mixers.size, at => {
     mixer = mixers[at]
     alone = if mixers.size == 1 { solution } else { solve_alone(mixer, dimmers, cue.max_move) }
     Outcome {

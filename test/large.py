@@ -8,6 +8,7 @@ import random
 import re
 import struct
 import subprocess
+import time
 import xml.etree.ElementTree as xml
 import zlib
 
@@ -67,6 +68,31 @@ def test_a_large_rig_keeps_its_ranges_and_locks():
         assert "  Achieved  #" in cue and "  Miss      ΔE " in cue
 
 
+def test_sixty_chained_cues_take_under_a_minute():
+    rng = random.Random(2)
+    lines = ["fabric muslin 82 84 85 85 85 85 85 85", "stage size 12 5 6 floor muslin backdrop muslin"]
+    for n in range(12):
+        lines.append(f"filter f{n} " + " ".join(str(rng.randrange(101)) for _ in range(8)))
+        lines.append(f"lamp l{n} at {n - 5.5} 4 -1 aim {n - 5.5} 2 6 beam 120 power 60 filter f{n}")
+    limits = [[100, 20, 5][n % 3] for n in range(60)]
+    for n, limit in enumerate(limits):
+        lines.append(f"cue c{n} within {limit}" + (f" from c{n - 1}" if n else ""))
+        for x in [-4.5, -1.5, 1.5, 4.5]:
+            lines.append(f"  want #{bytes(rng.randrange(130, 190) for _ in 'rgb').hex()} spot {x} 2 6")
+    pathlib.Path("chain.show").write_text("\n".join(lines))
+
+    start = time.monotonic()
+    cues = run("chain.show", "chain", "-w", "320").split("\n\n")
+    assert time.monotonic() - start < 60 and len(cues) == 60
+    rests = [0] * 12
+    for cue, limit in zip(cues, limits):
+        levels = [int(level) for level in re.findall(r"l\d+ (\d+)", cue.splitlines()[1])]
+        assert len(levels) == 12 and cue.count("  Miss  ") == 4 and "  Total     ΔE " in cue
+        assert all(abs(level - rest) <= limit for level, rest in zip(levels, rests))
+        rests = levels
+
+
 test_an_svg_holds_the_same_picture_as_a_ppm()
 test_the_largest_width_changes_nothing_on_the_sheet()
 test_a_large_rig_keeps_its_ranges_and_locks()
+test_sixty_chained_cues_take_under_a_minute()
