@@ -56,6 +56,11 @@ pub fn of_cue(entered: Show, page: Page, picture: Picture) -> Text {
       }
   }
 
+  claim if page.from is some(title) { Card.add_line(text: "From {title}") called }
+  claim if sheet.total_text(page.plan) is some(total) {
+    Card.add_line(text: "Total: {total}") called
+  }
+
   claim every warning in page.warnings { Card.add_line(text: "Warning: {warning}") called }
 
   var card = Card.new(picture, page.title)

@@ -99,7 +99,10 @@ fn plans_of(entered: Show) -> List<Plan> {
   claim if succeeds { result.size == entered.cues.size }
   claim if succeeds {
     every at, cue in entered.cues {
-      identical(result[at], planning.plan(entered, cue, base_of(cue, result)))
+      planning.can_all_hold(entered.lamps, cue.locks)
+        and if planning.plan(entered, cue, base_of(cue, result)) returns due {
+          identical(result[at], due)
+        }
     }
   }
 
@@ -114,7 +117,22 @@ fn plans_of(entered: Show) -> List<Plan> {
 
   var plans = List<Plan>()
   for at, cue in entered.cues {
-    plans.push(afresh[at] else planning.plan(entered, cue, base_of(cue, plans)))
+    invariant plans.size == at
+    invariant every done in 0..at {
+      if entered.cues[done].from is some(from) { from < done }
+    }
+
+    invariant every done in 0..at {
+      earlier = entered.cues[done]
+      if planning.plan(entered, earlier, base_of(earlier, plans)) returns due {
+        identical(plans[done], due)
+      }
+    }
+
+    base = base_of(cue, plans)
+    made = afresh[at] else planning.plan(entered, cue, base)
+    prove identical(made, planning.plan(entered, cue, base))
+    plans.push(made)
   }
 
   plans

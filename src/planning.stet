@@ -32,7 +32,7 @@ pub fn Plan.shares(self, full: Level) -> List<F64> {
   @levels().map(level => F64(level) / F64(full))
 }
 
-spec fn can_all_hold(lamps: [Lamp], locks: [Lock]) -> Bool {
+pub spec fn can_all_hold(lamps: [Lamp], locks: [Lock]) -> Bool {
   every lock in locks {
     lock.lamp < lamps.size
       and lamps[lock.lamp].dimmer.allows(lock.level)
@@ -112,6 +112,18 @@ pub fn plan(entered: Show, cue: Cue, base: Plan? = none) -> Plan {
     }
   }
 
+  // Unless the cue locks it, a lamp never strays from its rest, or moves without lighting a spot.
+  claim if succeeds {
+    every at in 0..entered.lamps.size {
+      moved = (result.settings[at].level - rest_of(at, entered.lamps, base)).abs()
+      if every lock in cue.locks { lock.lamp != at } {
+        (if cue.max_move is some(most) { moved <= most })
+          and (moved == 0
+            or any goal in cue.goals { entered.steps_at(goal.spot.patch)[at] != color.black })
+      }
+    }
+  }
+
   // Each wanted color gets an outcome, which is about the levels that the plan really has.
   claim if succeeds { result.outcomes.size == cue.goals.size }
   claim if succeeds {
@@ -131,16 +143,33 @@ pub fn plan(entered: Show, cue: Cue, base: Plan? = none) -> Plan {
 
   // The search is given all that the cue allows, and its answer and its doubt are passed on.
   claim if succeeds and not cue.goals.is_empty() {
-    any solver.solve(mixers, spans, _, _) returned solution {
-      identical(mixers, mixers_of(entered, cue.goals))
-        and are_all_choices(spans, entered.lamps, cue, base, mixers)
-        and result.levels() == solution.levels
-        and identical(result.total, mixing.total_miss(mixers, solution.levels))
-        and identical(result.least_total, solution.least_miss)
+    mixers = mixers_of(entered, cue.goals)
+    spans = spans_to_search(dimmers_of(entered, cue, base), cue.max_move, mixers)
+    solution = solver.solve(mixers, spans)
+    are_all_choices(spans, entered.lamps, cue, base, mixers)
+      and result.levels() == solution.levels
+      and identical(result.total, mixing.total_miss(mixers, solution.levels))
+      and identical(result.least_total, solution.least_miss)
+  }
+
+  // A want's verdict rests on a search for that color alone, among levels that the cue allows.
+  claim if succeeds and not cue.goals.is_empty() {
+    (mixers, dimmers) = (mixers_of(entered, cue.goals), dimmers_of(entered, cue, base))
+    spans = spans_to_search(dimmers, cue.max_move, mixers)
+    every at, mixer in mixers {
+      alone = if mixers.size == 1 {
+        solver.solve(mixers, spans)
+      } else {
+        solve_alone(mixer, dimmers, cue.max_move)
+      }
+
+      mixing.is_within(alone.levels, spans)
+        and identical(result.outcomes[at].miss_alone, mixer.miss_at(alone.levels))
+        and identical(result.outcomes[at].least_miss, alone.least_miss)
     }
   }
 
-  dimmers = with_rests(with_locks(entered.lamps, cue.locks), base)
+  dimmers = dimmers_of(entered, cue, base)
   if cue.goals.is_empty() {
     settings = settings_of(dimmers, dimmers.map(each => each.level))
     return Plan { settings, outcomes: [], total: 0.0, least_total: 0.0 }
@@ -186,6 +215,16 @@ fn mixers_of(entered: Show, goals: [Goal]) -> List<Mixer> {
 
 // Searches for one color as if the cue wanted no other, until it's known whether that's in reach.
 fn solve_alone(mixer: Mixer, dimmers: [Dimmer], max_move: Level?) -> solver.Solution {
+  // Each lamp that lights this spot has all its choices, and the miss isn't weighted.
+  claim any solver.solve(mixers, spans, _, _) returned solution {
+    identical(result, solution)
+      and mixers.size == 1
+      and identical(mixers[0], Mixer { ..mixer, weight: 1.0 })
+      and every at, each in dimmers {
+        mixer.steps[at] == color.black or spans[at] == each.choices_within(max_move)
+      }
+  }
+
   alone = [Mixer { ..mixer, weight: 1.0 }]
   solver.solve(alone, spans_to_search(dimmers, max_move, alone), threshold: color.just_noticeable)
 }
@@ -220,7 +259,8 @@ fn with_locks(lamps: [Lamp], locks: [Lock]) -> List<Dimmer> {
   dimmers
 }
 
-fn with_rests(dimmers: [Dimmer], base: Plan?) -> List<Dimmer> {
+fn dimmers_of(entered: Show, cue: Cue, base: Plan?) -> List<Dimmer> {
+  dimmers = with_locks(entered.lamps, cue.locks)
   earlier = base else return dimmers
   List.filled_by(dimmers.size, at => {
     if dimmers[at].is_locked {

@@ -172,36 +172,52 @@ fn levels_text(lamps: [Lamp], settings: [Setting]) -> Text {
   List.filled_by(lamps.size, at => "{lamps[at].name} {level_text(settings[at])}").join(", ")
 }
 
+fn outcome_rows(outcome: Outcome) -> Text {
+  claim result.contains(row("Achieved", achieved_text(outcome)))
+  claim result.contains(row("Miss", miss_text(outcome)))
+
+  row("Wanted", "{outcome.goal.wanted} on {outcome.goal.spot.label}")
+    + row("Achieved", achieved_text(outcome))
+    + row("Miss", miss_text(outcome))
+}
+
+fn doubt_row(made: Plan) -> Text {
+  claim if doubt_text(made) is some(doubt) { result == row("Note", doubt) }
+
+  if doubt_text(made) is some(doubt) { row("Note", doubt) } else { "" }
+}
+
+// With no total, a doubt comes right after the miss that it's about.
+fn note_rows(entered: Show, made: Plan, outcome: Outcome) -> Text {
+  claim made.outcomes.size != 1 or result.contains(doubt_row(made))
+
+  doubt = if made.outcomes.size == 1 { doubt_row(made) } else { "" }
+  if view_text(entered, outcome) is some(note) { doubt + row("Note", note) } else { doubt }
+}
+
 pub fn Page.printed(self, entered: Show) -> Text {
   // All that was worked out for the cue gets onto the sheet.
   claim result.starts_with("{@title}\n{row("Levels", levels_text(entered.lamps, @plan.settings))}")
   claim if @from is some(title) { result.contains(row("From", title)) }
-  claim every outcome in @plan.outcomes {
-    result.contains(row("Achieved", achieved_text(outcome)))
-      and result.contains(row("Miss", miss_text(outcome)))
-  }
-
+  claim every outcome in @plan.outcomes { result.contains(outcome_rows(outcome)) }
   claim if total_text(@plan) is some(total) { result.contains(row("Total", total)) }
-  claim if not @plan.outcomes.is_empty() and doubt_text(@plan) is some(doubt) {
-    result.contains(row("Note", doubt))
-  }
-
+  claim @plan.outcomes.is_empty() or result.contains(doubt_row(@plan))
   claim every warning in @warnings { result.contains(row("Warning", warning)) }
 
   var text = "{@title}\n{row("Levels", levels_text(entered.lamps, @plan.settings))}"
   if @from is some(title) { text += row("From", title) }
 
-  // A doubt comes right after the number that it's about.
-  doubt = doubt_text(@plan).map(note => row("Note", note)) else ""
-  for outcome in @plan.outcomes {
-    text += row("Wanted", "{outcome.goal.wanted} on {outcome.goal.spot.label}")
-    text += row("Achieved", achieved_text(outcome))
-    text += row("Miss", miss_text(outcome))
-    if @plan.outcomes.size == 1 { text += doubt }
-    if view_text(entered, outcome) is some(note) { text += row("Note", note) }
+  for at, outcome in @plan.outcomes {
+    invariant every done in @plan.outcomes[..at] { text.contains(outcome_rows(done)) }
+    invariant if at > 0 and @plan.outcomes.size == 1 { text.contains(doubt_row(@plan)) }
+
+    text += outcome_rows(outcome)
+    text += note_rows(entered, @plan, outcome)
   }
 
-  if total_text(@plan) is some(total) { text += row("Total", total) + doubt }
+  if total_text(@plan) is some(total) { text += row("Total", total) }
+  if @plan.outcomes.size > 1 { text += doubt_row(@plan) }
+  prove @plan.outcomes.is_empty() or text.contains(doubt_row(@plan))
   for warning in @warnings { text += row("Warning", warning) }
   text
 }

@@ -453,6 +453,11 @@ fn Draft.goals_of(self, phrases: Phrases) -> List<Goal> {
 
 fn Draft.goal_of(self, section: Phrases) -> Goal {
   claim if succeeds { section.head.has_color(result.wanted) }
+  claim if succeeds {
+    every phrase in section.rest {
+      phrase.key != "weight" or phrase.has_number(0, result.weight)
+    }
+  }
 
   (want, places) = (section.head, section.rest.filter(is_place))
   wanted = colors.parse(want.name())

@@ -65,6 +65,9 @@ pub fn solve(
     }
   }
 
+  // With several spots, that goes for each change to one lamp too, up to a small gain.
+  claim mixers.size < 2 or is_touched_up(mixers, spans, result.levels)
+
   guess = first_guess(mixers, spans)
   var search = Search { best_miss: total_miss(mixers, guess), best: guess, waiting: Heap() }
   search.consider(mixers, spans, spans)
@@ -111,11 +114,26 @@ pub fn solve(
 // Chasing smaller gains than this could take very long on a fine desk.
 const least_gain = 0.01
 
+// No mix in these spans misses by less than the bar, if floors are true.
+spec fn has_none_under(bar: F64, mixers: [Mixer], spans: [Span]) -> Bool {
+  have_lamps(mixers, spans.size) and every levels: List<Level> {
+    if is_within(levels, spans) and total_miss(mixers, levels) < bar {
+      is_ruled_out(mixers, levels, bar)
+    }
+  }
+}
+
+spec fn is_touched_up(mixers: [Mixer], spans: [Span], levels: [Level]) -> Bool {
+  levels.size == spans.size and have_lamps(mixers, spans.size) and every lamp in 0..spans.size {
+    has_none_under(total_miss(mixers, levels) - 0.01, mixers, freeing(lamp, spans, levels))
+  }
+}
+
 // Moves one lamp at a time, for as long as any level of any lamp gains enough.
 fn touched_up(mixers: [Mixer], spans: [Span], take levels: List<Level>) -> List<Level> {
   proved require is_within(levels, spans)
 
-  claim is_within(result, spans)
+  claim is_within(result, spans) and is_touched_up(mixers, spans, result)
 
   while with_one_moved(mixers, spans, levels) is some(closer) {
     invariant is_within(levels, spans)
@@ -130,6 +148,7 @@ fn with_one_moved(mixers: [Mixer], spans: [Span], levels: [Level]) -> List<Level
   proved require is_within(levels, spans)
 
   claim if result is some(closer) { is_within(closer, spans) }
+  claim if result is none { is_touched_up(mixers, spans, levels) }
 
   bar = total_miss(mixers, levels) - least_gain
   for lamp in 0..spans.size {
@@ -141,11 +160,16 @@ fn with_one_moved(mixers: [Mixer], spans: [Span], levels: [Level]) -> List<Level
 
 // Returns spans that hold every other lamp at its level.
 fn freeing(lamp: Int, spans: [Span], levels: [Level]) -> List<Span> {
+  require levels.size == spans.size
+
+  claim never panics
+
   List.filled_by(spans.size, at => if at == lamp { spans[at] } else { Span.only(levels[at]) })
 }
 
 fn any_mix_under(bar: F64, mixers: [Mixer], spans: [Span]) -> List<Level>? {
   claim if result is some(levels) { is_within(levels, spans) }
+  claim if result is none { has_none_under(bar, mixers, spans) }
 
   region = survey(mixers, spans)
   if region.floor >= bar { return none }
