@@ -2,6 +2,7 @@
 
 ## Open questions about the spec
 - **Does the promise about changing a single lamp cover a cue with one want?** We take it to be about the Total, so it covers two or more. Holding one want to it could change the sheet of a show that runs today. For the same reason, one want's note that the search was cut short still comes before its note about the picture.
+- **Should one want get the note for any doubt, as a total does?** Rule 4 read strictly says so, but that would add notes to today's sheets. So with one want, other levels may be closer by under ΔE 0.05 with no note.
 - **Which word is wrong when a `want` has two spots?** We give the line of the `want`, and not of the second spot.
 
 ## Rules that must always hold
@@ -26,7 +27,8 @@
 - A cue can't lock a lamp outside its range, or at another level than the show locks it at. That's a mistake in the file.
 - `from` takes only levels from the nearest earlier cue of that name. `within` counts from where a lamp rests in this cue, and a lock may move a lamp further.
 - A miss over 2.3 is "traded off" if levels were found that the cue allows and that reach that color, "out of reach" if the search made sure that there are none, and otherwise "not reached".
-- A doubt of less than ΔE 0.05 gets no note.
+- With one want, a doubt of less than ΔE 0.05 gets no note that the search was cut short. With several, any doubt about the total does.
+- A spot that's outside the picture keeps its number on the card, so the rings' numbers may skip it.
 - Misses and warnings use the true color. A picture clips what's too bright or too pure for a screen, and such an achieved color is marked "beyond a screen".
 - Costumes are compared by their average colors where they stand, even if only a sliver shows. So two in one fabric get no warning if one is lit much more brightly.
 - Actors in the same fabric are compared like any others, and so are actors hidden or out of view. No actor is left out: one who's within about her own height of the seat is measured from that far back.

@@ -1,6 +1,6 @@
 # Three Lamps, One Stage
 
-Plan a show's lighting at home. You describe the lamps, filters, fabrics and actors in a text file. The command renders each lamp by itself, band by band through the spectrum, and finds the dimmer levels that bring each cue's spot closest to the color you want. It draws every cue with its colored shadows, and warns when two costumes look alike.
+Plan a show's lighting at home. You describe the lamps, filters, fabrics and actors in a text file. The command renders each lamp by itself, band by band through the spectrum, and finds the dimmer levels that bring each cue's spots closest to the colors you want. It draws every cue with its colored shadows, and warns when two costumes look alike.
 
     stet build
     tmp/main examples/dream.show out/dream
@@ -50,33 +50,71 @@ A point is X Y Z in meters, from the middle of the stage's front edge: X to the 
 | `lamp NAME at POINT aim POINT beam DEGREES` | The beam's whole width. |
 | … `[soft 30] [power 100] [bulb BULB] [filter FILTER]` | `soft` is the percentage of the beam that fades. Power 100 makes a white cloth fully white from 6 m. Repeat `filter` to stack them. |
 | … `[range LOW HIGH] [level N] [lock N]` | The range is usually 0 to full. The lamp rests at `level`, or else at LOW. `lock` holds it for the whole show. |
-| `cue NAME [want COLOR SPOT] [lock LAMP N]` | COLOR is as in CSS: `#ffd700` or `gold`. SPOT is `on NAME`, `face ACTOR` or `spot POINT`. Each `lock` holds a lamp for this cue. With no `want`, the other lamps rest. |
+| `cue NAME [want COLOR SPOT [weight 1]] [lock LAMP N]` | COLOR is as in CSS: `#ffd700` or `gold`. SPOT is `on NAME`, `face ACTOR` or `spot POINT`. Repeat `want` for more spots. A weight is a whole number from 1 to 100. Each `lock` holds a lamp for this cue. With no `want`, the other lamps rest. |
+| … `[from CUE] [within N]` | Each lamp rests where that earlier cue left it, and an unlocked one stays within N of its rest. N is a whole number from 0 to full. |
 | `full 100` | The level at which a lamp is fully on. Use 255 for DMX values. |
 | `alike 10` | Costumes look alike below this ΔE94. |
 | `seat at POINT aim POINT [angle 34]` | Where the stage is seen from, and the view's width in degrees. It's usually the middle of the house. |
+
+## Several wants, and building on a cue
+
+The example's sixth cue lights a face and the backdrop at once, and stays near the cue before it:
+
+    cue "The lovers wake"
+      from "Dawn"  within 20
+      want #d08c50  face Hermia  weight 3
+      want #989898  spot 0 3 4
+
+Its entry on the sheet is:
+
+    Cue 6: The lovers wake
+      Levels    red 71, green 77, blue 51
+      From      Cue 5: Dawn
+      Wanted    #d08c50 on Hermia's face
+      Achieved  #d08c50
+      Miss      ΔE 0.2, reached
+      Wanted    #989898 on backdrop
+      Achieved  #aaa695
+      Miss      ΔE 10.6, traded off
+      Total     ΔE 11.1
+
+With several wants, a spot or a weight belongs to the nearest `want` before it. With one, they may come in any order, the weight changes nothing and there's no Total. The levels are those with the smallest total, which is the sum of each miss times its weight. A lamp that lights none of the spots rests. On the card, each spot in view is ringed and numbered to match its swatches.
+
+A miss over 2.3 is one of these:
+
+| Verdict | Meaning |
+|-|-|
+| traded off | Levels that this cue allows would reach the color, if its other wants were ignored. More weight may help. |
+| out of reach | No levels that this cue allows reach it. |
+| not reached | The search found no such levels, but couldn't rule them out. |
+
+If the search was cut short, a note after the Total says so. Even then, no change to a single lamp lowers the total by 0.05.
+
+`from` means the nearest earlier cue with that name. Only its levels carry over, and not its locks, wants or `within`. `within` works with or without `from`, and a `lock` may move a lamp further.
 
 ## What's proved
 
 The proofs are about runs that don't crash.
 
 - **Filters.** A filter, or a stack of them, never adds light to any band. A lamp's beam has no more in any band than its bulb gives, or than any one of its filters lets through. Reading spectra from the file, and giving each lamp the bulb and filters that it names, are only tested.
-- **Ranges and locks.** Each lamp that you type is in the show with the range, level and lock that you gave it, and each cue with its locks. Every planned level is a whole number in its lamp's range, and a lamp that's locked, for the show or for the cue, keeps its level. Just those lamps are marked as locked, and in a cue that wants no color the others rest. Planning refuses a cue only if its locks can't all hold. The sheet prints each planned level after its own lamp's name, and the card is given a tile that says the same. Splitting the file into entries and words, the usual values, the order and number of the cues, that a cue has no lock that you didn't type, and drawing a tile are only tested.
-- **The closest levels.** The search is given the whole range of every unlocked lamp that adds any light to the spot. Each of those mixes either misses by at least the bound that the search reports, or is in a group of mixes whose *floor*, the least that any of them could miss by, is at least that bound. If the cue's miss is ΔE 0.05 or more above the bound, the sheet says that the search was cut short. Which lamps reach the spot, that floors are never too high, that no miss or floor is NaN, and that a search ever finishes without that note are only tested.
-- **The achieved color.** A cue wants the color that you typed, and always gets an achieved color and a miss. Both are worked out from the very levels that were planned, and both are on the sheet and are given to the card. The miss is called reached just if it's at most 2.3, and out of reach only if the search's bound is over that too. Finding the spot, and the light and color formulas, are only tested.
+- **Ranges and locks.** Each lamp that you type is in the show with the range, level and lock that you gave it, and each cue with its locks. Every planned level is a whole number in its lamp's range, and a lamp that's locked, for the show or for the cue, keeps its level. Just those lamps are marked as locked, and in a cue that wants no color the others rest. Planning refuses a cue only if its locks can't all hold. The sheet prints each planned level after its own lamp's name, and the card is given a tile that says the same. Splitting the file into entries and words, the usual values, the order and number of the cues, that a cue has no lock, `from` or `within` that you didn't type, and drawing a tile are only tested.
+- **`from` and `within`.** A cue is from the nearest earlier cue with the name that you typed, and each lamp that isn't locked rests at the level planned for that cue. Unless the cue locks it, a lamp is never further from its rest than the `within` that you typed, and doesn't move if it adds no light to any of the cue's spots. That the From line names the right cue is only tested.
+- **The smallest total.** The search is given every level that the cue allows, of every unlocked lamp that adds any light to any of its spots. Each of those mixes either totals at least the bound that the search reports, or is in a group of mixes whose *floor*, the least that any of them could total, is at least that bound. If the cue's total is above the bound, or a lone want's miss is ΔE 0.05 or more above it, the sheet says that the search was cut short. With several wants, a change to one lamp can't gain more than 0.01 unless a floor is too high. Which lamps reach a spot, that floors are never too high, that no miss or floor is NaN, and that a search ever finishes without that note are only tested.
+- **The achieved colors.** A cue wants the colors that you typed, in that order, and each gets an achieved color and a miss. These and the total are worked out from the very levels that were planned, and all are on the sheet and are given to the card. A miss is called reached just if it's at most 2.3, traded off only if some levels that the cue allows miss by at most that, and out of reach only if the bound of a search for that color alone is over it. Which spot and weight go with which want, the order of the sheet's lines after Levels, finding a spot, and the light and color formulas are only tested.
 - **Pictures.** A run that succeeds draws every cue at the levels on its sheet, and every lamp alone at full. Rendering a picture, putting it on the right card, encoding it and saving it are only tested.
 - **Warnings.** Every actor's costume is compared, at the cue's own levels. A cue has a warning that names each two that are nearer than the show's `alike`, and no others, or just one if there are three or more and they all are. Each warning is on the sheet, and is given to the card. Reading `alike`, the formula for ΔE94 and measuring the costumes' colors are only tested.
 - **Mistakes.** If the show is refused for a mistake, no file is written and no sheet is printed. Finding the mistakes, and their line numbers, is only tested.
 
 ## What's only tested
 
-- The whole command, against a plain model, on generated shows in which up to four lamps light a wall. No allowed mix comes closer, the sheet has just the model's lines, each card says what the sheet does, and each pixel is within one step of the model's.
-- The floors, against trying every mix, with up to five lamps. With more than about six lamps on one spot, or four of the same color, the search may be cut short, and with 24 it often is. The cue then says so, and how much closer any levels could be.
+- The whole command, against a plain model, on generated shows in which up to four lamps light a wall. Their cues have up to four wants, with weights, `from` and `within`. No allowed mix has a smaller total, the sheet has just the model's lines, each card says what the sheet does, and each pixel is within one step of the model's.
+- The floors, against trying every mix, with up to five lamps. With more than about six lamps on one spot, or four of the same color, the search may be cut short, and with 24 it often is. With four wants that share twelve lamps, it nearly always is. The cue then says so, and how much closer any levels could be.
 - A costume's color, against its average in a close-up with and without scenery in the way, and against the formula for a column.
 - Shadows, beams and the slant of surfaces, and the color formulas against published values.
 - Spots on edges and corners, flush surfaces, and lamps that only just reach a spot or miss it.
-- That a card's words fit, in a font as wide as Arial Bold.
+- That a card's words fit, in a font as wide as Arial Bold, and that eight spots' numbers stay clear of each other and of the rings.
 - That damaged shows don't crash it, and that other programs can read its SVG and PNG.
 
 That some of each costume was seen when it's measured is checked on every run.
 
-On four cores the example takes half a second. A show of 24 lamps, 30 actors and 20 cues takes 8 seconds and 170 MB. Twice the width takes three or four times as much of each.
+On four cores the example takes half a second. A show of 24 lamps, 30 actors and 20 cues takes 8 seconds and 170 MB. Twice the width takes three or four times as much of each. Sixty chained cues of four wants each, on twelve lamps, take up to about 30 seconds.

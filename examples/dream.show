@@ -46,3 +46,13 @@ cue "Puck turns blue"
 cue "Dawn"
   want #c88848  face Hermia
   lock blue 35
+
+# This starts from Dawn's levels, and no lamp moves by more than 20. Her face matters most.
+cue "The lovers wake"
+  from "Dawn"  within 20
+  want #d08c50  face Hermia  weight 3
+  want #989898  spot 0 3 4
+
+cue "Puck's farewell"
+  from "Moonlight"
+  lock red 40
