@@ -135,11 +135,7 @@ fn touched_up(mixers: [Mixer], spans: [Span], take levels: List<Level>) -> List<
 
   claim is_within(result, spans) and is_touched_up(mixers, spans, result)
 
-  while with_one_moved(mixers, spans, levels) is some(closer) {
-    invariant is_within(levels, spans)
-
-    levels = closer
-  }
+  while with_one_moved(mixers, spans, levels) is some(closer) { levels = closer }
 
   levels
 }
