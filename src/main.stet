@@ -92,7 +92,15 @@ fn write_pictures(options: Options, entered: Show, pages: [Page]) {
   }
 }
 
-fn base_of(cue: Cue, plans: [Plan]) -> Plan? { plans[try cue.from] }
+fn base_of(cue: Cue, plans: [Plan]) -> Plan? {
+  claim if cue.from is some(at) {
+    result is some(base) and identical(base, plans[at])
+  } else {
+    result is none
+  }
+
+  plans[try cue.from]
+}
 
 fn plans_of(entered: Show) -> List<Plan> {
   // Each cue has its own plan, which builds on the plan of the cue that it's from.
