@@ -1,19 +1,20 @@
 # Notes
 
 ## Open questions about the spec
-- **Does the promise about changing a single lamp cover a cue with one want?** We take it to be about the Total, so it covers two or more. Holding one want to it could change the sheet of a show that runs today. For the same reason, one want's note that the search was cut short still comes before its note about the picture.
-- **Should one want get the note for any doubt, as a total does?** Rule 4 read strictly says so, but that would add notes to today's sheets. So with one want, other levels may be closer by under ΔE 0.05 with no note.
-- **Which word is wrong when a `want` has two spots?** We give the line of the `want`, and not of the second spot.
+- **What should `scale` do to a lamp that's locked, or that it would take out of its range?** The ticket scales "each lamp", but rules 1 and 2 come first. So a locked lamp keeps its level, and any other stops at the end of its range. `scale 0` is then no full blackout if a lamp is locked on or its range starts above 0. The sheet shows those levels, with no note.
+- **Where does `within` count from when a range stops a scale?** We count from where the lamp really rests, as rule 8 says. With `range 20 100`, a level that's scaled to 5 rests at 20, and `within 10` allows 20 to 30.
 
 ## Rules that must always hold
 1. Every level on my cue sheet is a whole number within its lamp's range.
 2. A lamp that I locked keeps its level.
 3. A filter never adds light to any band.
-4. No other levels that the cue allows give a smaller total, or the cue says that the search was cut short.
+4. No other levels that the cue allows give a smaller total, or the cue says that the search was cut short. With one want, a doubt under ΔE 0.05 needs no note.
 5. Every want shows the color and the miss that the printed levels really give, and its verdict is true. The picture shows the same color at its spot, or the cue says that the spot is outside the picture.
 6. I'm warned about every two costumes that look alike in a cue, and about no others.
 7. A mistake in my show file is refused with its line number, and no picture is written.
 8. An unlocked lamp never moves further than `within` from where it rests, and doesn't move if it lights none of the cue's spots.
+9. `scale 100` gives the same levels as no scale.
+10. A scale changes no other cue, except those that build on its cue.
 
 ## Other rules that a user would notice
 - A miss is a CIELAB distance (ΔE, 1976), which counts brightness as well as hue. The very closest levels win, however uneven, so three white lamps may get 2, 75 and 10.
@@ -26,8 +27,11 @@
 - With no `seat`, the stage is seen from far enough back to take in the whole backdrop.
 - A cue can't lock a lamp outside its range, or at another level than the show locks it at. That's a mistake in the file.
 - `from` takes only levels from the nearest earlier cue of that name. `within` counts from where a lamp rests in this cue, and a lock may move a lamp further.
+- `scale` works on the level that `from` gave, or else on the lamp's own, and rounds a half up. Each cue rounds for itself, so halving 45 and then doubling it gives 46.
 - A miss over 2.3 is "traded off" if levels were found that the cue allows and that reach that color, "out of reach" if the search made sure that there are none, and otherwise "not reached".
-- With one want, a doubt of less than ΔE 0.05 gets no note that the search was cut short. With several, any doubt about the total does.
+- With several wants, any doubt about the total gets the note that the search was cut short. The promise about changing a single lamp covers only two or more wants.
+- A lone want's note that the search was cut short comes before its note about the picture.
+- A `want` with two spots is refused on the `want`'s line. A second `scale` is refused on its own line, and so is a bad number.
 - A spot that's outside the picture keeps its number on the card, so the rings' numbers may skip it.
 - Misses and warnings use the true color. A picture clips what's too bright or too pure for a screen, and such an achieved color is marked "beyond a screen".
 - Costumes are compared by their average colors where they stand, even if only a sliver shows. So two in one fabric get no warning if one is lit much more brightly.
