@@ -3,6 +3,9 @@
 // The finest lighting desks count to 65,535.
 pub type Level = u16
 
+// A percentage of a level.
+pub type Scale = Int where 0 <= it <= 200
+
 pub data Span { low: Level, high: Level } where low <= high
 
 pub fn Span.only(level: Level) -> Span { Span { low: level, high: level } }
@@ -38,6 +41,13 @@ pub fn Dimmer.choices_within(self, max_move: Level?) -> Span {
 
 pub spec fn is_near(level: Int, rest: Int, max_move: Level?) -> Bool {
   if max_move is some(most) { rest - most <= level <= rest + most } else { true }
+}
+
+// A half is rounded up. A lock outranks a scale, and so does the lamp's range.
+pub fn Dimmer.scaled(self, scale: Scale) -> Dimmer {
+  if @is_locked { return self }
+  nearest = (Int(@level) * scale + 50) / 100
+  Dimmer { ..self, level: Level(nearest.clamp(@range.low, @range.high)) }
 }
 
 // Returns none if the level is out of range, or the lamp is already locked at another one.

@@ -73,7 +73,7 @@ const every_phrase = """
   lamp =m at 0 3 -3 aim 0 1 2 beam 50 lock 9
   cue =x want red on A lock k 7
   cue =y want red face A within 200
-  cue =z want red spot 0 3 4 from x
+  cue =z want red spot 0 3 4 from x scale 50
   cue =w want red on A weight 2 want tan face A
   """
 

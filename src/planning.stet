@@ -261,13 +261,14 @@ fn with_locks(lamps: [Lamp], locks: [Lock]) -> List<Dimmer> {
 
 fn dimmers_of(entered: Show, cue: Cue, base: Plan?) -> List<Dimmer> {
   dimmers = with_locks(entered.lamps, cue.locks)
-  earlier = base else return dimmers
   List.filled_by(dimmers.size, at => {
-    if dimmers[at].is_locked {
-      dimmers[at]
-    } else {
+    unscaled = if base is some(earlier) and not dimmers[at].is_locked {
       Dimmer { ..dimmers[at], level: earlier.settings[at].level }
+    } else {
+      dimmers[at]
     }
+
+    unscaled.scaled(cue.scale else 100)
   })
 }
 

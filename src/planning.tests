@@ -58,6 +58,18 @@ test "'within' keeps each unlocked lamp near its rest, and the verdict counts on
   expect outcome_of("cue a within 10 want gray on backdrop").verdict() == :out_of_reach
 }
 
+test "a scale moves the lamps that rest, within their ranges, and no lamp that's locked" {
+  more = "lock green 70\nlamp work at 0 3 0 aim 0 2 4 beam 90 lock 12"
+  expect planned("cue a scale 0 {more}").levels() == [0, 70, 5, 0, 12]
+  expect planned("cue a scale 200 {more}").levels() == [0, 70, 10, 66, 12]
+}
+
+test "'within' counts from the end of the range, if that stopped the scale" {
+  wash = "lamp wash at 0 2 -2 aim 0 2 4 beam 60 range 20 70 level 50"
+  expect planned("{wash}\ncue a scale 10 within 10 want white on backdrop").levels()[4] == 30
+  expect planned("{wash}\ncue a scale 200 within 10 want black on backdrop").levels()[4] == 60
+}
+
 test "a spot that no lamp lights is black, and misses white by 100" {
   outcome = outcome_of("cue a want white spot -3.9 0 0.1")
   expect outcome.achieved == color.black and outcome.miss.is_near(100.0, 1e-3)

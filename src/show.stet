@@ -2,7 +2,7 @@
 import colors
 import ./beam { Beam }
 import ./color { Color }
-import ./dimmer { Dimmer, Level }
+import ./dimmer { Dimmer, Level, Scale }
 import ./seat { Seat }
 import ./stage { Patch, Stage }
 
@@ -18,12 +18,13 @@ pub type Weight = Int where 1 <= it <= 100
 pub data Goal { spot: Spot, wanted: colors.Color, weight: Weight }
 
 // Each lamp rests at the level that the cue at position `from` gave it, or else at its own. Unless
-// it's locked, it stays within `max_move` of that.
+// it's locked, that rest is scaled by `scale`, and it stays within `max_move` of the result.
 pub data Cue {
   name: Text,
   locks: List<Lock>,
   goals: List<Goal>,
   from: Size? = none,
+  scale: Scale? = none,
   max_move: Level? = none,
 }
 

@@ -2,7 +2,7 @@
 import colors
 import vectors { vec3 }
 import ./beam { Beam, Optics }
-import ./dimmer { Dimmer, Level, Span }
+import ./dimmer { Dimmer, Level, Scale, Span }
 import ./seat { Seat }
 import ./show { Cue, Goal, Lamp, Lock, Show, Spot, Weight }
 import ./solids { Ball, Box, Point, Ray, Solid, Taper }
@@ -383,7 +383,7 @@ fn dimmer_of(phrases: Phrases, full: Level) -> Dimmer {
 fn cue_phrases(entry: Entry) -> Phrases {
   entry.read("cue NAME", [
     "want COLOR", "on NAME", "face NAME", "spot X Y Z", "weight NUMBER", "lock NAME LEVEL",
-    "from NAME", "within LEVELS",
+    "from NAME", "scale PERCENT", "within LEVELS",
   ])
 }
 
@@ -402,6 +402,7 @@ fn Draft.add_cue(edit self, entry: Entry) {
     locks,
     goals: @goals_of(phrases),
     from: @base_of(phrases),
+    scale: scale_of(phrases),
     max_move: @max_move_of(phrases),
   })
 }
@@ -413,6 +414,11 @@ fn Draft.base_of(self, phrases: Phrases) -> Size? {
   at = @cues.find_last_where(cue => cue.name == named.name())
     else fail named.mistake_at(0, "there's no earlier cue named '{named.name()}'")
   at
+}
+
+fn scale_of(phrases: Phrases) -> Scale? {
+  given = try phrases.optional("scale")
+  Scale(given.whole(0, 0, 200))
 }
 
 fn Draft.max_move_of(self, phrases: Phrases) -> Level? {

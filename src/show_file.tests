@@ -139,6 +139,31 @@ test "'from' means the nearest earlier cue with that name" {
   expect mistake_in("cue a\ncue b from a\n from a") == "7: 'from' is given twice"
 }
 
+test "a scale may go anywhere in a cue" {
+  phrases = ["want red", "on Ann", "weight 2", "want tan", "face Ann", "lock key 3", "within 4"]
+  at = each(0..=phrases.size)
+  cue = cue_with("{phrases[..at].join(" ")} scale 50 {phrases[at..].join(" ")}")
+  expect cue == Cue { ..cue_with(phrases.join(" ")), scale: 50 }
+}
+
+test "a second scale, or a bad number, is refused on the line of the word that's wrong" {
+  expect mistake_in("cue a scale 50\n scale\n 50") == "6: 'scale' is given twice"
+  expect mistake_in("cue a scale\n 201") == "6: scale needs a whole number from 0 to 200, not 201"
+
+  missing = "6: PERCENT is missing or wrong. Write: scale PERCENT"
+  expect mistake_in("cue a scale\n {each("half", "50%")}") == missing
+  expect mistake_in("cue a\n scale\n {each("", "within 3")}") == missing
+}
+
+test "'scale' can still be a name" {
+  cues = with_basics("""
+    lamp scale at 0 4 0 aim 0 0 0 beam 9
+    cue scale lock scale 50
+    cue b from scale
+    """).cues
+  expect cues.all(cue => cue.scale is none) and cues[0].locks[0].level == 50 and cues[1].from == 0
+}
+
 test "mistakes in a cue are refused" {
   expect mistake_in("cue a lock fill 3") == "5: there's no lamp named 'fill'"
   expect mistake_in("cue a lock key 2.5") == "5: lock needs a whole number from 0 to 100, not 2.5"
@@ -220,6 +245,9 @@ test "a number at its limit is accepted, and one beyond it is refused" {
     ("cue a within", "100", "101"),
     ("cue a within", "0", "-1"),
     ("cue a within", "2", "2.5"),
+    ("cue a scale", "200", "201"),
+    ("cue a scale", "0", "-1"),
+    ("cue a scale", "12", "12.5"),
   )
   expect mistake_in("{entry} {limit}") == "none"
   refusal = mistake_in("{entry} {beyond}")
