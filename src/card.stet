@@ -70,6 +70,7 @@ pub fn of_cue(entered: Show, page: Page, picture: Picture) -> Text {
   }))
 
   if page.from is some(title) { card.add_line("From {title}", ink) }
+  if page.scale is some(percent) { card.add_line("Scale {percent}%", ink) }
   card.add_markers(entered, page.plan)
   for at in 0..page.plan.outcomes.size { card.add_outcome(entered, page.plan, at) }
   if sheet.total_text(page.plan) is some(total) {

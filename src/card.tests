@@ -36,6 +36,12 @@ test "a spot that's out of view has no ring" {
   expect not card_for("Dusk want gold spot 3.9 2 4").contains("<circle")
 }
 
+test "a card gives a cue's scale, even if that's 100" {
+  percent = each(0, 50, 100)
+  expect card_for("Dusk scale {percent}").contains(">Scale {percent}%<")
+  expect not card_for("Dusk").contains(">Scale")
+}
+
 test "a name can't break the markup" {
   expect card_for("<script>&").contains("Cue 1: &lt;script&gt;&amp;")
 }

@@ -1,6 +1,7 @@
 // The cue sheet, to print and take to the theater.
 import ./color { Color }
 import ./costumes { Costume, Looks }
+import ./dimmer { Scale }
 import ./planning { Outcome, Plan, Setting }
 import ./show { Lamp, Show }
 
@@ -9,6 +10,7 @@ import ./show { Lamp, Show }
 pub data Page {
   title: Text,
   from: Text?,
+  scale: Scale?,
   plan: Plan,
   costumes: List<(Costume, Color)>,
   warnings: List<Text>,
@@ -57,6 +59,7 @@ pub fn page(entered: Show, index: Size, made: Plan, worn: [Costume]) -> Page {
   Page {
     title: title_of(entered, index),
     from: entered.cues[index].from.map(base => title_of(entered, base)),
+    scale: entered.cues[index].scale,
     plan: made,
     costumes: List.filled_by(worn.size, at => (worn[at], looks.colors[at])),
     warnings: warnings(worn, looks),
@@ -206,6 +209,7 @@ pub fn Page.printed(self, entered: Show) -> Text {
 
   var text = "{@title}\n{row("Levels", levels_text(entered.lamps, @plan.settings))}"
   if @from is some(title) { text += row("From", title) }
+  if @scale is some(percent) { text += row("Scale", "{percent}%") }
 
   for at, outcome in @plan.outcomes {
     invariant every done in @plan.outcomes[..at] { text.contains(outcome_rows(done)) }
