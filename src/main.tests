@@ -246,6 +246,42 @@ test "the sheet has the closest levels that were allowed, and what they really g
   })
 }
 
+fn with_scale(model: Wall, index: Int, scale: Int?) -> Wall {
+  var changed = copy model
+  changed.cues[index].scale = scale
+  changed
+}
+
+test "'scale 100' gives the same levels as no scale" (seed: u32) with scenarios {
+  (model, index) = (wall.small(seed), seed % 3)
+  with_tool(() => {
+    expect sheet_of(with_scale(model, index, 100), "ppm").map(cue => levels_in(cue))
+      == sheet_of(with_scale(model, index, none), "ppm").map(cue => levels_in(cue))
+  })
+}
+
+fn builds_on(model: Wall, later: Int, index: Int) -> Bool {
+  later == index or model.cues[later].from is some(base) and builds_on(model, base, index)
+}
+
+test "a scale changes no other cue's sheet or card, unless that builds on its cue" (
+  seed: u32,
+  percent: u8,
+) with scenarios {
+  (model, index) = (wall.small(seed), seed % 3)
+  others = [0, 1, 2].filter(other => not builds_on(model, other, index))
+  with_tool(() => {
+    runs = [none, some(Int(percent) % 201)].map(scale => {
+      cues = sheet_of(with_scale(model, index, scale), "svg")
+      others.map(
+        other => (cues[other], read_file("out/cue-0{other + 1}.svg") else panic("no card"))
+      )
+    })
+
+    expect runs[0] == runs[1]
+  })
+}
+
 fn words_on(name: Str) -> List<Text> {
   drawn = read_file("out/{name}.svg") else panic("no card")
   drawn.split_text("<text ").list()[1..].map(text => copy (text.cut('<').0.cut('>').1 else ""))
@@ -264,7 +300,7 @@ test "a card says what the sheet says" (seed: u32) with scenarios {
       for line in lines[2..] {
         (label, value) = (line[..12].trim(), line[12..])
         match label {
-          "From" => due += ["From {value}"]
+          "From" | "Scale" => due += ["{label} {value}"]
           "Wanted" => {
             spot += 1
             if count > 1 and spot == 1 { due += List.filled_by(count, ring => "{ring + 1}") }

@@ -22,7 +22,13 @@ pub data Lamp {
 pub data Want { wanted: colors.Color, pixel: Int, weight: Int = 1 }
 
 // There's a lock or none for each lamp.
-pub data Cue { locks: List<Int?>, wants: List<Want>, from: Int? = none, max_move: Int? = none }
+pub data Cue {
+  locks: List<Int?>,
+  wants: List<Want>,
+  from: Int? = none,
+  scale: Int? = none,
+  max_move: Int? = none,
+}
 
 pub data Wall { full: Int, paint: Spectrum, lamps: List<Lamp>, cues: List<Cue> }
 
@@ -45,6 +51,7 @@ pub fn Wall.typed(self) -> Text {
       if want.weight != 1 { text += "  weight {want.weight}\n" }
     }
 
+    if cue.scale is some(percent) { text += "  scale {percent}\n" }
     if cue.max_move is some(most) { text += "  within {most}\n" }
     for lamp, lock in cue.locks {
       if lock is some(level) { text += "  lock l{lamp} {level}\n" }
@@ -98,6 +105,14 @@ pub fn Wall.color_at(self, pixel: Int, levels: [Int]) -> Color {
   total
 }
 
+fn Lamp.levels(self) -> List<Int> { List.filled_by(@high - @low + 1, step => @low + step) }
+
+// Returns the lamp's level that's nearest to this percentage of `whole`, or the higher of two.
+fn Lamp.nearest_to(self, percent: Int, whole: Int) -> Int {
+  @levels().min_by(level => ((100 * level - percent * whole).abs(), -level))
+    else panic("a range is never empty")
+}
+
 // Returns every mix that the cue allows. `on_sheet` has the levels that were printed for each cue.
 pub fn Wall.mixes(self, cue: Cue, on_sheet: [List<Int>]) -> List<List<Int>> {
   var mixes: List<List<Int>> = [[]]
@@ -105,8 +120,14 @@ pub fn Wall.mixes(self, cue: Cue, on_sheet: [List<Int>]) -> List<List<Int>> {
     adds_light = List.filled_by(8, band => lamp.filter[band] * @paint[band]).sum() > 0
       and cue.wants.any(want => lamp.faces(want.pixel))
     is_free = adds_light and not @is_locked(cue, at)
-    rest = if cue.from is some(base) { on_sheet[base][at] } else { lamp.rest }
-    allowed = List.filled_by(lamp.high - lamp.low + 1, step => lamp.low + step).filter(level => {
+    unscaled = if cue.from is some(base) { on_sheet[base][at] } else { lamp.rest }
+    rest = if cue.scale is some(percent) and not lamp.is_locked {
+      lamp.nearest_to(percent, unscaled)
+    } else {
+      unscaled
+    }
+
+    allowed = lamp.levels().filter(level => {
       if is_free {
         (level - rest).abs() <= (cue.max_move else @full)
       } else {
@@ -142,6 +163,7 @@ pub fn Wall.printed(self, index: Int, levels: [Int], mixes: [List<Int>]) -> List
 
   var lines: List<Text> = ["Cue {index + 1}: c{index}", "  Levels    {settings.join(", ")}"]
   if cue.from is some(base) { lines.push("  From      Cue {base + 1}: c{base}") }
+  if cue.scale is some(percent) { lines.push("  Scale     {percent}%") }
   for want in cue.wants {
     (achieved, miss) = (@color_at(want.pixel, levels), @miss(want, levels))
     remark = if achieved.is_beyond_screen() { " (beyond a screen)" } else { "" }
@@ -201,8 +223,14 @@ fn any_cue(rig: Wall, index: Int, edit rng: Rng) -> Cue {
     locks: levels.map(level => if rng.below(4) == 0 { some(level) } else { none }),
     wants: List.filled_by([0, 1, 1, 2, 2, 4][rng.below(6)], _ => any_want(rig, levels, edit rng)),
     from: if index > 0 and rng.below(2) == 0 { rng.below(index) } else { none },
+    scale: if rng.below(2) == 0 { any_scale(edit rng) } else { none },
     max_move: if rng.below(3) == 0 { rng.below(min(rig.full, 3) + 1) } else { none },
   }
+}
+
+// The ranges are narrow, so it takes a scale near 100 to stay inside most of them.
+fn any_scale(edit rng: Rng) -> Int {
+  [0, 50, 150, 200, rng.below(201), 95 + rng.below(11), 95 + rng.below(11)][rng.below(7)]
 }
 
 // It's a color that the lamps nearly make at these levels, or any at all.
