@@ -57,6 +57,7 @@ pub fn of_cue(entered: Show, page: Page, picture: Picture) -> Text {
   }
 
   claim if page.from is some(title) { Card.add_line(text: "From {title}") called }
+  claim if page.scale is some(percent) { Card.add_line(text: "Scale {percent}%") called }
   claim if sheet.total_text(page.plan) is some(total) {
     Card.add_line(text: "Total: {total}") called
   }

@@ -43,8 +43,24 @@ pub spec fn is_near(level: Int, rest: Int, max_move: Level?) -> Bool {
   if max_move is some(most) { rest - most <= level <= rest + most } else { true }
 }
 
-// A half is rounded up. A lock outranks a scale, and so does the lamp's range.
+// Returns the level in the range that's nearest to this percentage of `level`, with a half rounded
+// up.
+pub spec fn scaled_in(range: Span, level: Int, percent: Int) -> Int {
+  hundredths = level * percent
+  rounded = hundredths / 100 + if hundredths % 100 >= 50 { 1 } else { 0 }
+  if rounded < range.low { range.low } else if rounded > range.high { range.high } else { rounded }
+}
+
+// A lock outranks a scale, and so does the lamp's range.
 pub fn Dimmer.scaled(self, scale: Scale) -> Dimmer {
+  claim result.range == @range and result.is_locked == @is_locked
+  claim result.level == if @is_locked { @level } else { scaled_in(@range, @level, scale) }
+  claim if scale == 100 { result == self }
+
+  // Dimming never brightens a lamp, nor the reverse, and 0 takes it as low as it can go.
+  claim if scale <= 100 { result.level <= @level } else { result.level >= @level }
+  claim if scale == 0 { result.level == @choices().low }
+
   if @is_locked { return self }
   nearest = (Int(@level) * scale + 50) / 100
   Dimmer { ..self, level: Level(nearest.clamp(@range.low, @range.high)) }

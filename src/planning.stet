@@ -41,14 +41,19 @@ pub spec fn can_all_hold(lamps: [Lamp], locks: [Lock]) -> Bool {
 }
 
 // Where a lamp rests in a cue that doesn't lock it.
-spec fn rest_of(at: Int, lamps: [Lamp], base: Plan?) -> Int {
+spec fn rest_of(at: Int, lamps: [Lamp], cue: Cue, base: Plan?) -> Int {
   require 0 <= at < lamps.size
 
-  if base is some(earlier) and at < earlier.settings.size and not lamps[at].dimmer.is_locked {
+  own = lamps[at].dimmer
+  if own.is_locked { return own.level }
+
+  unscaled = if base is some(earlier) and at < earlier.settings.size {
     earlier.settings[at].level
   } else {
-    lamps[at].dimmer.level
+    own.level
   }
+
+  if cue.scale is some(percent) { dimmer.scaled_in(own.range, unscaled, percent) } else { unscaled }
 }
 
 // Fails just when `plan` would, without the search.
@@ -72,9 +77,9 @@ spec fn are_all_choices(
       every level: Level {
         spans[at].has(level)
           == (lamp.dimmer.range.has(level)
-            and dimmer.is_near(level, rest_of(at, lamps, base), cue.max_move)
+            and dimmer.is_near(level, rest_of(at, lamps, cue, base), cue.max_move)
             and ((any mixer in mixers { mixer.steps.get(at) != color.black })
-              or level == rest_of(at, lamps, base)))
+              or level == rest_of(at, lamps, cue, base)))
       }
     }
   }
@@ -108,14 +113,14 @@ pub fn plan(entered: Show, cue: Cue, base: Plan? = none) -> Plan {
       result.settings[at].is_locked == (lamp.dimmer.is_locked or is_held)
         and (is_held
           or not cue.goals.is_empty()
-          or result.settings[at].level == rest_of(at, entered.lamps, base))
+          or result.settings[at].level == rest_of(at, entered.lamps, cue, base))
     }
   }
 
   // Unless the cue locks it, a lamp never strays from its rest, or moves without lighting a spot.
   claim if succeeds {
     every at in 0..entered.lamps.size {
-      moved = (result.settings[at].level - rest_of(at, entered.lamps, base)).abs()
+      moved = (result.settings[at].level - rest_of(at, entered.lamps, cue, base)).abs()
       if every lock in cue.locks { lock.lamp != at } {
         (if cue.max_move is some(most) { moved <= most })
           and (moved == 0
@@ -194,6 +199,33 @@ pub fn plan(entered: Show, cue: Cue, base: Plan? = none) -> Plan {
     outcomes,
     total: mixing.total_miss(mixers, solution.levels),
     least_total: solution.least_miss,
+  }
+}
+
+pub proof fn scale_100_changes_no_level(entered: Show, cue: Cue, base: Plan?) {
+  require (base is none) == (cue.from is none), cue.scale is none
+
+  // `plan` can't return unless `dimmers_of` does, but the prover has to be told.
+  claim if dimmers_of(entered, Cue { ..cue, scale: 100 }, base) returns _
+      and dimmers_of(entered, cue, base) returns _
+      and plan(entered, Cue { ..cue, scale: 100 }, base) returns scaled
+      and plan(entered, cue, base) returns plain {
+    scaled.levels() == plain.levels()
+  }
+
+  prove if dimmers_of(entered, Cue { ..cue, scale: 100 }, base) returns scaled
+      and dimmers_of(entered, cue, base) returns plain {
+    identical(scaled, plain)
+  }
+}
+
+// So another cue's scale can reach this one's levels only through `base`.
+pub proof fn other_cues_change_no_level(entered: Show, others: List<Cue>, cue: Cue, base: Plan?) {
+  require (base is none) == (cue.from is none)
+
+  claim if plan(Show { ..entered, cues: others }, cue, base) returns changed
+      and plan(entered, cue, base) returns plain {
+    changed.levels() == plain.levels()
   }
 }
 

@@ -51,6 +51,7 @@ spec fn names_both(warning: Str, first: Costume, second: Costume) -> Bool {
 
 pub fn page(entered: Show, index: Size, made: Plan, worn: [Costume]) -> Page {
   claim identical(result.plan, made)
+  claim result.scale == entered.cues[index].scale
 
   // The warnings go by the costumes' colors at this plan's levels, and by the show's own threshold.
   claim are_due(result.warnings, worn, costumes.colors_at(worn, made.levels()), entered.alike_below)
@@ -202,6 +203,7 @@ pub fn Page.printed(self, entered: Show) -> Text {
   // All that was worked out for the cue gets onto the sheet.
   claim result.starts_with("{@title}\n{row("Levels", levels_text(entered.lamps, @plan.settings))}")
   claim if @from is some(title) { result.contains(row("From", title)) }
+  claim if @scale is some(percent) { result.contains(row("Scale", "{percent}%")) }
   claim every outcome in @plan.outcomes { result.contains(outcome_rows(outcome)) }
   claim if total_text(@plan) is some(total) { result.contains(row("Total", total)) }
   claim @plan.outcomes.is_empty() or result.contains(doubt_row(@plan))

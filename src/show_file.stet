@@ -95,6 +95,13 @@ spec fn moves_as_typed(max_move: Level?, phrases: Phrases) -> Bool {
   }
 }
 
+spec fn scales_as_typed(scale: Scale?, phrases: Phrases) -> Bool {
+  (scale is none or any phrase in phrases.rest { phrase.key == "scale" })
+    and every phrase in phrases.rest {
+      phrase.key != "scale" or scale is some(percent) and phrase.has_number(0, percent)
+    }
+}
+
 // `from` means the nearest earlier cue with that name.
 spec fn builds_as_typed(from: Size?, earlier: [Cue], phrases: Phrases) -> Bool {
   every phrase in phrases.rest {
@@ -112,6 +119,7 @@ spec fn has_cue(cues: [Cue], lamps: [Lamp], entry: Entry) -> Bool {
       and are_as_typed(cue.locks, lamps, phrases)
       and wants_as_typed(cue.goals, phrases)
       and builds_as_typed(cue.from, cues[..at], phrases)
+      and scales_as_typed(cue.scale, phrases)
       and moves_as_typed(cue.max_move, phrases)
   }
 }
@@ -417,6 +425,8 @@ fn Draft.base_of(self, phrases: Phrases) -> Size? {
 }
 
 fn scale_of(phrases: Phrases) -> Scale? {
+  claim if succeeds { scales_as_typed(result, phrases) }
+
   given = try phrases.optional("scale")
   Scale(given.whole(0, 0, 200))
 }
