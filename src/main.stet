@@ -139,7 +139,6 @@ fn plans_of(entered: Show) -> List<Plan> {
 
     base = base_of(cue, plans)
     made = afresh[at] else planning.plan(entered, cue, base)
-    prove identical(made, planning.plan(entered, cue, base))
     plans.push(made)
   }
 

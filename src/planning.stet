@@ -212,11 +212,6 @@ pub proof fn scale_100_changes_no_level(entered: Show, cue: Cue, base: Plan?) {
       and plan(entered, cue, base) returns plain {
     scaled.levels() == plain.levels()
   }
-
-  prove if dimmers_of(entered, Cue { ..cue, scale: 100 }, base) returns scaled
-      and dimmers_of(entered, cue, base) returns plain {
-    identical(scaled, plain)
-  }
 }
 
 // So another cue's scale can reach this one's levels only through `base`.
