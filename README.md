@@ -52,6 +52,7 @@ A point is X Y Z in meters, from the middle of the stage's front edge: X to the 
 | … `[range LOW HIGH] [level N] [lock N]` | The range is usually 0 to full. The lamp rests at `level`, or else at LOW. `lock` holds it for the whole show. |
 | `cue NAME [want COLOR SPOT [weight 1]] [lock LAMP N]` | COLOR is as in CSS: `#ffd700` or `gold`. SPOT is `on NAME`, `face ACTOR` or `spot POINT`. Repeat `want` for more spots. A weight is a whole number from 1 to 100. Each `lock` holds a lamp for this cue. With no `want`, the other lamps rest. |
 | … `[from CUE] [within N]` | Each lamp rests where that earlier cue left it, and an unlocked one stays within N of its rest. N is a whole number from 0 to full. |
+| … `[scale N]` | Each unlocked lamp rests at N percent of where it otherwise would, as far as its range allows. N is a whole number from 0 to 200. |
 | `full 100` | The level at which a lamp is fully on. Use 255 for DMX values. |
 | `alike 10` | Costumes look alike below this ΔE94. |
 | `seat at POINT aim POINT [angle 34]` | Where the stage is seen from, and the view's width in degrees. It's usually the middle of the house. |
@@ -90,7 +91,28 @@ A miss over 2.3 is one of these:
 
 If the search was cut short, a note after the Total says so. Even then, no change to a single lamp lowers the total by 0.05.
 
-`from` means the nearest earlier cue with that name. Only its levels carry over, and not its locks, wants or `within`. `within` works with or without `from`, and a `lock` may move a lamp further.
+`from` means the nearest earlier cue with that name. Only the levels on its sheet carry over, and not its locks, wants, `scale` or `within`. `within` works with or without `from`, and a `lock` may move a lamp further.
+
+## The same look, dimmer or brighter
+
+The example ends with its sixth cue at half, and a blackout:
+
+    cue "The lovers leave"
+      from "The lovers wake"  scale 50
+
+    cue "Blackout"
+      scale 0
+
+The first of those is on the sheet as:
+
+    Cue 8: The lovers leave
+      Levels    red 36, green 39, blue 26
+      From      Cue 6: The lovers wake
+      Scale     50%
+
+Levels are rounded to the nearest whole number, with a half rounded up. `scale` may go anywhere in a cue, with or without `from`. Wants are solved as usual, and `within` counts from the scaled level.
+
+A locked lamp keeps its level, and any other stops at the end of its range. So `scale 0` leaves a lamp on if it's locked on, or if its range starts above 0.
 
 ## What's proved
 
@@ -98,7 +120,8 @@ The proofs are about runs that don't crash.
 
 - **Filters.** A filter, or a stack of them, never adds light to any band. A lamp's beam has no more in any band than its bulb gives, or than any one of its filters lets through. Reading spectra from the file, and giving each lamp the bulb and filters that it names, are only tested.
 - **Ranges and locks.** Each lamp that you type is in the show with the range, level and lock that you gave it, and each cue with its locks. Every planned level is a whole number in its lamp's range, and a lamp that's locked, for the show or for the cue, keeps its level. Just those lamps are marked as locked, and in a cue that wants no color the others rest. Planning refuses a cue only if its locks can't all hold. The sheet prints each planned level after its own lamp's name, and the card is given a tile that says the same. Splitting the file into entries and words, the usual values, the order and number of the cues, that a cue has no lock, `from` or `within` that you didn't type, and drawing a tile are only tested.
-- **`from` and `within`.** A cue is from the nearest earlier cue with the name that you typed, and each lamp that isn't locked rests at the level planned for that cue. Unless the cue locks it, a lamp is never further from its rest than the `within` that you typed, and doesn't move if it adds no light to any of the cue's spots. That the From line names the right cue is only tested.
+- **`from` and `within`.** A cue is from the nearest earlier cue with the name that you typed, and each lamp that isn't locked rests at the level planned for that cue, before any `scale`. Unless the cue locks it, a lamp is never further from its rest than the `within` that you typed, and doesn't move if it adds no light to any of the cue's spots. That the From line names the right cue is only tested.
+- **`scale`.** A cue has the scale that you typed, and none if you typed none. Each lamp that isn't locked rests at that percentage of where it otherwise would, with a half rounded up, or at the end of its range if that's outside it. `scale 100` gives the same levels as no scale, and planning a cue's levels takes nothing from other cues but the plan of the one that it's from. The scale is on the sheet, and is given to the card. That the rest of another cue's entry and card stay the same is only tested.
 - **The smallest total.** The search is given every level that the cue allows, of every unlocked lamp that adds any light to any of its spots. Each of those mixes either totals at least the bound that the search reports, or is in a group of mixes whose *floor*, the least that any of them could total, is at least that bound. If the cue's total is above the bound, or a lone want's miss is ΔE 0.05 or more above it, the sheet says that the search was cut short. With several wants, a change to one lamp can't gain more than 0.01 unless a floor is too high. Which lamps reach a spot, that floors are never too high, that no miss or floor is NaN, and that a search ever finishes without that note are only tested.
 - **The achieved colors.** A cue wants the colors that you typed, in that order, and each gets an achieved color and a miss. These and the total are worked out from the very levels that were planned, and all are on the sheet and are given to the card. A miss is called reached just if it's at most 2.3, traded off only if some levels that the cue allows miss by at most that, and out of reach only if the bound of a search for that color alone is over it. Which spot and weight go with which want, the order of the sheet's lines after Levels, finding a spot, and the light and color formulas are only tested.
 - **Pictures.** A run that succeeds draws every cue at the levels on its sheet, and every lamp alone at full. Rendering a picture, putting it on the right card, encoding it and saving it are only tested.
@@ -107,7 +130,7 @@ The proofs are about runs that don't crash.
 
 ## What's only tested
 
-- The whole command, against a plain model, on generated shows in which up to four lamps light a wall. Their cues have up to four wants, with weights, `from` and `within`. No allowed mix has a smaller total, the sheet has just the model's lines, each card says what the sheet does, and each pixel is within one step of the model's.
+- The whole command, against a plain model, on generated shows in which up to four lamps light a wall. Their cues have up to four wants, with weights, `from`, `scale` and `within`. No allowed mix has a smaller total, the sheet has just the model's lines, each card says what the sheet does, and each pixel is within one step of the model's.
 - The floors, against trying every mix, with up to five lamps. With more than about six lamps on one spot, or four of the same color, the search may be cut short, and with 24 it often is. With four wants that share twelve lamps, it nearly always is. The cue then says so, and how much closer any levels could be.
 - A costume's color, against its average in a close-up with and without scenery in the way, and against the formula for a column.
 - Shadows, beams and the slant of surfaces, and the color formulas against published values.

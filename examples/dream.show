@@ -56,3 +56,10 @@ cue "The lovers wake"
 cue "Puck's farewell"
   from "Moonlight"
   lock red 40
+
+# The look of an earlier cue at half, and then every lamp out.
+cue "The lovers leave"
+  from "The lovers wake"  scale 50
+
+cue "Blackout"
+  scale 0

@@ -18,7 +18,7 @@ test "each lamp and each cue gets a picture" with scenarios {
   with_tool(() => {
     expect run_command("dream.show out -w 32 -f ppm").exit_code == 0
     expect ["01", "02", "03"].all(number => is_picture("out/lamp-{number}.ppm"))
-    expect ["01", "02", "03", "04", "05", "06", "07"].all(
+    expect ["01", "02", "03", "04", "05", "06", "07", "08", "09"].all(
       number => is_picture("out/cue-{number}.ppm")
     )
   })
@@ -103,7 +103,7 @@ test "an accent that wasn't saved as UTF-8 is reported with its line" with scena
     write_file("bad.show", concat([dream, "cue Caf", [0xe9]]))
     expect run_command("bad.show out -w 16") == CommandResult {
       exit_code: 1,
-      stderr: "lamps: bad.show:59: this line isn't UTF-8. Save the file as UTF-8 text\n",
+      stderr: "lamps: bad.show:66: this line isn't UTF-8. Save the file as UTF-8 text\n",
     }
   })
 }
