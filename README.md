@@ -116,17 +116,25 @@ A locked lamp keeps its level, and any other stops at the end of its range. So `
 
 ## What's proved
 
-The proofs are about runs that don't crash.
+The proofs are about runs that don't crash. The gaps that several rules share come after the list.
 
-- **Filters.** A filter, or a stack of them, never adds light to any band. A lamp's beam has no more in any band than its bulb gives, or than any one of its filters lets through. Reading spectra from the file, and giving each lamp the bulb and filters that it names, are only tested.
-- **Ranges and locks.** Each lamp that you type is in the show with the range, level and lock that you gave it, and each cue with its locks. Every planned level is a whole number in its lamp's range, and a lamp that's locked, for the show or for the cue, keeps its level. Just those lamps are marked as locked, and in a cue that wants no color the others rest. Planning refuses a cue only if its locks can't all hold. The sheet prints each planned level after its own lamp's name, and the card is given a tile that says the same. Splitting the file into entries and words, the usual values, the order and number of the cues, that a cue has no lock, `from` or `within` that you didn't type, and drawing a tile are only tested.
-- **`from` and `within`.** A cue is from the nearest earlier cue with the name that you typed, and each lamp that isn't locked rests at the level planned for that cue, before any `scale`. Unless the cue locks it, a lamp is never further from its rest than the `within` that you typed, and doesn't move if it adds no light to any of the cue's spots. That the From line names the right cue is only tested.
-- **`scale`.** A cue has the scale that you typed, and none if you typed none. Each lamp that isn't locked rests at that percentage of where it otherwise would, with a half rounded up, or at the end of its range if that's outside it. `scale 100` gives the same levels as no scale, and planning a cue's levels takes nothing from other cues but the plan of the one that it's from. The scale is on the sheet, and is given to the card. That the rest of another cue's entry and card stay the same is only tested.
-- **The smallest total.** The search is given every level that the cue allows, of every unlocked lamp that adds any light to any of its spots. Each of those mixes either totals at least the bound that the search reports, or is in a group of mixes whose *floor*, the least that any of them could total, is at least that bound. If the cue's total is above the bound, or a lone want's miss is ΔE 0.05 or more above it, the sheet says that the search was cut short. With several wants, a change to one lamp can't gain more than 0.01 unless a floor is too high. Which lamps reach a spot, that floors are never too high, that no miss or floor is NaN, and that a search ever finishes without that note are only tested.
-- **The achieved colors.** A cue wants the colors that you typed, in that order, and each gets an achieved color and a miss. These and the total are worked out from the very levels that were planned, and all are on the sheet and are given to the card. A miss is called reached just if it's at most 2.3, traded off only if some levels that the cue allows miss by at most that, and out of reach only if the bound of a search for that color alone is over it. Which spot and weight go with which want, the order of the sheet's lines after Levels, finding a spot, and the light and color formulas are only tested.
-- **Pictures.** A run that succeeds draws every cue at the levels on its sheet, and every lamp alone at full. Rendering a picture, putting it on the right card, encoding it and saving it are only tested.
-- **Warnings.** Every actor's costume is compared, at the cue's own levels. A cue has a warning that names each two that are nearer than the show's `alike`, and no others, or just one if there are three or more and they all are. Each warning is on the sheet, and is given to the card. Reading `alike`, the formula for ΔE94 and measuring the costumes' colors are only tested.
-- **Mistakes.** If the show is refused for a mistake, no file is written and no sheet is printed. Finding the mistakes, and their line numbers, is only tested.
+- **Filters.** A filter, or a stack of them, never adds light to any band. A lamp's beam has no more in any band than its bulb gives, or than any one of its filters lets through.
+- **Ranges and locks.** Each lamp has the range, level and lock that you typed, and each cue has its locks. Every level on the sheet is a whole number in its lamp's range. A lamp that's locked, for the show or for the cue, keeps its level, and only those lamps are marked as locked. In a cue that wants no color, the others rest. Once a cue has been read, it's refused only if its locks can't all hold.
+- **`from` and `within`.** `from` takes its levels from the nearest earlier cue with the name that you typed. An unlocked lamp is never further from its rest than your `within`, and doesn't move if it adds no light to any of the cue's spots.
+- **`scale`.** A cue has the scale that you typed, and none if you typed none. Each unlocked lamp rests at that percentage of where it otherwise would, with a half rounded up, as far as its range allows. `scale 100` gives the same levels as no scale. A scale can change another cue's levels only through `from`. That the rest of the other cue's entry and card stay the same is only tested.
+- **The smallest total.** No levels that the cue allows give a smaller total, or else the sheet says that the search was cut short. With one want, a gain under ΔE 0.05 needs no note. With several, changing one lamp can't gain more than 0.01, even if there's a note. All of this is proved only if the search's *floors* are right, as explained below.
+- **The achieved colors.** A cue wants the colors that you typed, in that order. Each achieved color and miss, and the total, are worked out from the levels on the sheet. "Reached" is said of every miss up to 2.3, and of no other. "Traded off" is said only if some levels that the cue allows would reach the color. "Out of reach" is said only if none would, but that too depends on the floors.
+- **Pictures.** A run that succeeds makes a picture for every cue and every lamp. The renderer is given the levels on the cue's sheet, or the one lamp at full.
+- **Warnings.** Every actor's costume is compared, at the cue's own levels. A cue warns about each pair whose measured colors are nearer than `alike`, and no others. If there are three or more costumes and all are alike, it has just one warning. Measuring the colors is only tested, and can go wrong when scenery hides all but about 3 cm of a costume (see REVIEWS.md).
+- **The sheet and the card.** Each cue's levels, scale, achieved colors, misses, total and warnings are on the sheet, and are handed to the code that draws its card. Each level goes with its own lamp's name.
+- **Mistakes.** If the show is refused for a mistake, no file is written and no sheet is printed. That mistakes are found, with the right line numbers, and that good shows are accepted, are only tested.
+
+Those rules depend on four jobs that are only tested:
+
+- **Reading the rest of the file.** That means splitting it into entries and words, and reading the spectra, scenery, actors, seat, `full` and `alike`, and each lamp's position, beam, bulb and filters. It also means the usual values, the order and number of the cues, which spot and weight go with which want, and that a cue has no lock, `from` or `within` that you didn't type.
+- **Light and color.** That means finding a spot, which lamps reach it, and the formulas for light, color and ΔE.
+- **The search's floors.** The search skips a group of mixes by working out its floor, the least that any of them could total. If a floor were too high, or a floor or a miss weren't a number, it could overlook better levels with no note.
+- **The rest of the output.** That means rendering and saving the pictures, putting each on the right card, and drawing the cards. On the sheet it means the cues' titles, the cue that a From line names, the Wanted lines, the number in the note that a search was cut short, and the remarks "beyond a screen" and "outside the picture". It also means the order of the lines after Levels, and that there are no extra lines.
 
 ## What's only tested
 
@@ -138,6 +146,6 @@ The proofs are about runs that don't crash.
 - That a card's words fit, in a font as wide as Arial Bold, and that eight spots' numbers stay clear of each other and of the rings.
 - That damaged shows don't crash it, and that other programs can read its SVG and PNG.
 
-That some of each costume was seen when it's measured is checked on every run.
+That some part of each costume was measured, whether in sight or hidden, is checked on every run.
 
 On four cores the example takes half a second. A show of 24 lamps, 30 actors and 20 cues takes 8 seconds and 170 MB. Twice the width takes three or four times as much of each. Sixty chained cues of four wants each, on twelve lamps, take up to about 30 seconds.
