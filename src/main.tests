@@ -451,20 +451,20 @@ const studio = """
   stage size 8 4 4 floor muslin backdrop muslin
   """
 
-fn run_play(play: Str) -> CommandResult {
-  write_file("play.show", "{studio}\n{play}\n")
+fn run_play(play: Str, venue: Str) -> CommandResult {
+  write_file("play.show", "{venue}\n{play}\n")
   run_command("play.show out --width 64")
 }
 
-fn expect_sheet(play: Str, due: Str) {
+fn expect_sheet(play: Str, due: Str, venue: Str = studio) {
   with_tool(() => {
-    expect run_play(play) == CommandResult { exit_code: 0, stdout: "{due}\n" }
+    expect run_play(play, venue) == CommandResult { exit_code: 0, stdout: "{due}\n" }
   })
 }
 
-fn expect_refusal(play: Str, line: Int) {
+fn expect_refusal(play: Str, line: Int, venue: Str = studio) {
   with_tool(() => {
-    ran = run_play(play)
+    ran = run_play(play, venue)
     expect ran.exit_code == 1 and ran.stdout == "" and ran.stderr.contains("play.show:{line}:")
   })
 }
@@ -873,4 +873,69 @@ test "a bad or second scale is refused on its line" with scenarios {
     ("cue One\n  scale 50\n  within 5\n  scale 50", 12),
   )
   expect_refusal("{rig}\n{cues}", line)
+}
+
+// A play's own entries follow these, from line 6.
+const hall = """
+  fabric white 85 85 85 85 85 85 85 85
+  fabric red 5 5 5 5 10 80 80 80
+  fabric blue 70 70 40 10 5 5 5 5
+  fabric black 1 1 1 1 1 1 1 1
+  stage size 8 4 4 floor white backdrop white
+  """
+
+test "from a low seat, 'on floor' is in a pool at center stage" with scenarios {
+  play = """
+    seat at 0 0.4 -10 aim 0 1.5 2 angle 50
+    lamp top at 0 4 2 aim 0 0 2 beam 30
+    cue Pool want #808080 on floor
+    """
+  expect_sheet(
+    play,
+    """
+      Cue 1: Pool
+        Levels    top 11
+        Wanted    #808080 on floor
+        Achieved  #7e7e7e
+        Miss      ΔE 0.6, reached
+      """,
+    hall,
+  )
+}
+
+test "from a side seat, 'on floor' and 'on backdrop' find their middles" with scenarios {
+  play = """
+    seat at 12 0.4 1 aim 0 1 3 angle 50
+    lamp top at 0 4 2 aim 0 0 2 beam 30
+    lamp pin at 0 2 0 aim 0 2 4 beam 4
+    box runner at 1.3 0 2 size 0.6 0.005 3 fabric white
+    cue Pool want #808080 on floor
+    cue Moon want #808080 on backdrop
+    """
+  expect_sheet(
+    play,
+    """
+      Cue 1: Pool
+        Levels    top 11, pin 0
+        Wanted    #808080 on floor
+        Achieved  #7e7e7e
+        Miss      ΔE 0.6, reached
+
+      Cue 2: Moon
+        Levels    top 0, pin 11
+        Wanted    #808080 on backdrop
+        Achieved  #7e7e7e
+        Miss      ΔE 0.6, reached
+      """,
+    hall,
+  )
+}
+
+test "'on floor' is refused if a mat covers the middle" with scenarios {
+  play = """
+    lamp top at 0 4 2 aim 0 0 2 beam 30
+    box mat at 0 0 2 size 0.4 0.005 0.4 fabric white
+    cue Pool want #808080 on floor
+    """
+  expect_refusal(play, 8, hall)
 }
