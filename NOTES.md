@@ -15,6 +15,7 @@
 8. An unlocked lamp never moves further than `within` from where it rests, and doesn't move if it lights none of the cue's spots.
 9. `scale 100` gives the same levels as no scale.
 10. A scale changes no other cue, except those that build on its cue.
+11. `on floor` and `on backdrop` give the same levels and color from every seat that can see that middle.
 
 ## Other rules that a user would notice
 - A miss is a CIELAB distance (ΔE, 1976), which counts brightness as well as hue. The very closest levels win, however uneven, so three white lamps may get 2, 75 and 10.
@@ -22,7 +23,7 @@
 - Surfaces are matte, and only direct light counts. Nothing bounces, so a place that no lamp reaches is black, and shadows have sharp edges.
 - Where two surfaces are flush, the smaller thing shows, as a door does in its wall. If they're the same size, the one that was entered first does.
 - A lamp that adds nothing to any of a cue's spots stays at its resting level, as a footlight at height 0 does for a spot on the floor. The very edge of a beam is outside it. Any other unlocked lamp may be moved, however little it adds.
-- `on` an actor means the chest, and `on` scenery means its middle. If something else hides that from the seat, the cue is refused. So is `on` an actor whose own head is in the way, and a `face` that's behind the actor's own costume.
+- `on` an actor whose own head is in the way is refused, and so is a `face` that's behind the actor's own costume.
 - `spot POINT` means the first surface that the seat sees in that direction. The cue says what that is. A spot right on an edge is on whichever face is turned most upward, so the foot of the backdrop counts as floor. At a corner or a cone's tip it may be on any side that shows, and at a sharp tip it's on what's behind.
 - With no `seat`, the stage is seen from far enough back to take in the whole backdrop.
 - A cue can't lock a lamp outside its range, or at another level than the show locks it at. That's a mistake in the file.

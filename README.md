@@ -57,6 +57,18 @@ A point is X Y Z in meters, from the middle of the stage's front edge: X to the 
 | `alike 10` | Costumes look alike below this ΔE94. |
 | `seat at POINT aim POINT [angle 34]` | Where the stage is seen from, and the view's width in degrees. It's usually the middle of the house. |
 
+A want is judged at one point:
+
+| Spot | Where it's judged |
+|-|-|
+| `on floor` | The middle of the floor's top. |
+| `on backdrop` | The middle of the backdrop's front. |
+| `on` other scenery | Where a line from the seat to its center, halfway up, first meets its surface. So it moves with the seat. |
+| `on` an actor, or `face` | The same, for the center of her chest or of her head. |
+| `spot POINT` | The first surface that the seat sees in that direction. |
+
+If the seat can't see that point, the cue is refused. That includes a seat that's level with the floor or the backdrop, or under or behind it.
+
 ## Several wants, and building on a cue
 
 The example's sixth cue lights a face and the backdrop at once, and stays near the cue before it:

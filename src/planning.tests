@@ -123,7 +123,7 @@ test "a footlight rests when the spot is on the floor that it stands on" {
       cue a want gray on floor
       """,
   )
-  expect made.levels() == [20, 68]
+  expect made.levels() == [20, 75]
 }
 
 test "a bare bulb lights the spot that's straight behind it" {

@@ -6,7 +6,7 @@ import ./solids { Box, Point, Ray }
 pub const aspect = 9.0 / 16.0
 
 // One meter ahead, the view is `width` meters wide.
-pub type Seat { eye: Point, forward: Point, right: Point, up: Point, width: F64 }
+pub type Seat { pub readonly eye: Point, forward: Point, right: Point, up: Point, width: F64 }
 
 // The angle is the view's whole width, in degrees.
 pub fn Seat.new(gaze: Ray, angle: F64) -> Seat {
@@ -37,18 +37,11 @@ pub fn Seat.place_of(self, point: Point) -> Vec2<F64>? {
   if 0.0 <= place.x < 1.0 and 0.0 <= place.y < 1.0 { place } else { none }
 }
 
-// These are far more than rounding, and far less than `solids.tolerance`. Their ratios are
-// irrational, so that no round numbers can line them up with an edge.
-const nudge = vec3(1.0, F64(2).sqrt(), F64(3).sqrt()) * 3e-9
-
 // Returns rays that just miss the point on every side, or no rays if the eye is at the point.
 pub fn Seat.rays_around(self, point: Point) -> List<Ray> {
   if (point - @eye).length() < solids.tolerance { return [] }
 
-  signs = [-1.0, 1.0]
-  signs.flat_map(x => signs.flat_map(y => signs.filter_map(z => {
-    Ray.between(@eye, point + vec3(x * nudge.x, y * nudge.y, z * nudge.z))
-  })))
+  solids.points_around(point).filter_map(beside => Ray.between(@eye, beside))
 }
 
 // Returns an even grid of rays that covers the box, whether or not it's in view. An eye that's too

@@ -249,9 +249,14 @@ fn Draft.add_stage(edit self, entry: Entry) {
   (side, thickness) = (size.x / 2.0, 0.1)
   floor = Box { low: vec3(-side, -thickness, 0.0), high: vec3(side, 0.0, size.z) }
   backdrop = Box { low: vec3(-side, 0.0, size.z), high: vec3(side, size.y, size.z + thickness) }
-  for (name, box) in [("floor", floor), ("backdrop", backdrop)] {
+  surfaces = [
+    ("floor", floor, vec3(0.0, 0.0, size.z / 2.0), vec3(0.0, 1.0, 0.0)),
+    ("backdrop", backdrop, vec3(0.0, size.y / 2.0, size.z), vec3(0.0, 0.0, -1.0)),
+  ]
+
+  for (name, slab, middle, facing) in surfaces {
     reflects = @spectrum_named(:fabric, phrases.required(name))
-    @set.things.push(stage.scenery(name, :box(box), reflects))
+    @set.things.push(stage.surface(name, slab, middle, facing, reflects))
   }
 
   @gaze = usual_gaze(size)
@@ -505,16 +510,24 @@ fn Draft.sighting_of(self, place: Phrase) -> Sighting {
     else => thing.middle
   }
 
-  // From a steep seat, an actor's own head can hide her chest, or her costume her face.
-  seen = @seen_toward(point, place)
-  means_costume = thing.role is :actor(_) and place.key == "on"
-  if seen.thing != at or seen.patch.is_costume != means_costume {
-    fail place.mistake(
-      "that spot is hidden by {@set.describe(seen)}. Pick another with: spot X Y Z"
-    )
+  if thing.facing is some(facing) and facing.dot(@view().eye - point) < solids.tolerance {
+    fail hidden(place, "{thing.name} itself, since the seat is level with it or on its other side")
   }
 
+  // From a steep seat, an actor's own head can hide her chest, or her costume her face.
+  var seen = @seen_toward(point, place)
+  means_costume = thing.role is :actor(_) and place.key == "on"
+  if seen.thing != at or seen.patch.is_costume != means_costume {
+    fail hidden(place, @set.describe(seen))
+  }
+
+  // Every seat gets the very same point, in case a shadow's edge runs through the middle.
+  if thing.facing is some(facing) { seen.patch.point = @set.open_beside(point, facing) }
   seen
+}
+
+fn hidden(place: Phrase, cause: Str) -> Mistake {
+  place.mistake("that spot is hidden by {cause}. Pick another with: spot X Y Z")
 }
 
 // Round numbers often put a point right on an edge, where a ray could slip past, or meet a face

@@ -350,16 +350,20 @@ test "the floor or backdrop is judged at its middle, or refused if the seat can'
   for clearance in [-3.0, -0.05, 0.0, 0.01, 0.4, 3.0, 12.0] {
     (aside, base) = (point_within(edit rng, 12.0), middle + point_within(edit rng, 0.8))
     eye = middle + aside + outward * (clearance - aside.dot(outward))
-    spot = spot_in("""
+    source = """
       {basics.replace("8 4 4", "8 {height} {depth}")}
       seat at {eye.x} {eye.y} {eye.z} aim 0 1 2
       box crate at {base.x} {base.y} {base.z} size 1 0.5 1 fabric gray
-      cue a want red on {name}
-      """)
+      """
+    spot = spot_in("{source}\ncue a want red on {name}")
 
     toward_eye = Ray.between(middle, eye) else panic("the seat is off the middle")
-    is_hidden = Box.standing_on(base, vec3(1.0, 0.5, 1.0)).hit(toward_eye) is some(hit)
-      and hit.distance < (eye - middle).length()
+    is_hidden = parse(source).set.things.any(thing => {
+      thing.name != name
+        and thing.bounds.hit(toward_eye) is some(hit)
+        and hit.distance < (eye - middle).length()
+    })
+
     expect (spot is none) == (clearance <= 0.0 or is_hidden)
     if spot is some(found) {
       expect (found.patch.point - middle).length() < solids.tolerance

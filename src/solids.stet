@@ -7,6 +7,16 @@ pub type Point = Vec3<F64>
 // Places that are nearer than this are the same place, and differ only by rounding.
 pub const tolerance = 1e-6
 
+// These are far more than rounding, and far less than `tolerance`. Their ratios are irrational, so
+// that no round numbers can line them up with an edge.
+const nudge = vec3(1.0, F64(2).sqrt(), F64(3).sqrt()) * 3e-9
+
+// Returns points that just miss this one on every side.
+pub fn points_around(point: Point) -> List<Point> {
+  signs = [-1.0, 1.0]
+  signs.flat_map(x => signs.flat_map(y => signs.map(z => point + nudge.times(vec3(x, y, z)))))
+}
+
 // The direction's length is 1.
 pub data Ray { from: Point, direction: Point }
 
@@ -35,6 +45,11 @@ pub fn Solid.hit(self, ray: Ray) -> Hit? {
     :box(box) => box.hit(ray)
     :taper(taper) => taper.hit(ray)
   }
+}
+
+// Every solid is convex, so a ray can meet one from within only if it starts there.
+pub fn Solid.holds(self, point: Point) -> Bool {
+  @hit(Ray { from: point, direction: axes[1] }) is some(hit) and hit.normal.y > 0.0
 }
 
 // Returns the smallest box that holds the solid.

@@ -10,11 +10,13 @@ data Part { solid: Solid, reflects: Spectrum, is_costume: Bool = false }
 pub type Role = scenery | actor(Actor)
 pub data Actor { costume: Text, face: Point }
 
-// A piece of scenery or an actor. A cue that names it is judged at its `middle`.
+// A piece of scenery or an actor. A cue that names it is judged where the seat sees it when looking
+// at its `middle`. If it has a `facing`, the middle is on its surface, which is turned that way.
 pub type Thing {
   pub readonly name: Text,
   pub readonly role: Role,
   pub readonly middle: Point,
+  pub readonly facing: Point? = none,
   pub readonly bounds: Box,
   parts: List<Part>,
 }
@@ -22,6 +24,11 @@ pub type Thing {
 pub fn scenery(name: Str, solid: Solid, reflects: Spectrum) -> Thing {
   bounds = solid.bounds()
   Thing { name, role: :scenery, middle: bounds.center(), bounds, parts: [Part { solid, reflects }] }
+}
+
+// The floor and the backdrop are slabs, of which just one side is meant to be seen.
+pub fn surface(name: Str, slab: Box, middle: Point, facing: Point, reflects: Spectrum) -> Thing {
+  Thing { ..scenery(name, :box(slab), reflects), middle, facing }
 }
 
 pub type Cut = gown | suit
@@ -127,6 +134,14 @@ fn Stage.is_in_front(self, seen: Sighting, other: Sighting) -> Bool {
 
 pub fn Stage.blocks(self, ray: Ray, length: F64) -> Bool {
   @things.any(thing => thing.seen_along(ray) is some(patch) and patch.distance < length)
+}
+
+// Returns a point just beside one on a surface, and on the open side of anything that stands there.
+pub fn Stage.open_beside(self, point: Point, facing: Point) -> Point {
+  solids.points_around(point).min_by(beside => {
+    lifted = beside + facing * solids.tolerance
+    @things.count(thing => thing.parts.any(part => part.solid.holds(lifted)))
+  }) else panic("there are points on every side")
 }
 
 pub fn Stage.describe(self, seen: Sighting) -> Text {
