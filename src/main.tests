@@ -939,3 +939,24 @@ test "'on floor' is refused if a mat covers the middle" with scenarios {
     """
   expect_refusal(play, 8, hall)
 }
+
+// These are lines 6 and 7 of a play.
+const front_light = """
+  seat at 0 2 -12 aim 0 2 2
+  lamp front at 0 2 -12 aim 0 1 2 beam 60 power 500 level 100
+  """
+
+test "a lock under a cue that's commented out is refused" with scenarios {
+  play = """
+    {front_light}
+    cue Day
+      lock front 80
+
+    cue Dusk
+      scale 50
+
+    # cue Night
+      lock front 5
+    """
+  expect_refusal(play, 15, hall)
+}
