@@ -78,3 +78,38 @@ test "numbers are checked against their range" {
   expect mistake_of(() => at.whole(0, 0, 10)) == "1: at needs a whole number from 0 to 10, not 1.5"
   expect at.whole(1, 12, 12) == 12
 }
+
+type Kind = cue | lamp | actor
+
+table Line | text: Str         | has_words: Bool {
+  spaced   | "  lock a 5"      | true
+  tabbed   | "\tcue b # cue c" | true
+  empty    | ""                | false
+  remark   | "# the cue below" | false
+  indented | "  # cue d"       | false
+}
+
+test "commenting out an entry's first line never hands its other lines to another" (
+  typed: [(Kind, [Line; 3]); 3],
+) {
+  (out, mark) = (each(0..3), each("#", "# ", "#  \t"))
+  lines = typed.flat_map(((kind, rest)) => ["{kind.name} a"] + rest.map(line => copy line.text))
+  var commented = copy lines
+  commented[4 * out] = mark + lines[4 * out]
+  source = commented.join(each("\n", "\r\n"))
+
+  if typed[out].1.find_where(line => line.has_words) is some(at) {
+    expect mistake_of(() => texts(source)).starts_with(
+      "{4 * out + at + 2}: this line belongs to the {typed[out].0.name} that's commented out on line {4 * out + 1}."
+    )
+  } else {
+    var others = texts(lines.join("\n"))
+    _ = others.remove(out)
+    expect texts(source) == others
+  }
+}
+
+test "any other comment leaves its entry open" {
+  comment = each("#", "# cues", "# cue:", "# Cue a", "## cue a", "# box a", "# a lamp", " # cue a")
+  expect texts("a\n{comment}\n  b") == [["a", "b"]]
+}
