@@ -16,6 +16,7 @@
 9. `scale 100` gives the same levels as no scale.
 10. A scale changes no other cue, except those that build on its cue.
 11. `on floor` and `on backdrop` give the same levels and color from every seat that can see that middle.
+12. Commenting out the first line of a cue, lamp or actor never hands its other lines to another entry.
 
 ## Other rules that a user would notice
 - A miss is a CIELAB distance (ΔE, 1976), which counts brightness as well as hue. The very closest levels win, however uneven, so three white lamps may get 2, 75 and 10.

@@ -37,6 +37,8 @@ That writes `lamp-01.svg`, `cue-01.svg` and so on to the folder, to open in a br
 
 An entry starts at the left margin, and indented lines continue it. Entries may come in any order, and cues are numbered as they come. A `#` at the start of a word begins a comment, except in `want #e0b098`. Put quotes around a name that has spaces.
 
+A comment at the left margin whose first word, after its `#` and any spaces, is exactly `cue`, `lamp` or `actor` ends the entry above it. Until the next entry, an indented line that's more than a comment is refused. So to leave out a cue, comment out all its lines. Other comments, and blank lines, don't end an entry.
+
 A point is X Y Z in meters, from the middle of the stage's front edge: X to the audience's right, Y up, and Z toward the backdrop. A spectrum is eight whole percentages, for bands 40 nm wide. A show needs a stage and a lamp. What's in brackets may be left out.
 
 | Entry | Meaning |

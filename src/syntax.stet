@@ -20,13 +20,21 @@ pub fn text_of(file: [u8]) -> Str {
 }
 
 pub fn entries(source: Str) -> List<Entry> {
-  var found = List<Entry>()
+  var found = List<Entry>(), commented_out: Word? = none
   for index, text in source.trim_prefix("\u{feff}").lines() {
+    commented_out = commented_keyword(text, index + 1) else commented_out
     words = words_of(text, index + 1)
     if words.is_empty() { continue }
 
     if not blank.has(text[0]) {
       found.push(Entry { words })
+      commented_out = none
+    } else if commented_out is some(keyword) {
+      owner = "the {keyword.text} that's commented out on line {keyword.line}"
+      fail Mistake {
+        line: index + 1,
+        message: "this line belongs to {owner}. Comment it out too, or reword that comment",
+      }
     } else if found.is_empty() {
       fail Mistake { line: index + 1, message: "the first entry can't be indented" }
     } else {
@@ -38,6 +46,13 @@ pub fn entries(source: Str) -> List<Entry> {
 }
 
 const blank = ascii_set(" \t")
+
+// Returns none unless this is the first line of a cue, a lamp or an actor, commented out.
+fn commented_keyword(text: Str, line: Int) -> Word? {
+  comment = try text.strip_prefix("#")
+  first = try comment.words().first()
+  if first is "cue" | "lamp" | "actor" { Word { text: first, line } } else { none }
+}
 
 // An editor may start a new line at any of these, so what follows wouldn't look like a comment.
 fn is_line_break(char: Char) -> Bool {
