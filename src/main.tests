@@ -1,7 +1,9 @@
 // These tests run the real main on a simulated machine.
 import codec
+import colors
 import math
 import server/scenarios { CommandResult, read_file, read_file_bytes, run_command, write_file }
+import ./color
 import ./wall { Wall }
 
 const dream: Str = embed "../examples/dream.show"
@@ -959,4 +961,29 @@ test "a lock under a cue that's commented out is refused" with scenarios {
       lock front 5
     """
   expect_refusal(play, 15, hall)
+}
+
+// `due` has the true colors of the first few costumes, in the first cue.
+fn expect_costumes(play: Str, due: [Str]) {
+  worn = pages_of(show_file.parse("{hall}\n{play}"))[0].costumes
+  for at, swatch in due {
+    shown = colors.parse(swatch) else panic("not a color")
+    expect color.difference_94(worn[at].1, color.of_screen(shown)) < 3.0
+  }
+}
+
+test "an actor who's partly behind another keeps her warning" with scenarios {
+  play = """
+    {front_light}
+    actor Ann at 0.2 0 2.6 wears red
+    actor Bea at 0 0 2 wears red
+    actor Dee at -2 0 2 wears red
+    cue Crowd
+    """
+  expect_costumes(play, ["#b52e29"])
+  expect_sheet(
+    play,
+    "Cue 1: Crowd\n  Levels    front 100\n  Warning   All 3 costumes look alike.",
+    hall,
+  )
 }
