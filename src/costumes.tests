@@ -1,5 +1,7 @@
-import vectors { vec2 }
+import random
+import vectors { vec2, vec3 }
 import ./show_file
+import ./solids { Point, Ray }
 
 // Crimson and gold reflect the same long waves, and the red lamp has no others.
 const cast = """
@@ -127,4 +129,89 @@ test "every actor has a costume, whatever her size and wherever the seat is" (
 test "two gold costumes look alike though one is in a pulpit, or behind a parapet" {
   scenery = each("column pulpit at 2 0 2 size 0.8 0.9", "box parapet at 2 0 1.6 size 1 1 0.1")
   expect alike_at([100, 0], "actor Di at 2 0 2 wears gold\n{scenery} fabric teal") == [(2, 3)]
+}
+
+// Returns none unless the picture would show this actor's costume toward the point.
+fn color_toward(point: Point, entered: Show, wearer: Int) -> Color? {
+  seen = try entered.set.seen_along(try Ray.between(entered.view.eye, point))
+  if seen.thing != wearer or not seen.patch.is_costume { return none }
+
+  var total = color.black
+  for lamp in entered.lamps { total += lamp.beam.color_of(seen.patch, entered.set) }
+  total
+}
+
+// A finer model: the average of what the seat sees of a costume, with every lamp at full. It cuts a
+// frame of 1 m by 2 m into 5 mm squares, and looks closer at any that an edge runs through.
+fn true_average(entered: Show, wearer: Int) -> Color? {
+  center = entered.set.things[wearer].bounds.center()
+  right = vec3(0.0, 1.0, 0.0).cross(center - entered.view.eye).normalize_or_zero() * 0.005
+  up = (center - entered.view.eye).cross(right).normalize_or_zero() * 0.005
+  corners =
+    List.filled_by(200 * 400, at => center + right * F64(at % 200 - 100) + up * F64(at / 200 - 200))
+  seen = corners.map(corner => color_toward(corner, entered, wearer))
+  is_lit = seen.map(look => look.map(found => found != color.black))
+
+  var total = color.black, area = 0.0
+  for at in 0..corners.size - 201 {
+    if [1, 200, 201].all(step => is_lit[at + step] == is_lit[at]) {
+      look = seen[at] else continue
+      total += look
+      area += 1.0
+      continue
+    }
+
+    // No two of these 34 points are in one row or column.
+    for point in 0..34 {
+      offset = right * (F64(point) + 0.5) + up * (F64(point * 13 % 34) + 0.5)
+      look = color_toward(corners[at] + offset / 34.0, entered, wearer) else continue
+      total += look / 34.0
+      area += 1.0 / 34.0
+    }
+  }
+
+  if area > 0.0 { total / area } else { none }
+}
+
+// Ann stands at 0 0 2 in a show that has these other entries.
+fn expect_true_color(edit rng: random.Rng, more: Str) {
+  entered = show_file.parse("""
+    fabric white 85 85 85 85 85 85 85 85
+    fabric red 5 5 5 5 10 80 80 80
+    fabric blue 70 70 40 10 5 5 5 5
+    stage size 8 4 4 floor white backdrop white
+    actor Ann at 0 0 2 wears {["white", "red", "blue"][rng.below(3)]}
+      cut {["gown", "suit"][rng.below(2)]}
+    {more}
+    """)
+  due = true_average(entered, 2) else panic("Ann is hidden")
+  measured = colors_at(measure(entered), entered.lamps.map(_ => entered.full))[0]
+  expect color.difference_94(measured, due) < 3.0
+}
+
+fn between(edit rng: random.Rng, low: F64, high: F64) -> F64 { low + (high - low) * rng.float() }
+
+test "a costume's color is that of the part that shows, whatever is in front of it" (seed: u32) {
+  var rng = random.new(seed)
+  kinds = ["actor a wears red", "actor a wears red cut gown", "column a size 0.4 2 fabric red"]
+  aside = between(edit rng, 0.15, 0.4) * [-1.0, 1.0][rng.below(2)]
+  more = """
+    seat at 0 {between(edit rng, 0.5, 6.0)} -10 aim 0 1 2
+    lamp key at {between(edit rng, -3.0, 3.0)} 2 -6 aim 0 1 2 beam 60 power 200
+    {kinds[rng.below(3)]} at {aside} 0 {between(edit rng, 1.0, 2.0)}
+    """
+  expect_true_color(edit rng, more)
+}
+
+test "what's behind a near seat hides nothing from it" {
+  near = "{cast}\nseat at -1 1.2 1 aim -1 1 2\nactor Di at -1.2 0 1.6 wears gold"
+  behind = each("actor Eve at -1 0 0.4 wears gold", "box wall at -1 0 0.5 size 1 2 0.1 fabric gold")
+  lamp = "lamp side at -2 1.5 1 aim -1 1 2 beam 120"
+  expect measure(show_file.parse("{near}\n{lamp}\n{behind}"))[0].steps[2]
+    == measure(show_file.parse("{near}\n{lamp}"))[0].steps[2]
+}
+
+test "all of a costume counts if another actor hides all of it" {
+  giant = "actor Giant at 0 0 -8 wears teal cut gown height 12"
+  expect measure(show_file.parse("{cast}\n{giant}"))[..3] == measure(show_file.parse(cast))
 }
