@@ -10,7 +10,7 @@
 3. A filter never adds light to any band.
 4. No other levels that the cue allows give a smaller total, or the cue says that the search was cut short. With one want, a doubt under ΔE 0.05 needs no note.
 5. Every want shows the color and the miss that the printed levels really give, and its verdict is true. The picture shows the same color at its spot, or the cue says that the spot is outside the picture.
-6. I'm warned about every two costumes that look alike in a cue, and about no others.
+6. I'm warned about every two costumes that look alike from the seat in a cue, and about no others.
 7. A mistake in my show file is refused with its line number, and no picture is written.
 8. An unlocked lamp never moves further than `within` from where it rests, and doesn't move if it lights none of the cue's spots.
 9. `scale 100` gives the same levels as no scale.
@@ -37,8 +37,8 @@
 - A spot that's outside the picture keeps its number on the card, so the rings' numbers may skip it.
 - Misses and warnings use the true color. A picture clips what's too bright or too pure for a screen, and such an achieved color is marked "beyond a screen".
 - Costumes are compared by their average colors where they stand, even if only a sliver shows. So two in one fabric get no warning if one is lit much more brightly.
-- Actors in the same fabric are compared like any others, and so are actors hidden or out of view. No actor is left out: one who's within about her own height of the seat is measured from that far back.
-- The part of a costume that scenery hides from the seat isn't counted in its color, unless that's all of it. The part behind another actor is counted.
+- Actors in the same fabric are compared like any others, and so are actors hidden or out of view. No actor is left out: one who's within about her own height of the seat is measured from that far back, though nothing behind the seat hides her.
+- The part of a costume that scenery or another actor hides from the seat isn't counted in its color, unless that's all of it.
 - If three or more costumes all look alike, as in a blackout, there's one warning in place of one for each pair.
 - A show file that isn't UTF-8 is refused as a mistake, at the first line that isn't.
 - Lines end with LF or CR LF. Any other kind of line break is refused, even in a comment.

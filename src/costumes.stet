@@ -40,15 +40,17 @@ fn average_steps(entered: Show, actor: Thing) -> List<Color> {
   totals.map(total => total / F64(patches.size))
 }
 
-// Returns the part of the costume that scenery leaves in sight, or all of it if that's none. Other
-// actors cast shadows on it but don't hide it, since other seats can see around them.
+// Returns the part of the costume that's in sight of the seat, or all of it if that's none.
 fn patches_of(entered: Show, actor: Thing) -> List<Patch> {
-  scenery = Stage { things: entered.set.things.filter(thing => thing.role is :scenery) }
   var in_sight = List<Patch>(), covered = List<Patch>()
   for ray in entered.view.rays_over(actor.bounds, samples_across) {
     patch = actor.seen_along(ray) else continue
     if not patch.is_costume { continue }
-    if scenery.blocks(ray, patch.distance) { covered.push(patch) } else { in_sight.push(patch) }
+    if entered.set.shows(actor, patch.point, entered.view.eye) {
+      in_sight.push(patch)
+    } else {
+      covered.push(patch)
+    }
   }
 
   if in_sight.is_empty() { covered } else { in_sight }

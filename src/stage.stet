@@ -132,6 +132,13 @@ fn Stage.is_in_front(self, seen: Sighting, other: Sighting) -> Bool {
   @things[seen.thing].bounds.diagonal() < @things[other.thing].bounds.diagonal() - solids.tolerance
 }
 
+// Says whether the thing is the first that an eye sees toward the point.
+pub fn Stage.shows(self, thing: Thing, point: Point, eye: Point) -> Bool {
+  Ray.between(eye, point) is some(ray)
+    and @seen_along(ray) is some(seen)
+    and @things[seen.thing].name == thing.name
+}
+
 pub fn Stage.blocks(self, ray: Ray, length: F64) -> Bool {
   @things.any(thing => thing.seen_along(ray) is some(patch) and patch.distance < length)
 }
