@@ -963,12 +963,13 @@ test "a lock under a cue that's commented out is refused" with scenarios {
   expect_refusal(play, 15, hall)
 }
 
-// `due` has the true colors of the first few costumes, in the first cue.
+// `due` has the true swatches of the first few costumes, in the first cue.
 fn expect_costumes(play: Str, due: [Str]) {
   worn = pages_of(show_file.parse("{hall}\n{play}"))[0].costumes
   for at, swatch in due {
     shown = colors.parse(swatch) else panic("not a color")
-    expect color.difference_94(worn[at].1, color.of_screen(shown)) < 3.0
+    expect color.difference_94(color.of_screen(worn[at].1.on_screen()), color.of_screen(shown))
+      < 3.0
   }
 }
 
@@ -986,4 +987,54 @@ test "an actor who's partly behind another keeps her warning" with scenarios {
     "Cue 1: Crowd\n  Levels    front 100\n  Warning   All 3 costumes look alike.",
     hall,
   )
+}
+
+test "a costume that shows between two doors has the color of that sliver" with scenarios {
+  play = """
+    {front_light}
+    actor Ann at 0 0 2 wears red cut gown
+    actor Bea at 2 0 2 wears red cut gown
+    actor Dee at -2 0 2 wears red cut gown
+    box left at -0.515 0 1.5 size 1 2 0.02 fabric white
+    box right at 0.515 0 1.5 size 1 2 0.02 fabric white
+    cue Peek
+    #  lock front 5
+
+      lock front 100
+    # cue Night
+    #  lock front 5
+    """
+  expect_costumes(play, ["#d73932"])
+  expect_sheet(
+    play,
+    "Cue 1: Peek\n  Levels    front 100 (locked)\n  Warning   All 3 costumes look alike.",
+    hall,
+  )
+}
+
+test "a red collar and a blue one don't look alike" with scenarios {
+  play = """
+    {front_light}
+    actor Ann at -1 0 2 wears red
+    actor Bea at 1 0 2 wears blue
+    box one at -1 0 2 size 1 1.45 1 fabric white
+    box two at 1 0 2 size 1 1.45 1 fabric white
+    cue Collars
+    """
+  expect_costumes(play, ["#9f2822", "#00449d"])
+  expect_sheet(play, "Cue 1: Collars\n  Levels    front 100", hall)
+}
+
+test "a costume with a thin strip lit doesn't look black" with scenarios {
+  play = """
+    seat at 0 7 -10 aim 0 1 2
+    lamp front at 0 2 -12 aim 0 1 2 beam 60 power 500 level 100
+    actor Ann at 0 0 2 wears red cut gown
+    actor Cal at 2 0 2 wears black
+    box left at -0.51 0 -2.5 size 1 2 0.02 fabric white
+    box right at 0.51 0 -2.5 size 1 2 0.02 fabric white
+    cue Chink
+    """
+  expect_costumes(play, ["#370806"])
+  expect_sheet(play, "Cue 1: Chink\n  Levels    front 100", hall)
 }
