@@ -215,3 +215,50 @@ test "all of a costume counts if another actor hides all of it" {
   giant = "actor Giant at 0 0 -8 wears teal cut gown height 12"
   expect measure(show_file.parse("{cast}\n{giant}"))[..3] == measure(show_file.parse(cast))
 }
+
+type Slit = open | upright | level
+
+// Returns two small shutters just in front of a seat or a lamp, which leave it a strip of Ann
+// that's 1 or 2 cm wide.
+fn shutters(edit rng: random.Rng, name: Str, from: Point, slit: Slit) -> Text {
+  (across, strip) = match slit {
+    :open => return ""
+    :upright => (vec3(1.0, 0.0, 0.0), vec3(between(edit rng, -0.25, 0.25), 1.0, 2.0))
+    :level => (vec3(0.0, 1.0, 0.0), vec3(0.0, between(edit rng, 0.01, 1.43), 2.0))
+  }
+
+  // They're a twentieth of the way to her. Seen at a slant, their thickness narrows the gap.
+  way = strip - from
+  gap = F64(1 + rng.below(2)) * 0.01 / 20.0 + 0.001 * (way.dot(across) / way.z).abs()
+  [-1.0, 1.0]
+    .map(side => {
+      middle = from + way / 20.0 + across * (side * (0.1 + gap / 2.0))
+      "box {name}{side} at {middle.x} {middle.y - 0.1} {middle.z} size 0.2 0.2 0.001 fabric red\n"
+    })
+    .join("")
+}
+
+test "a costume has its true color though only a strip shows, or is lit, or both" (seed: u32) {
+  var rng = random.new(seed)
+  eye = vec3(between(edit rng, -3.0, 3.0), between(edit rng, 0.5, 6.0), -10.0)
+  lamp = vec3(between(edit rng, -4.0, 4.0), between(edit rng, 0.5, 5.0), -4.0)
+  (shown, lit) = (Slit.all[rng.below(3)], Slit.all[rng.below(3)])
+  power = if lit is :open { 100 } else { [100, 500, 2000][rng.below(3)] }
+  more = """
+    seat at {eye.x} {eye.y} {eye.z} aim 0 1 2
+    lamp key at {lamp.x} {lamp.y} {lamp.z} aim 0 1 2 beam 60 power {power}
+    {shutters(edit rng, "door", eye, shown)}
+    {shutters(edit rng, "flag", lamp, lit)}
+    """
+  expect_true_color(edit rng, more)
+}
+
+test "a costume has its true color under a narrow beam, or the edge of one" (seed: u32) {
+  var rng = random.new(seed)
+  more = """
+    seat at {between(edit rng, -3.0, 3.0)} 2 -10 aim 0 1 2
+    lamp pin at 0 2 -4 aim {between(edit rng, -0.3, 0.3)} {between(edit rng, 0.0, 1.7)} 2
+      beam {[0.1, 0.3, 1.0, 3.0][rng.below(4)]} soft 0 power 5000
+    """
+  expect_true_color(edit rng, more)
+}
