@@ -128,6 +128,12 @@ Levels are rounded to the nearest whole number, with a half rounded up. `scale` 
 
 A locked lamp keeps its level, and any other stops at the end of its range. So `scale 0` leaves a lamp on if it's locked on, or if its range starts above 0.
 
+## A costume's color
+
+A costume's color is the average of the part that the seat can see. What scenery or another actor hides doesn't count, but if none of the costume shows, all of it does.
+
+That color is within ΔE94 3 of the true average, and usually within 1. This holds even if only a strip shows or is lit, down to 1 cm wide, upright or level, on an actor of usual height. The limit is in proportion to her height. A thinner strip may be measured less well, or missed. The error can also be larger under a lamp that gives over 50 times the light that makes a white cloth fully white. The pictures' width makes no difference.
+
 ## What's proved
 
 The proofs are about runs that don't crash. The gaps that several rules share come after the list.
@@ -139,7 +145,7 @@ The proofs are about runs that don't crash. The gaps that several rules share co
 - **The smallest total.** No levels that the cue allows give a smaller total, or else the sheet says that the search was cut short. With one want, a gain under ΔE 0.05 needs no note. With several, changing one lamp can't gain more than 0.01, even if there's a note. All of this is proved only if the search's *floors* are right, as explained below.
 - **The achieved colors.** A cue wants the colors that you typed, in that order. Each achieved color and miss, and the total, are worked out from the levels on the sheet. "Reached" is said of every miss up to 2.3, and of no other. "Traded off" is said only if some levels that the cue allows would reach the color. "Out of reach" is said only if none would, but that too depends on the floors.
 - **Pictures.** A run that succeeds makes a picture for every cue and every lamp. The renderer is given the levels on the cue's sheet, or the one lamp at full.
-- **Warnings.** Every actor's costume is compared, at the cue's own levels. A cue warns about each pair whose measured colors are nearer than `alike`, and no others. If there are three or more costumes and all are alike, it has just one warning. Measuring the colors is only tested, and can go wrong when scenery hides all but about 3 cm of a costume (see REVIEWS.md).
+- **Warnings.** Every actor's costume is compared, at the cue's own levels. A cue warns about each pair whose measured colors are nearer than `alike`, and no others. If there are three or more costumes and all are alike, it has just one warning. Measuring the colors is only tested.
 - **The sheet and the card.** Each cue's levels, scale, achieved colors, misses, total and warnings are on the sheet, and are handed to the code that draws its card. Each level goes with its own lamp's name.
 - **Mistakes.** If the show is refused for a mistake, no file is written and no sheet is printed. That mistakes are found, with the right line numbers, and that good shows are accepted, are only tested.
 
@@ -154,8 +160,10 @@ Those rules depend on four jobs that are only tested:
 
 - The whole command, against a plain model, on generated shows in which up to four lamps light a wall. Their cues have up to four wants, with weights, `from`, `scale` and `within`. No allowed mix has a smaller total, the sheet has just the model's lines, each card says what the sheet does, and each pixel is within one step of the model's.
 - The floors, against trying every mix, with up to five lamps. With more than about six lamps on one spot, or four of the same color, the search may be cut short, and with 24 it often is. With four wants that share twelve lamps, it nearly always is. The cue then says so, and how much closer any levels could be.
-- A costume's color, against its average in a close-up with and without scenery in the way, and against the formula for a column.
+- A costume's color, against its average in a close-up with and without scenery in the way, and against the formula for a column. Also against a fine average of what the seat sees, on generated stages with another actor in front, a strip of 1 or 2 cm in sight or lit, or a narrow beam.
 - Shadows, beams and the slant of surfaces, and the color formulas against published values.
+- That `on floor` and `on backdrop` are judged at their middles, with the same light from every seat, and refused if the seat can't see them.
+- That commenting out the first line of a cue, lamp or actor hands no line to another entry.
 - Spots on edges and corners, flush surfaces, and lamps that only just reach a spot or miss it.
 - That a card's words fit, in a font as wide as Arial Bold, and that eight spots' numbers stay clear of each other and of the rings.
 - That damaged shows don't crash it, and that other programs can read its SVG and PNG.

@@ -24,7 +24,7 @@ pub data Optics { axis: Ray, angle: F64, softness: F64, power: F64 }
 
 pub type Beam {
   pub readonly light: Light,
-  axis: Ray,
+  pub readonly axis: Ray,
   power: F64,
   inner_cosine: F64,
   outer_cosine: F64,
@@ -79,6 +79,15 @@ pub fn Beam.color_of(self, patch: Patch, set: Stage) -> Color {
   way_back = Ray { from: patch.point + patch.normal * clearance, direction: toward_lamp }
   if set.blocks(way_back, distance - mounting_depth) { return color.black }
 
+  @color_at(distance, falling, patch.reflects)
+}
+
+// Returns the color of a white cloth that faces the middle of the beam from this point's distance.
+pub fn Beam.strongest_at(self, point: Point) -> Color {
+  @color_at((@axis.from - point).length(), 1.0, spectrum.flat)
+}
+
+fn Beam.color_at(self, distance: F64, falling: F64, reflects: Spectrum) -> Color {
   nearness = standard_throw / max(distance, lamp_radius)
-  color.of_light(spectrum.pass(@light, patch.reflects)) * (@power * falling * nearness * nearness)
+  color.of_light(spectrum.pass(@light, reflects)) * (@power * falling * nearness * nearness)
 }

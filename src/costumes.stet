@@ -1,15 +1,14 @@
 // Finds the costumes that look alike under a cue.
+import parallel
 import ./color { Color }
 import ./dimmer { Level }
 import ./mixing
+import ./sampling
 import ./show { Show }
-import ./stage { Patch, Stage, Thing }
+import ./stage { Thing }
 
 // `steps` has the color that one level of each lamp adds to the costume, on average.
 pub data Costume { wearer: Text, fabric: Text, steps: List<Color> }
-
-// The grid is the same whatever the pictures' size, so that their size can't change a warning.
-const samples_across = 64
 
 pub fn measure(entered: Show) -> List<Costume> {
   // No actor is left out.
@@ -22,38 +21,16 @@ pub fn measure(entered: Show) -> List<Costume> {
     }
   }
 
-  entered.set.things.filter_map(thing => {
-    :actor(actor) = thing.role else return none
-    Costume { wearer: thing.name, fabric: actor.costume, steps: average_steps(entered, thing) }
-  })
+  parallel.map(entered.set.things, thing => costume_of(entered, thing)).filter_map(worn => worn)
 }
 
-fn average_steps(entered: Show, actor: Thing) -> List<Color> {
-  patches = patches_of(entered, actor)
-  if patches.is_empty() { panic("some of a costume shows from every side") }
-
-  var totals = List.filled(entered.lamps.size, color.black)
-  for patch in patches {
-    for lamp, step in entered.steps_at(patch) { totals[lamp] += step }
+fn costume_of(entered: Show, thing: Thing) -> Costume? {
+  :actor(actor) = thing.role else return none
+  Costume {
+    wearer: thing.name,
+    fabric: actor.costume,
+    steps: sampling.average_steps(entered, thing),
   }
-
-  totals.map(total => total / F64(patches.size))
-}
-
-// Returns the part of the costume that's in sight of the seat, or all of it if that's none.
-fn patches_of(entered: Show, actor: Thing) -> List<Patch> {
-  var in_sight = List<Patch>(), covered = List<Patch>()
-  for ray in entered.view.rays_over(actor.bounds, samples_across) {
-    patch = actor.seen_along(ray) else continue
-    if not patch.is_costume { continue }
-    if entered.set.shows(actor, patch.point, entered.view.eye) {
-      in_sight.push(patch)
-    } else {
-      covered.push(patch)
-    }
-  }
-
-  if in_sight.is_empty() { covered } else { in_sight }
 }
 
 // Two positions in the list of costumes.

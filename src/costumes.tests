@@ -142,7 +142,7 @@ fn color_toward(point: Point, entered: Show, wearer: Int) -> Color? {
 }
 
 // A finer model: the average of what the seat sees of a costume, with every lamp at full. It cuts a
-// frame of 1 m by 2 m into 5 mm squares, and looks closer at any that an edge runs through.
+// frame of 1 m by 2 m into 5 mm squares, and looks closer at any that are near an edge.
 fn true_average(entered: Show, wearer: Int) -> Color? {
   center = entered.set.things[wearer].bounds.center()
   right = vec3(0.0, 1.0, 0.0).cross(center - entered.view.eye).normalize_or_zero() * 0.005
@@ -151,12 +151,13 @@ fn true_average(entered: Show, wearer: Int) -> Color? {
     List.filled_by(200 * 400, at => center + right * F64(at % 200 - 100) + up * F64(at / 200 - 200))
   seen = corners.map(corner => color_toward(corner, entered, wearer))
   is_lit = seen.map(look => look.map(found => found != color.black))
+  nearby = List.filled_by(16, at => at % 4 - 1 + 200 * (at / 4 - 1))
 
   var total = color.black, area = 0.0
-  for at in 0..corners.size - 201 {
-    if [1, 200, 201].all(step => is_lit[at + step] == is_lit[at]) {
-      look = seen[at] else continue
-      total += look
+  for at in 201..corners.size - 402 {
+    if nearby.all(step => is_lit[at + step] == is_lit[at]) {
+      (some(look), some(opposite)) = (seen[at], seen[at + 201]) else continue
+      total += (look + opposite) / 2.0
       area += 1.0
       continue
     }
@@ -261,4 +262,27 @@ test "a costume has its true color under a narrow beam, or the edge of one" (see
       beam {[0.1, 0.3, 1.0, 3.0][rng.below(4)]} soft 0 power 5000
     """
   expect_true_color(edit rng, more)
+}
+
+test "a strip that many dim lamps share has its true color" {
+  var rng = random.new(each(0..4))
+  lamps = List.filled_by(12, at => "lamp l{at} at 1 2 -4 aim 0 1 2 beam 60 power 40\n")
+  flags = shutters(edit rng, "flag", vec3(1.0, 2.0, -4.0), each(Slit.upright, :level))
+  expect_true_color(edit rng, lamps.join("") + flags)
+}
+
+test "a wash and a pin spot each give a costume the color that they do alone" {
+  pin = "lamp pin at -1 1 -4 aim -1 1 2 beam 0.2 power 5000"
+  both = measure(show_file.parse("{cast}\n{pin}"))
+  wash_alone = measure(show_file.parse(cast))
+  pin_alone = measure(show_file.parse("{cast.replace("lamp", "#")}\n{pin}"))
+  expect colors_at(both, [100, 0, 0]) == colors_at(wash_alone, [100, 0])
+  expect color.difference_94(colors_at(both, [0, 0, 100])[0], colors_at(pin_alone, [100])[0]) < 0.1
+}
+
+test "a bright dot that's 1 cm wide isn't missed, wherever it falls" {
+  x = -1.1 + F64(each(0..40)) / 200.0
+  pin = "lamp pin at {x} 1 -4 aim {x} 1 2 beam 0.1 soft 0 power 5000"
+  lone = cast.replace("actor Bob", "#").replace("actor Cy", "#")
+  expect measure(show_file.parse("{lone}\n{pin}"))[0].steps[2] != color.black
 }

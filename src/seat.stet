@@ -44,16 +44,50 @@ pub fn Seat.rays_around(self, point: Point) -> List<Ray> {
   solids.points_around(point).filter_map(beside => Ray.between(@eye, beside))
 }
 
-// Returns an even grid of rays that covers the box, whether or not it's in view. An eye that's too
-// near to take it all in steps back first.
-pub fn Seat.rays_over(self, box: Box, count_across: Size) -> List<Ray> {
+// A rectangle that faces an eye. `corner` is measured from the eye, and `across` and `up` are its
+// sides.
+pub type Frame { eye: Point, corner: Point, across: Point, up: Point }
+
+// Returns a frame that just holds the box, whether or not that's in view. An eye that's too near to
+// take it all in steps back first.
+pub fn Seat.frame_around(self, box: Box) -> Frame {
   gaze = Ray.between(@eye, box.center()) else Ray { from: @eye, direction: @forward }
-  facing = Seat.new(gaze, 90.0)
-  span = box.diagonal()
-  is_too_near = (box.center() - @eye).length() < span
-  eye = if is_too_near { box.center() - facing.forward * span } else { @eye }
-  offsets = List.filled_by(count_across, at => span * ((F64(at) + 0.5) / F64(count_across) - 0.5))
-  offsets.flat_map(up => offsets.filter_map(right => {
-    Ray.between(eye, box.center() + facing.right * right + facing.up * up)
-  }))
+  Seat { forward, right, up, .. } = Seat.new(gaze, 90.0)
+  is_too_near = (box.center() - @eye).length() < box.diagonal()
+  eye = if is_too_near { box.center() - forward * box.diagonal() } else { @eye }
+
+  var low = vec2(0.0, 0.0), high = vec2(0.0, 0.0)
+  for corner in box.corners() {
+    offset = corner - eye
+    place = vec2(offset.dot(right), offset.dot(up)) / offset.dot(forward)
+    low = low.min(place)
+    high = high.max(place)
+  }
+
+  size = high - low
+  Frame {
+    eye,
+    corner: forward + right * low.x + up * low.y,
+    across: right * size.x,
+    up: up * size.y,
+  }
+}
+
+// The rays follow Halton's sequence. However many are taken, they cover the frame evenly, and no
+// two are in one row or column, so even a thin strip gets its share.
+pub fn Frame.ray(self, number: Int) -> Ray {
+  toward = @corner + @across * mirrored(number, 2) + @up * mirrored(number, 3)
+  Ray { from: @eye, direction: toward.normalize_or_zero() }
+}
+
+// Reflects a number's digits about the point. In base 10, that would turn 123 into 0.321.
+fn mirrored(number: Int, base: Int) -> F64 {
+  var rest = number, digits = 0, whole = 1
+  while rest > 0 {
+    digits = digits * base + rest % base
+    whole *= base
+    rest /= base
+  }
+
+  F64(digits) / F64(whole)
 }

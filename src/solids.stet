@@ -13,8 +13,7 @@ const nudge = vec3(1.0, F64(2).sqrt(), F64(3).sqrt()) * 3e-9
 
 // Returns points that just miss this one on every side.
 pub fn points_around(point: Point) -> List<Point> {
-  signs = [-1.0, 1.0]
-  signs.flat_map(x => signs.flat_map(y => signs.map(z => point + nudge.times(vec3(x, y, z)))))
+  Box { low: point - nudge, high: point + nudge }.corners()
 }
 
 // The direction's length is 1.
@@ -76,6 +75,12 @@ pub fn Box.standing_on(base: Point, size: Point) -> Box {
 pub fn Box.center(self) -> Point { (@low + @high) / 2.0 }
 
 pub fn Box.diagonal(self) -> F64 { (@high - @low).length() }
+
+pub fn Box.corners(self) -> List<Point> {
+  [@low.x, @high.x].flat_map(
+    x => [@low.y, @high.y].flat_map(y => [@low.z, @high.z].map(z => vec3(x, y, z)))
+  )
+}
 
 pub fn Box.joined_with(self, other: Box) -> Box {
   Box { low: @low.min(other.low), high: @high.max(other.high) }

@@ -132,6 +132,17 @@ fn Stage.is_in_front(self, seen: Sighting, other: Sighting) -> Bool {
   @things[seen.thing].bounds.diagonal() < @things[other.thing].bounds.diagonal() - solids.tolerance
 }
 
+// Leaves out things that can't come between the point and any part of the box.
+pub fn Stage.between(self, point: Point, box: Box) -> Stage {
+  ray = Ray.between(box.center(), point) else return self
+  reach = ((box.high - box.low) / 2.0).map(half => half + 2.0 * solids.tolerance)
+  Stage {
+    things: @things.filter(thing => {
+      Box { low: thing.bounds.low - reach, high: thing.bounds.high + reach }.hit(ray) is not none
+    }),
+  }
+}
+
 // Says whether the thing is the first that an eye sees toward the point.
 pub fn Stage.shows(self, thing: Thing, point: Point, eye: Point) -> Bool {
   Ray.between(eye, point) is some(ray)
