@@ -1,6 +1,6 @@
 // A lamp's beam, and the color that it gives to a surface.
 import ./color { Color }
-import ./solids { Point, Ray }
+import ./solids { Box, Point, Ray }
 import ./spectrum { Light, Spectrum }
 import ./stage { Patch, Stage }
 
@@ -82,9 +82,17 @@ pub fn Beam.color_of(self, patch: Patch, set: Stage) -> Color {
   @color_at(distance, falling, patch.reflects)
 }
 
-// Returns the color of a white cloth that faces the middle of the beam from this point's distance.
-pub fn Beam.strongest_at(self, point: Point) -> Color {
-  @color_at((@axis.from - point).length(), 1.0, spectrum.flat)
+// Returns about the brightest that the beam could make anything in the box, which is black if it
+// passes well clear.
+pub fn Beam.strongest_on(self, box: Box) -> Color {
+  (offset, radius) = (box.center() - @axis.from, box.diagonal() / 2.0)
+  distance = offset.length()
+  if distance > radius {
+    aside = (offset.dot(@axis.direction) / distance).clamp(-1.0, 1.0).acos()
+    if aside > @outer_cosine.acos() + (radius / distance).asin() { return color.black }
+  }
+
+  @color_at(distance, 1.0, spectrum.flat)
 }
 
 fn Beam.color_at(self, distance: F64, falling: F64, reflects: Spectrum) -> Color {

@@ -75,3 +75,11 @@ test "a lamp isn't shaded by the ceiling that it's mounted on" {
   set = Stage { things: [stage.scenery("ceiling", :box(slab), spectrum.flat)] }
   expect overhead(6.0).color_of(floor_at(1.0), set) == overhead(6.0).color_of(floor_at(1.0), empty)
 }
+
+test "a beam may be strong on a box that it just touches, but not on one that it passes" {
+  axis = Ray { from: vec3(0.0, 0.0, 0.0), direction: vec3(0.0, 0.0, 1.0) }
+  pin = Beam.new(Optics { axis, angle: 1.0, softness: 0.0, power: 1.0 }, spectrum.flat, [])
+  (aside, due) = each((0.0, 1.0), (0.5, 1.0), (1.0, 0.0))
+  box = Box.standing_on(vec3(aside, 0.0, 6.0), vec3(1.0, 1.0, 1.0))
+  expect pin.strongest_on(box).y.is_near(due, 0.02)
+}

@@ -62,7 +62,7 @@ fn sample(entered: Show, actor: Thing, in_view: Stage) -> List<Tally>? {
   shading = entered.lamps.map(lamp => entered.set.between(lamp.beam.axis.from, actor.bounds))
   var samples = 0
   var tallies = entered.lamps.map(lamp => Tally {
-    strength: brightness_of(lamp.beam.strongest_at(actor.middle)),
+    strength: brightness_of(lamp.beam.strongest_on(actor.bounds)),
   })
 
   for round in 1..=max_rounds {
