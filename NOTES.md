@@ -1,8 +1,7 @@
 # Notes
 
 ## Open questions about the spec
-- **What should `scale` do to a lamp that's locked, or that it would take out of its range?** The ticket scales "each lamp", but rules 1 and 2 come first. So a locked lamp keeps its level, and any other stops at the end of its range. `scale 0` is then no full blackout if a lamp is locked on or its range starts above 0. The sheet shows those levels, with no note.
-- **Where does `within` count from when a range stops a scale?** We count from where the lamp really rests, as rule 8 says. With `range 20 100`, a level that's scaled to 5 rests at 20, and `within 10` allows 20 to 30.
+- **Should `## cue Night` or `# "cue" Night` end an entry too?** The first word after the `#` has to be exactly `cue`, `lamp` or `actor`, so these are plain comments, and so is an indented `# cue Night`. Rule 12 doesn't cover them, and the lines under one join the entry above.
 
 ## Rules that must always hold
 1. Every level on my cue sheet is a whole number within its lamp's range.
@@ -30,12 +29,15 @@
 - A cue can't lock a lamp outside its range, or at another level than the show locks it at. That's a mistake in the file.
 - `from` takes only levels from the nearest earlier cue of that name. `within` counts from where a lamp rests in this cue, and a lock may move a lamp further.
 - `scale` works on the level that `from` gave, or else on the lamp's own, and rounds a half up. Each cue rounds for itself, so halving 45 and then doubling it gives 46.
+- There's no note when a lock or a range stops a scale, or when a scale has no `from`.
+- `within` counts from where a lamp really rests. With `range 20 100`, a level that's scaled to 5 rests at 20, and `within 10` allows 20 to 30.
 - A miss over 2.3 is "traded off" if levels were found that the cue allows and that reach that color, "out of reach" if the search made sure that there are none, and otherwise "not reached".
 - With several wants, any doubt about the total gets the note that the search was cut short. The promise about changing a single lamp covers only two or more wants.
 - A lone want's note that the search was cut short comes before its note about the picture.
 - A `want` with two spots is refused on the `want`'s line. A second `scale` is refused on its own line, and so is a bad number.
 - A spot that's outside the picture keeps its number on the card, so the rings' numbers may skip it.
-- Misses and warnings use the true color. A picture clips what's too bright or too pure for a screen, and such an achieved color is marked "beyond a screen".
+- Misses and warnings use the true color. A picture clips what's too bright or too pure for a screen, and such an achieved color is marked "beyond a screen". A costume's swatch is clipped with no remark, so two overlit costumes can have the same swatch and no warning.
+- A spot is a point and a pixel is an average, so right on an outline or a shadow's edge their colors can differ, with no note.
 - Costumes are compared by their average colors where they stand, even if only a sliver shows. So two in one fabric get no warning if one is lit much more brightly.
 - Actors in the same fabric are compared like any others, and so are actors hidden or out of view. No actor is left out: one who's within about her own height of the seat is measured from that far back, though nothing behind the seat hides her.
 - The part of a costume that scenery or another actor hides from the seat isn't counted in its color, unless that's all of it.

@@ -14,7 +14,7 @@ That writes `lamp-01.svg`, `cue-01.svg` and so on to the folder, to open in a br
       Miss      ΔE 54.2, out of reach
       Warning   Titania (ivory) and Oberon (teal) look alike: ΔE94 7.8.
 
-ΔE is how different two colors look. Black and white are 100 apart, and a miss of up to 2.3 is too small to see, so it counts as reached.
+ΔE is how different two colors look. Black and white are 100 apart, and a miss of up to 2.3 is too small to see, so it counts as reached. A wanted color that's beyond a screen is clipped to the one on its Wanted line, and the miss is measured from that.
 
 `--format ppm` writes plain pictures with no captions. `--width` is in pixels, from 16 to 3840, and is usually 960. The exit code is 1 for a mistake in the show, 2 for a wrong command or an unreadable show, and 3 if the output couldn't be written.
 
@@ -170,4 +170,4 @@ Those rules depend on four jobs that are only tested:
 
 That some part of each costume was measured, whether in sight or hidden, is checked on every run.
 
-On four cores the example takes half a second. A show of 24 lamps, 30 actors and 20 cues takes 8 seconds and 170 MB. Twice the width takes three or four times as much of each. Sixty chained cues of four wants each, on twelve lamps, take up to about 30 seconds.
+On four cores the example takes half a second. A show of 24 lamps, 30 actors and 20 cues takes 8 seconds and 170 MB. Twice the width takes three or four times as much of each. A costume that's just a sliver, or under a glaring lamp, adds a few tenths of a second. Sixty chained cues of four wants each, on twelve lamps, take up to about 30 seconds.

@@ -105,6 +105,10 @@ test "a cue's spot is on a costume, a face, scenery or whatever is seen toward a
   expect goal.spot.label == label and goal.wanted == colors.rgb(255, 215, 0)
 }
 
+test "a wanted color that's beyond a screen is clipped" {
+  expect "{cue_with(`want "lab(50 -100 0)" on Ann`).goals[0].wanted}" == "#009774"
+}
+
 test "a cue may only lock lamps" {
   expect cue_with("lock key 40")
     == Cue { name: "a", locks: [Lock { lamp: 0, level: 40, line: 5 }], goals: [] }
