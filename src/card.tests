@@ -1,9 +1,9 @@
 import random
 import ./costumes
-import ./show_file
+import ./helpers { read_and_plan }
 
 fn card_for(cue: Str) -> Text {
-  entered = show_file.parse("""
+  (entered, made) = read_and_plan("""
     fabric white 100 100 100 100 100 100 100 100
     stage size 8 4 4 floor white backdrop white
     seat at 0 2 -8 aim 0 2 4 angle 30
@@ -12,7 +12,6 @@ fn card_for(cue: Str) -> Text {
     actor Bob at 1 0 3 wears white
     cue {cue}
     """)
-  made = planning.plan(entered, entered.cues[0])
   of_cue(entered, sheet.page(entered, 0, made, costumes.measure(entered)), render.blend([], [], 16))
 }
 

@@ -4,18 +4,28 @@ import ./show_file
 import ./solids { Point, Ray }
 
 // Crimson and gold reflect the same long waves, and the red lamp has no others.
-const cast = """
+const bare_stage = """
   fabric crimson 5 5 5 5 10 80 80 80
   fabric gold 5 10 30 60 75 80 80 80
   fabric teal 25 45 50 40 15 5 5 5
   filter red 0 0 0 0 0 90 90 90
   stage size 8 4 4 floor teal backdrop teal
+  """
+
+const washes = """
   lamp white at 0 2 -5 aim 0 1 2 beam 90
   lamp red at 0 2 -5 aim 0 1 2 beam 90 filter red
-  actor Ann at -1 0 2 wears crimson
+  """
+
+const ann = "actor Ann at -1 0 2 wears crimson"
+
+const actors = """
+  {ann}
   actor Bob at 0 0 2 wears teal
   actor Cy at 1 0 2 wears gold
   """
+
+const cast = "{bare_stage}\n{washes}\n{actors}"
 
 fn alike_at(levels: [Level], more: Str = "") -> List<(Int, Int)> {
   entered = show_file.parse("{cast}\n{more}")
@@ -275,7 +285,7 @@ test "a wash and a pin spot each give a costume the color that they do alone" {
   pin = "lamp pin at -1 1 -4 aim -1 1 2 beam 0.2 power 5000"
   both = measure(show_file.parse("{cast}\n{pin}"))
   wash_alone = measure(show_file.parse(cast))
-  pin_alone = measure(show_file.parse("{cast.replace("lamp", "#")}\n{pin}"))
+  pin_alone = measure(show_file.parse("{bare_stage}\n{actors}\n{pin}"))
   expect colors_at(both, [100, 0, 0]) == colors_at(wash_alone, [100, 0])
   expect color.difference_94(colors_at(both, [0, 0, 100])[0], colors_at(pin_alone, [100])[0]) < 0.1
 }
@@ -283,6 +293,6 @@ test "a wash and a pin spot each give a costume the color that they do alone" {
 test "a bright dot that's 1 cm wide isn't missed, wherever it falls" {
   x = -1.1 + F64(each(0..40)) / 200.0
   pin = "lamp pin at {x} 1 -4 aim {x} 1 2 beam 0.1 soft 0 power 5000"
-  lone = cast.replace("actor Bob", "#").replace("actor Cy", "#")
+  lone = "{bare_stage}\n{washes}\n{ann}"
   expect measure(show_file.parse("{lone}\n{pin}"))[0].steps[2] != color.black
 }

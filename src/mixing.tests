@@ -1,12 +1,15 @@
-import colors
+import ./helpers { shown }
 
-fn shown(r: u8, g: u8, b: u8) -> Color { color.of_screen(colors.rgb(r, g, b)) }
+const primaries = [
+  shown([255, 0, 0]) / 100.0,
+  shown([0, 255, 0]) / 100.0,
+  shown([0, 0, 255]) / 100.0,
+]
 
-const primaries = [shown(255, 0, 0) / 100.0, shown(0, 255, 0) / 100.0, shown(0, 0, 255) / 100.0]
 const whole = Span { low: 0, high: 100 }
 
 test "red, green and blue lamps mix to white" {
-  mixer = Mixer { steps: copy primaries[..], wanted: shown(255, 255, 255) }
+  mixer = Mixer { steps: copy primaries[..], wanted: shown([255, 255, 255]) }
   expect mixer.miss_at([100, 100, 100]) < 1e-3
   expect mixer.miss_at([0, 0, 0]).is_near(100.0, 1e-3)
 }
@@ -19,7 +22,7 @@ test "an estimate finds the levels that made a color" {
 }
 
 test "an estimate stops at the ends of the ranges" {
-  mixer = Mixer { steps: copy primaries[..], wanted: shown(255, 0, 0) }
+  mixer = Mixer { steps: copy primaries[..], wanted: shown([255, 0, 0]) }
   spans = [Span { low: 0, high: 60 }, Span { low: 10, high: 100 }, Span.only(7)]
   expect mixer.estimate(spans, [0, 50, 7]) == [60, 10, 7]
 }

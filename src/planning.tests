@@ -1,6 +1,6 @@
 import random
+import ./helpers { read_and_plan }
 import ./render
-import ./show_file
 
 // Tests add their own entries to this, from line 10.
 const rig = """
@@ -15,10 +15,7 @@ const rig = """
   lamp exit at 4 3 0 aim 4 0 0 beam 20 level 33
   """
 
-fn planned(more: Str) -> Plan {
-  entered = show_file.parse("{rig}\n{more}")
-  plan(entered, entered.cues[0])
-}
+fn planned(more: Str) -> Plan { read_and_plan("{rig}\n{more}").1 }
 
 fn outcome_of(more: Str) -> Outcome { planned(more).outcomes[0] }
 
@@ -52,8 +49,8 @@ test "locks hold, even when they put the color out of reach" {
 
 test "'within' keeps each unlocked lamp near its rest, and the verdict counts only those levels" {
   narrow = rig.replace("150\n", "150 range 0 10\n").replace("range 5 80", "range 5 15")
-  entered = show_file.parse("{narrow}\ncue a want gray on backdrop")
-  expect planned("cue a within 10 want gray on backdrop") == plan(entered, entered.cues[0])
+  (_, due) = read_and_plan("{narrow}\ncue a want gray on backdrop")
+  expect planned("cue a within 10 want gray on backdrop") == due
   expect planned("cue a within 0 want gray on backdrop lock red 90").levels() == [90, 0, 5, 33]
   expect outcome_of("cue a within 10 want gray on backdrop").verdict() == :out_of_reach
 }
@@ -93,9 +90,8 @@ test "an impossible lock is refused" {
 }
 
 test "the picture shows the achieved color at the spot" {
-  entered =
-    show_file.parse("{rig}\nfull 255\ncue a want {each("tan", "cyan", "navy")} spot 0.5 2.5 4")
-  made = plan(entered, entered.cues[0])
+  (entered, made) =
+    read_and_plan("{rig}\nfull 255\ncue a want {each("tan", "cyan", "navy")} spot 0.5 2.5 4")
   outcome = made.outcomes[0]
   layers = entered.lamps.map(lamp => render.layer(entered.set, entered.view, lamp.beam, 64))
   picture = render.blend(layers, made.shares(entered.full), 64)
@@ -106,12 +102,11 @@ test "the picture shows the achieved color at the spot" {
 }
 
 fn on_bare_stage(size: Str, more: Str) -> Plan {
-  entered = show_file.parse("""
+  read_and_plan("""
     fabric white 80 80 80 80 80 80 80 80
     stage size {size} floor white backdrop white
     {more}
-    """)
-  plan(entered, entered.cues[0])
+    """).1
 }
 
 test "a footlight rests when the spot is on the floor that it stands on" {

@@ -1,8 +1,8 @@
-import ./show_file
+import ./helpers { read_and_plan }
 
 // The lamp is at its standard throw from the spot, so the spot is as bright as the lamp's level.
-fn one_lamp(cue: Str) -> Show {
-  show_file.parse("""
+fn one_lamp(cue: Str) -> (Show, Plan) {
+  read_and_plan("""
     fabric white 100 100 100 100 100 100 100 100
     stage size 8 4 4 floor white backdrop white
     lamp key at 0 2 -2 aim 0 2 4 beam 60 range 0 50
@@ -11,8 +11,8 @@ fn one_lamp(cue: Str) -> Show {
 }
 
 fn sheet_for(cue: Str) -> Text {
-  entered = one_lamp(cue)
-  page(entered, 0, planning.plan(entered, entered.cues[0]), []).printed(entered)
+  (entered, made) = one_lamp(cue)
+  page(entered, 0, made, []).printed(entered)
 }
 
 test "a cue with no wanted color has only its levels" {
@@ -32,8 +32,7 @@ test "a color that's out of reach shows what's achieved, and the miss" {
 }
 
 test "a search that was cut short, and a color that a screen clips, are both pointed out" {
-  entered = one_lamp("want white spot 0 2 4")
-  made = planning.plan(entered, entered.cues[0])
+  (entered, made) = one_lamp("want white spot 0 2 4")
   outcome = made.outcomes[0]
   doubtful = Outcome { ..outcome, achieved: outcome.achieved * 4.0, least_miss: 1.99 }
   expect page(entered, 0, Plan { ..made, outcomes: [doubtful], least_total: 1.99 }, [])
@@ -49,8 +48,7 @@ test "a search that was cut short, and a color that a screen clips, are both poi
 }
 
 test "a doubt gets a note from ΔE 0.05, and a miss counts as reached up to 2.3" {
-  entered = one_lamp("want white spot 0 2 4")
-  made = planning.plan(entered, entered.cues[0])
+  (_, made) = one_lamp("want white spot 0 2 4")
   outcome = made.outcomes[0]
   expect doubt_text(Plan { ..made, total: 5.0, least_total: 4.951 }) is none
   expect doubt_text(Plan { ..made, total: 5.0, least_total: 4.949 }) is not none
@@ -63,8 +61,7 @@ test "a doubt gets a note from ΔE 0.05, and a miss counts as reached up to 2.3"
 }
 
 fn labels_when_in_doubt(cue: Str, doubt: F64) -> Text {
-  entered = one_lamp(cue)
-  made = planning.plan(entered, entered.cues[0])
+  (entered, made) = one_lamp(cue)
   doubtful = page(entered, 0, Plan { ..made, least_total: made.total - doubt }, [])
   Page { ..doubtful, warnings: ["!"] }.printed(entered)
     .lines()[2..]

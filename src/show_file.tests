@@ -1,20 +1,19 @@
 import random
 import ./color { Color }
+import ./helpers { mistake_of }
 
-// Tests add their own entries to this, from line 5.
-const basics = """
-  lamp key at 0 4 -4 aim 0 1 2 beam 60
+const unlit = """
   stage size 8 4 4 floor gray backdrop gray
   fabric gray 50 50 50 50 50 50 50 50
   filter half 50 50 50 50 50 50 50 50
   """
 
+// Tests add their own entries to this, from line 5.
+const basics = "lamp key at 0 4 -4 aim 0 1 2 beam 60\n{unlit}"
+
 fn with_basics(more: Str) -> Show { parse("{basics}\n{more}") }
 
-fn mistake_in(more: Str) -> Text {
-  _ = with_basics(more) catch mistake { return "{mistake.line}: {mistake.message}" }
-  "none"
-}
+fn mistake_in(more: Str) -> Text { mistake_of(() => with_basics(more)) }
 
 fn second_lamp(more: Str) -> Lamp {
   with_basics("lamp fill at 0 4 0 aim 0 0 0 beam 9 {more}").lamps[1]
@@ -82,7 +81,7 @@ test "mistakes are refused with their line" {
   expect mistake_in("full 100\nfull 255") == "6: 'full' is given twice"
   expect mistake_in("beam 40").starts_with("5: 'beam' doesn't start an entry")
   expect parse("") fails Mistake { message: "the show needs a stage", .. }
-  expect parse(basics.replace("lamp", "#")) fails Mistake { message: "the show needs a lamp", .. }
+  expect parse(unlit) fails Mistake { message: "the show needs a lamp", .. }
 }
 
 test "a wrong number in a spectrum that's continued is reported on its own line" {

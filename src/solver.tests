@@ -1,12 +1,10 @@
-import colors
 import random
+import ./helpers { shown }
 import ./spectrum { Spectrum }
 
 fn step(filter: Spectrum, full: F64) -> Color {
   color.of_light(spectrum.pass(spectrum.white, filter)) / full
 }
-
-fn shown(rgb: [u8; 3]) -> Color { color.of_screen(colors.rgb(rgb[0], rgb[1], rgb[2])) }
 
 // The plain model, which tries every mix.
 fn least_miss_of_all(mixers: [Mixer], spans: [Span], chosen: [Level] = []) -> F64 {

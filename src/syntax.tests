@@ -1,14 +1,11 @@
+import ./helpers { mistake_of }
+
 fn texts(source: Str) -> List<List<Text>> {
   entries(source).map(entry => entry.words.map(word => word.text))
 }
 
 fn lamp(source: Str) -> Phrases {
   entries(source)[0].read("lamp NAME", ["at X Y", "filter NAME"])
-}
-
-fn mistake_of<T>(reading: fn() -> T fails Mistake) -> Text {
-  _ = reading() catch mistake { return "{mistake.line}: {mistake.message}" }
-  "none"
 }
 
 test "indented lines continue an entry, past comments and blank lines" {
