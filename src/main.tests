@@ -1,16 +1,11 @@
 // These tests run the real main on a simulated machine.
-import codec
 import colors
 import math
 import server/scenarios { CommandResult, read_file, read_file_bytes, run_command, write_file }
 import ./color
+import ./command { dream, expect_refusal, expect_sheet, front_light, hall, with_tool }
+import ./rules/model { levels_in, sheet_of }
 import ./wall { Wall }
-
-const dream: Str = embed "../examples/dream.show"
-
-fn with_tool(scene: fn()) {
-  scenarios.run(main, autostart: false, files: [("dream.show", dream)], scene)
-}
 
 fn is_picture(path: Str) -> Bool {
   read_file_bytes(path) is some(file) and file.starts_with("P6\n32 18\n255\n")
@@ -188,66 +183,6 @@ test "a show with odd words in it is refused or planned, and never crashes" (
   }
 }
 
-// Runs the command on the model's show, and returns the lines of each cue on the sheet.
-fn sheet_of(model: Wall, format: Str) -> List<List<Text>> {
-  write_file("wall.show", model.typed())
-  ran = run_command("wall.show out -w 16 -f {format}")
-  expect ran.exit_code == 0 and ran.stderr == ""
-  cues = ran.stdout.split_text("\n\n").map(cue => cue.lines().map(line => copy line))
-  expect cues.size == model.cues.size
-  cues
-}
-
-fn levels_in(cue: [Text]) -> List<Int> {
-  cue[1].trim_prefix("  Levels").split(',').map(setting => {
-    setting.words().list()[1].to_int() else panic("a level isn't a whole number")
-  })
-}
-
-// The model takes the middle of a pixel and not its average, so a byte may round the other way.
-fn expect_picture(name: Str, model: Wall, levels: [Int]) {
-  file = read_file_bytes("out/{name}.ppm") else panic("no picture")
-  bytes = file.strip_prefix("P6\n16 9\n255\n") else panic("no header")
-  expect bytes.size == 3 * wall.pixels
-  for pixel in 0..wall.pixels {
-    due = model.color_at(pixel, levels).on_screen()
-    for channel, byte in [due.red(), due.green(), due.blue()] {
-      expect (Int(bytes[3 * pixel + channel]) - Int(byte)).abs() <= 1
-    }
-  }
-}
-
-test "each picture shows its own lamp at full, or its own cue at the sheet's levels" (seed: u32)
-    with scenarios {
-  model = wall.small(seed)
-  with_tool(() => {
-    for index, cue in sheet_of(model, "ppm") {
-      expect_picture("cue-0{index + 1}", model, levels_in(cue))
-    }
-
-    for lamp in 0..model.lamps.size {
-      alone = List.filled_by(model.lamps.size, at => if at == lamp { model.full } else { 0 })
-      expect_picture("lamp-0{lamp + 1}", model, alone)
-    }
-  })
-}
-
-test "the sheet has the closest levels that were allowed, and what they really give" (seed: u32)
-    with scenarios {
-  model = wall.small(seed)
-  with_tool(() => {
-    cues = sheet_of(model, "ppm")
-    for index, lines in cues {
-      (cue, levels) = (model.cues[index], levels_in(lines))
-      mixes = model.mixes(cue, cues.map(each => levels_in(each)))
-      expect mixes.has(levels)
-      total = model.total(cue, levels)
-      expect mixes.all(mix => model.total(cue, mix) > total - 1e-9)
-      expect lines == model.printed(index, levels, mixes)
-    }
-  })
-}
-
 fn with_scale(model: Wall, index: Int, scale: Int?) -> Wall {
   var changed = copy model
   changed.cues[index].scale = scale
@@ -281,93 +216,6 @@ test "a scale changes no other cue's sheet or card, unless that builds on its cu
     })
 
     expect runs[0] == runs[1]
-  })
-}
-
-fn words_on(name: Str) -> List<Text> {
-  drawn = read_file("out/{name}.svg") else panic("no card")
-  drawn.split_text("<text ").list()[1..].map(text => copy (text.cut('<').0.cut('>').1 else ""))
-}
-
-test "a card says what the sheet says" (seed: u32) with scenarios {
-  model = wall.small(seed)
-  with_tool(() => {
-    for index, lines in sheet_of(model, "svg") {
-      count = model.cues[index].wants.size
-      var due: List<Text> = [lines[0], "Levels"], spot = 0
-      for setting in lines[1][12..].split_text(", ") {
-        due += [copy setting[..2], copy setting[3..]]
-      }
-
-      for line in lines[2..] {
-        (label, value) = (line[..12].trim(), line[12..])
-        match label {
-          "From" | "Scale" => due += ["{label} {value}"]
-          "Wanted" => {
-            spot += 1
-            if count > 1 and spot == 1 { due += List.filled_by(count, ring => "{ring + 1}") }
-            name = if count > 1 { "Spot {spot}" } else { "Spot" }
-            due += ["{name}, on backdrop", "Wanted", value[..7]]
-          }
-          "Achieved" => due += ["Achieved", value]
-          else => due += ["{label}: {value}"]
-        }
-      }
-
-      expect words_on("cue-0{index + 1}") == due
-    }
-
-    for at in 0..model.lamps.size {
-      expect words_on("lamp-0{at + 1}")
-        == ["Lamp {at + 1}: l{at}, alone at full", "Beam", "l{at}", "{model.full}"]
-    }
-  })
-}
-
-test "a card holds the same picture as its PPM" (seed: u32) with scenarios {
-  model = wall.small(seed)
-  with_tool(() => {
-    expect sheet_of(model, "svg") == sheet_of(model, "ppm")
-    for name in ["lamp-01", "lamp-0{model.lamps.size}", "cue-01", "cue-02", "cue-03"] {
-      drawn = read_file("out/{name}.svg") else panic("no card")
-      png = codec.from_base64((drawn.cut_text("base64,").1 else "").cut('"').0) else panic("no PNG")
-      ppm = read_file_bytes("out/{name}.ppm") else panic("no picture")
-      rows = ppm.last_items(3 * wall.pixels).chunks(3 * 16).map(row => concat([[0], row]))
-      expect png.contains(rows.join(""))
-    }
-  })
-}
-
-test "when closer levels exist, the sheet and the card say that the search was cut short"
-    with scenarios {
-  (model, known) = wall.crowded(3)
-  with_tool(() => {
-    (cue, lines) = (model.cues[0], sheet_of(model, "svg")[0])
-
-    // If a better search fails this line, pick a seed that's still too hard for it.
-    expect model.total(cue, known) < model.total(cue, levels_in(lines)) - 0.05
-
-    note = "The search was cut short. Other levels may come closer."
-    expect lines == model.printed(0, levels_in(lines), [known]) + ["  Note      {note}"]
-    expect read_file("out/cue-01.svg") is some(card) and card.contains(">{note}<")
-  })
-}
-
-test "a total that's in doubt has a note after it, and no one lamp can lower it" with scenarios {
-  (rig, known) = wall.crowded(3)
-  want = rig.cues[0].wants[0]
-  cue = wall.Cue { ..rig.cues[0], wants: [want, wall.Want { ..want, weight: 9 }] }
-  model = Wall { ..rig, cues: [cue] }
-  with_tool(() => {
-    lines = sheet_of(model, "svg")[0]
-    (levels, note) = (levels_in(lines), "The search was cut short. Other levels may come closer.")
-    expect lines == model.printed(0, levels, [known]) + ["  Note      {note}"]
-    expect words_on("cue-01").last() == note
-    for lamp, level in levels {
-      var changed = copy levels
-      changed[lamp] = 1 - level
-      expect model.total(cue, changed) > model.total(cue, levels) - 0.05
-    }
   })
 }
 
@@ -443,32 +291,6 @@ test "each cue's warnings follow its own levels and the show's 'alike'" with sce
 test "a suit that's lit from the seat is about as bright as a column" {
   dove = costumes.measure(show_file.parse(grays))[2]
   expect (dove.steps[0].y * 100.0).is_near(0.5 * math.pi / 4.0, 0.01)
-}
-
-// A play's own entries follow these, from line 5.
-const studio = """
-  filter amber 5 8 22 55 82 88 90 90
-  filter steel 70 72 55 35 20 15 18 25
-  fabric muslin 82 84 85 85 85 85 85 85
-  stage size 8 4 4 floor muslin backdrop muslin
-  """
-
-fn run_play(play: Str, venue: Str) -> CommandResult {
-  write_file("play.show", "{venue}\n{play}\n")
-  run_command("play.show out --width 64")
-}
-
-fn expect_sheet(play: Str, due: Str, venue: Str = studio) {
-  with_tool(() => {
-    expect run_play(play, venue) == CommandResult { exit_code: 0, stdout: "{due}\n" }
-  })
-}
-
-fn expect_refusal(play: Str, line: Int, venue: Str = studio) {
-  with_tool(() => {
-    ran = run_play(play, venue)
-    expect ran.exit_code == 1 and ran.stdout == "" and ran.stderr.contains("play.show:{line}:")
-  })
 }
 
 test "a cue takes the levels of the one that it's from, and not its locks or wants" with scenarios {
@@ -877,15 +699,6 @@ test "a bad or second scale is refused on its line" with scenarios {
   expect_refusal("{rig}\n{cues}", line)
 }
 
-// A play's own entries follow these, from line 6.
-const hall = """
-  fabric white 85 85 85 85 85 85 85 85
-  fabric red 5 5 5 5 10 80 80 80
-  fabric blue 70 70 40 10 5 5 5 5
-  fabric black 1 1 1 1 1 1 1 1
-  stage size 8 4 4 floor white backdrop white
-  """
-
 test "from a low seat, 'on floor' is in a pool at center stage" with scenarios {
   play = """
     seat at 0 0.4 -10 aim 0 1.5 2 angle 50
@@ -941,12 +754,6 @@ test "'on floor' is refused if a mat covers the middle" with scenarios {
     """
   expect_refusal(play, 8, hall)
 }
-
-// These are lines 6 and 7 of a play.
-const front_light = """
-  seat at 0 2 -12 aim 0 2 2
-  lamp front at 0 2 -12 aim 0 1 2 beam 60 power 500 level 100
-  """
 
 test "a lock under a cue that's commented out is refused" with scenarios {
   play = """
