@@ -25,11 +25,25 @@ pub const hall = """
   stage size 8 4 4 floor white backdrop white
   """
 
+pub const center_seat = "seat at 0 2 -12 aim 0 2 2"
+
 // These are lines 6 and 7 of a play.
 pub const front_light = """
-  seat at 0 2 -12 aim 0 2 2
+  {center_seat}
   lamp front at 0 2 -12 aim 0 1 2 beam 60 power 500 level 100
   """
+
+// Two narrow beams make separate pools on the backdrop. The third lamp lights only the floor.
+fn pools(left_level: Int, third_name: Str, third_setting: Str) -> Text {
+  """
+    lamp left at -2 2 -2 aim -2 2 4 beam 20 level {left_level}
+    lamp right at 2 2 -2 aim 2 2 4 beam 20 level 20
+    lamp {third_name} at 3 4 1 aim 3 0 1 beam 20 {third_setting}
+    """
+}
+
+pub const pools_and_exit: Text = pools(10, "exit", "lock 5")
+pub const pools_and_door: Text = pools(45, "door", "level 1")
 
 fn run_play(play: Str, venue: Str) -> CommandResult {
   write_file("play.show", "{venue}\n{play}\n")

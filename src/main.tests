@@ -3,7 +3,10 @@ import colors
 import math
 import server/scenarios { CommandResult, read_file, read_file_bytes, run_command, write_file }
 import ./color
-import ./command { dream, expect_refusal, expect_sheet, front_light, hall, with_tool }
+import ./command {
+  center_seat, dream, expect_refusal, expect_sheet, front_light, hall, pools_and_door,
+  pools_and_exit, with_tool,
+}
 import ./rules/model { levels_in, sheet_of }
 import ./wall { Wall }
 
@@ -295,10 +298,8 @@ test "a suit that's lit from the seat is about as bright as a column" {
 
 test "a cue takes the levels of the one that it's from, and not its locks or wants" with scenarios {
   play = """
-    seat at 0 2 -12 aim 0 2 2
-    lamp left at -2 2 -2 aim -2 2 4 beam 20 level 10
-    lamp right at 2 2 -2 aim 2 2 4 beam 20 level 20
-    lamp exit at 3 4 1 aim 3 0 1 beam 20 lock 5
+    {center_seat}
+    {pools_and_exit}
     cue One want #c0c0c0 spot -2 2 4 lock right 70
     cue Two from One want #808080 spot 2 2 4
     cue Three from Two lock left 0
@@ -335,7 +336,7 @@ test "a cue takes the levels of the one that it's from, and not its locks or wan
 test "'within' counts from where a lamp rests in this cue, and a lock may go further"
     with scenarios {
   play = """
-    seat at 0 2 -12 aim 0 2 2
+    {center_seat}
     lamp warm at -1 2 -2 aim 0 2 4 beam 90 power 120 filter amber range 0 65 level 50
     lamp cool at 1 2 -2 aim 0 2 4 beam 90 power 120 filter steel level 30
     cue Up within 10 want #fee3c9 on backdrop
@@ -367,10 +368,8 @@ test "'within' counts from where a lamp rests in this cue, and a lock may go fur
 
 test "a cue can't be from a later one" with scenarios {
   play = """
-    seat at 0 2 -12 aim 0 2 2
-    lamp left at -2 2 -2 aim -2 2 4 beam 20 level 10
-    lamp right at 2 2 -2 aim 2 2 4 beam 20 level 20
-    lamp exit at 3 4 1 aim 3 0 1 beam 20 lock 5
+    {center_seat}
+    {pools_and_exit}
     cue One
     cue Two
       from Three
@@ -381,7 +380,7 @@ test "a cue can't be from a later one" with scenarios {
 
 test "one cue lights a face and the sky, and a lamp that lights neither rests" with scenarios {
   play = """
-    seat at 0 2 -12 aim 0 2 2
+    {center_seat}
     full 20
     actor Ann at -2 0 1 wears muslin
     lamp warm at -4 3 -3 aim -2 1.5 1 beam 80 power 200 filter amber range 2 20
@@ -422,9 +421,7 @@ test "one cue lights a face and the sky, and a lamp that lights neither rests" w
 test "each want has its own note, and a name means the nearest earlier cue" with scenarios {
   play = """
     seat at 0 2 -12 aim 2 2 4 angle 10
-    lamp left at -2 2 -2 aim -2 2 4 beam 20 level 10
-    lamp right at 2 2 -2 aim 2 2 4 beam 20 level 20
-    lamp exit at 3 4 1 aim 3 0 1 beam 20 lock 5
+    {pools_and_exit}
     cue Look lock left 90
     cue Look want #c0c0c0 spot -2 2 4 want #808080 spot 2 2 4 weight 2
     cue Look from Look
@@ -459,10 +456,8 @@ test "each want has its own note, and a name means the nearest earlier cue" with
 
 test "each of several wants needs a spot" with scenarios {
   play = """
-    seat at 0 2 -12 aim 0 2 2
-    lamp left at -2 2 -2 aim -2 2 4 beam 20 level 10
-    lamp right at 2 2 -2 aim 2 2 4 beam 20 level 20
-    lamp exit at 3 4 1 aim 3 0 1 beam 20 lock 5
+    {center_seat}
+    {pools_and_exit}
     cue One
       want #c0c0c0 spot -2 2 4
       want #808080
@@ -473,10 +468,8 @@ test "each of several wants needs a spot" with scenarios {
 
 test "a weight can't be 0" with scenarios {
   play = """
-    seat at 0 2 -12 aim 0 2 2
-    lamp left at -2 2 -2 aim -2 2 4 beam 20 level 10
-    lamp right at 2 2 -2 aim 2 2 4 beam 20 level 20
-    lamp exit at 3 4 1 aim 3 0 1 beam 20 lock 5
+    {center_seat}
+    {pools_and_exit}
     cue One
       want #c0c0c0 spot -2 2 4
       weight 0
@@ -487,7 +480,7 @@ test "a weight can't be 0" with scenarios {
 
 test "the heavier want wins, and the other is traded off" with scenarios {
   play = """
-    seat at 0 2 -12 aim 0 2 2
+    {center_seat}
     lamp warm at -1 2 -2 aim 0 2 4 beam 90 power 120 filter amber
     lamp cool at 1 2 -2 aim 0 2 4 beam 90 power 120 filter steel
     cue Left
@@ -526,10 +519,8 @@ test "the heavier want wins, and the other is traded off" with scenarios {
 
 test "a scale rounds each lamp's own level, and is on the sheet even if it's 100" with scenarios {
   play = """
-    seat at 0 2 -12 aim 0 2 2
-    lamp left at -2 2 -2 aim -2 2 4 beam 20 level 45
-    lamp right at 2 2 -2 aim 2 2 4 beam 20 level 20
-    lamp door at 3 4 1 aim 3 0 1 beam 20 level 1
+    {center_seat}
+    {pools_and_door}
     cue Half scale 50
     cue Most scale 70
     cue Less scale 49
@@ -565,10 +556,8 @@ test "a scale rounds each lamp's own level, and is on the sheet even if it's 100
 
 test "a scale works on the levels that a cue is from, and isn't passed on" with scenarios {
   play = """
-    seat at 0 2 -12 aim 0 2 2
-    lamp left at -2 2 -2 aim -2 2 4 beam 20 level 45
-    lamp right at 2 2 -2 aim 2 2 4 beam 20 level 20
-    lamp door at 3 4 1 aim 3 0 1 beam 20 level 1
+    {center_seat}
+    {pools_and_door}
     cue One want #c0c0c0 spot -2 2 4
     cue Half from One scale 50
     cue Quarter scale 50 from Half
@@ -618,7 +607,7 @@ test "a scale works on the levels that a cue is from, and isn't passed on" with 
 
 test "wants are solved as usual, and 'within' counts from the scaled level" with scenarios {
   play = """
-    seat at 0 2 -12 aim 0 2 2
+    {center_seat}
     lamp warm at -1 2 -2 aim 0 2 4 beam 90 power 120 filter amber level 80
     lamp cool at 1 2 -2 aim 0 2 4 beam 90 power 120 filter steel level 60
     lamp door at 3 4 1 aim 3 0 1 beam 20 level 30
@@ -660,7 +649,7 @@ test "wants are solved as usual, and 'within' counts from the scaled level" with
 
 test "a blackout has one warning, and no scale brings it back" with scenarios {
   play = """
-    seat at 0 2 -12 aim 0 2 2
+    {center_seat}
     full 255
     actor Ann at -2 0 1 wears muslin
     actor Bob at 0 0 1 wears muslin
@@ -685,18 +674,12 @@ test "a blackout has one warning, and no scale brings it back" with scenarios {
 }
 
 test "a bad or second scale is refused on its line" with scenarios {
-  rig = """
-    seat at 0 2 -12 aim 0 2 2
-    lamp left at -2 2 -2 aim -2 2 4 beam 20 level 45
-    lamp right at 2 2 -2 aim 2 2 4 beam 20 level 20
-    lamp door at 3 4 1 aim 3 0 1 beam 20 level 1
-    """
   (cues, line) = each(
     ("cue One\ncue Two from One\n  scale 201", 11),
     ("cue One\n  scale 12.5", 10),
     ("cue One\n  scale 50\n  within 5\n  scale 50", 12),
   )
-  expect_refusal("{rig}\n{cues}", line)
+  expect_refusal("{center_seat}\n{pools_and_door}\n{cues}", line)
 }
 
 test "from a low seat, 'on floor' is in a pool at center stage" with scenarios {
