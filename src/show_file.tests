@@ -11,9 +11,13 @@ const unlit = """
 // Tests add their own entries to this, from line 5.
 const basics = "lamp key at 0 4 -4 aim 0 1 2 beam 60\n{unlit}"
 
-fn with_basics(more: Str) -> Show { parse("{basics}\n{more}") }
+pub fn with_basics(more: Str) -> Show { parse("{basics}\n{more}") }
 
-fn mistake_in(more: Str) -> Text { mistake_of(() => with_basics(more)) }
+pub fn mistake_in(more: Str) -> Text { mistake_of(() => with_basics(more)) }
+
+pub fn cue_with(more: Str) -> Cue {
+  with_basics("cue a {more}\nactor Ann at 1 0 1 wears gray").cues[0]
+}
 
 fn second_lamp(more: Str) -> Lamp {
   with_basics("lamp fill at 0 4 0 aim 0 0 0 beam 9 {more}").lamps[1]
@@ -88,10 +92,6 @@ test "a wrong number in a spectrum that's continued is reported on its own line"
   expect mistake_in("filter a 1 2 3 4\n  5 6 7 {each("800", "8O")}").starts_with("6: ")
 }
 
-fn cue_with(more: Str) -> Cue {
-  with_basics("cue a {more}\nactor Ann at 1 0 1 wears gray").cues[0]
-}
-
 test "a cue's spot is on a costume, a face, scenery or whatever is seen toward a point" {
   (place, label) = each(
     ("on Ann", "Ann's costume"),
@@ -141,31 +141,6 @@ test "'from' means the nearest earlier cue with that name" {
   expect mistake_in("cue a from\n b\ncue b") == "6: there's no earlier cue named 'b'"
   expect mistake_in("cue a from a") == "5: there's no earlier cue named 'a'"
   expect mistake_in("cue a\ncue b from a\n from a") == "7: 'from' is given twice"
-}
-
-test "a scale may go anywhere in a cue" {
-  phrases = ["want red", "on Ann", "weight 2", "want tan", "face Ann", "lock key 3", "within 4"]
-  at = each(0..=phrases.size)
-  cue = cue_with("{phrases[..at].join(" ")} scale 50 {phrases[at..].join(" ")}")
-  expect cue == Cue { ..cue_with(phrases.join(" ")), scale: 50 }
-}
-
-test "a second scale, or a bad number, is refused on the line of the word that's wrong" {
-  expect mistake_in("cue a scale 50\n scale\n 50") == "6: 'scale' is given twice"
-  expect mistake_in("cue a scale\n 201") == "6: scale needs a whole number from 0 to 200, not 201"
-
-  missing = "6: PERCENT is missing or wrong. Write: scale PERCENT"
-  expect mistake_in("cue a scale\n {each("half", "50%")}") == missing
-  expect mistake_in("cue a\n scale\n {each("", "within 3")}") == missing
-}
-
-test "'scale' can still be a name" {
-  cues = with_basics("""
-    lamp scale at 0 4 0 aim 0 0 0 beam 9
-    cue scale lock scale 50
-    cue b from scale
-    """).cues
-  expect cues.all(cue => cue.scale is none) and cues[0].locks[0].level == 50 and cues[1].from == 0
 }
 
 test "mistakes in a cue are refused" {
