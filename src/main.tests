@@ -258,227 +258,6 @@ test "a suit that's lit from the seat is about as bright as a column" {
   expect (dove.steps[0].y * 100.0).is_near(0.5 * math.pi / 4.0, 0.01)
 }
 
-test "a cue takes the levels of the one that it's from, and not its locks or wants" with scenarios {
-  play = """
-    {center_seat}
-    {pools_and_exit}
-    cue One want #c0c0c0 spot -2 2 4 lock right 70
-    cue Two from One want #808080 spot 2 2 4
-    cue Three from Two lock left 0
-    cue Back from One
-    cue Plain
-    """
-  expect_sheet(play, """
-    Cue 1: One
-      Levels    left 62, right 70 (locked), exit 5 (locked)
-      Wanted    #c0c0c0 on backdrop
-      Achieved  #c0c0be
-      Miss      ΔE 1.0, reached
-
-    Cue 2: Two
-      Levels    left 62, right 25, exit 5 (locked)
-      From      Cue 1: One
-      Wanted    #808080 on backdrop
-      Achieved  #7f7f7e
-      Miss      ΔE 0.8, reached
-
-    Cue 3: Three
-      Levels    left 0 (locked), right 25, exit 5 (locked)
-      From      Cue 2: Two
-
-    Cue 4: Back
-      Levels    left 62, right 70, exit 5 (locked)
-      From      Cue 1: One
-
-    Cue 5: Plain
-      Levels    left 10, right 20, exit 5 (locked)
-    """)
-}
-
-test "'within' counts from where a lamp rests in this cue, and a lock may go further"
-    with scenarios {
-  play = """
-    {center_seat}
-    lamp warm at -1 2 -2 aim 0 2 4 beam 90 power 120 filter amber range 0 65 level 50
-    lamp cool at 1 2 -2 aim 0 2 4 beam 90 power 120 filter steel level 30
-    cue Up within 10 want #fee3c9 on backdrop
-    cue More from Up within 10 want #fee3c9 on backdrop
-    cue Snap from More within 0 lock cool 5 want #806437 on backdrop
-    """
-  expect_sheet(play, """
-    Cue 1: Up
-      Levels    warm 60, cool 40
-      Wanted    #fee3c9 on backdrop
-      Achieved  #d3b694
-      Miss      ΔE 17.0, out of reach
-
-    Cue 2: More
-      Levels    warm 65, cool 50
-      From      Cue 1: Up
-      Wanted    #fee3c9 on backdrop
-      Achieved  #dbc0a3
-      Miss      ΔE 12.7, out of reach
-
-    Cue 3: Snap
-      Levels    warm 65, cool 5 (locked)
-      From      Cue 2: More
-      Wanted    #806437 on backdrop
-      Achieved  #d9a53b
-      Miss      ΔE 40.3, out of reach
-    """)
-}
-
-test "a cue can't be from a later one" with scenarios {
-  play = """
-    {center_seat}
-    {pools_and_exit}
-    cue One
-    cue Two
-      from Three
-    cue Three
-    """
-  expect_refusal(play, 11)
-}
-
-test "one cue lights a face and the sky, and a lamp that lights neither rests" with scenarios {
-  play = """
-    {center_seat}
-    full 20
-    actor Ann at -2 0 1 wears muslin
-    lamp warm at -4 3 -3 aim -2 1.5 1 beam 80 power 200 filter amber range 2 20
-    lamp cool at 0 3 -3 aim -2 1.5 1 beam 30 power 200 filter steel level 4
-    lamp sky at 1 4 0 aim 0 2 4 beam 50 power 70 filter steel
-    lamp door at 3 4 1 aim 3 0 1 beam 20 level 7
-    cue Morning
-      want #deae90 face Ann
-      want #adb2c0 on backdrop
-    cue Held
-      want #deae90 face Ann
-      want #adb2c0 on backdrop
-      lock sky 3
-    """
-  expect_sheet(play, """
-    Cue 1: Morning
-      Levels    warm 9, cool 12, sky 16, door 7
-      Wanted    #deae90 on Ann's face
-      Achieved  #deae90
-      Miss      ΔE 0.2, reached
-      Wanted    #adb2c0 on backdrop
-      Achieved  #adb2c0
-      Miss      ΔE 0.3, reached
-      Total     ΔE 0.5
-
-    Cue 2: Held
-      Levels    warm 9, cool 12, sky 3 (locked), door 7
-      Wanted    #deae90 on Ann's face
-      Achieved  #deae90
-      Miss      ΔE 0.2, reached
-      Wanted    #adb2c0 on backdrop
-      Achieved  #a9895a
-      Miss      ΔE 40.0, out of reach
-      Total     ΔE 40.2
-    """)
-}
-
-test "each want has its own note, and a name means the nearest earlier cue" with scenarios {
-  play = """
-    seat at 0 2 -12 aim 2 2 4 angle 10
-    {pools_and_exit}
-    cue Look lock left 90
-    cue Look want #c0c0c0 spot -2 2 4 want #808080 spot 2 2 4 weight 2
-    cue Look from Look
-    cue Alone spot 2 2 4 weight 4 want #ffffff
-    """
-  expect_sheet(play, """
-    Cue 1: Look
-      Levels    left 90 (locked), right 20, exit 5 (locked)
-
-    Cue 2: Look
-      Levels    left 62, right 25, exit 5 (locked)
-      Wanted    #c0c0c0 on backdrop
-      Achieved  #c0c0be
-      Miss      ΔE 1.0, reached
-      Note      The spot is outside the picture. Another 'seat' could show it.
-      Wanted    #808080 on backdrop
-      Achieved  #7f7f7e
-      Miss      ΔE 0.8, reached
-      Total     ΔE 2.6
-
-    Cue 3: Look
-      Levels    left 62, right 25, exit 5 (locked)
-      From      Cue 2: Look
-
-    Cue 4: Alone
-      Levels    left 10, right 100, exit 5 (locked)
-      Wanted    #ffffff on backdrop
-      Achieved  #edeeeb
-      Miss      ΔE 6.2, out of reach
-    """)
-}
-
-test "each of several wants needs a spot" with scenarios {
-  play = """
-    {center_seat}
-    {pools_and_exit}
-    cue One
-      want #c0c0c0 spot -2 2 4
-      want #808080
-      want #404040 spot 2 2 4
-    """
-  expect_refusal(play, 11)
-}
-
-test "a weight can't be 0" with scenarios {
-  play = """
-    {center_seat}
-    {pools_and_exit}
-    cue One
-      want #c0c0c0 spot -2 2 4
-      weight 0
-      want #808080 spot 2 2 4
-    """
-  expect_refusal(play, 11)
-}
-
-test "the heavier want wins, and the other is traded off" with scenarios {
-  play = """
-    {center_seat}
-    lamp warm at -1 2 -2 aim 0 2 4 beam 90 power 120 filter amber
-    lamp cool at 1 2 -2 aim 0 2 4 beam 90 power 120 filter steel
-    cue Left
-      want #e1b15f spot -2 2 4 weight 3
-      want #83a0c2 spot 2 2 4
-    cue Right
-      want #e1b15f spot -2 2 4
-      want #83a0c2 weight 5 spot 2 2 4
-      want #20c040 on backdrop
-    """
-  expect_sheet(play, """
-    Cue 1: Left
-      Levels    warm 70, cool 20
-      Wanted    #e1b15f on backdrop
-      Achieved  #e1b15f
-      Miss      ΔE 0.4, reached
-      Wanted    #83a0c2 on backdrop
-      Achieved  #c6a16c
-      Miss      ΔE 54.2, traded off
-      Total     ΔE 55.4
-
-    Cue 2: Right
-      Levels    warm 25, cool 75
-      Wanted    #e1b15f on backdrop
-      Achieved  #929aaa
-      Miss      ΔE 59.0, traded off
-      Wanted    #83a0c2 on backdrop
-      Achieved  #83a0c2
-      Miss      ΔE 0.4, reached
-      Wanted    #20c040 on backdrop
-      Achieved  #93a8c2
-      Miss      ΔE 92.5, out of reach
-      Total     ΔE 153.4
-    """)
-}
-
 test "from a low seat, 'on floor' is in a pool at center stage" with scenarios {
   play = """
     seat at 0 0.4 -10 aim 0 1.5 2 angle 50

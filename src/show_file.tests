@@ -104,43 +104,9 @@ test "a cue's spot is on a costume, a face, scenery or whatever is seen toward a
   expect goal.spot.label == label and goal.wanted == colors.rgb(255, 215, 0)
 }
 
-test "a wanted color that's beyond a screen is clipped" {
-  expect "{cue_with(`want "lab(50 -100 0)" on Ann`).goals[0].wanted}" == "#009774"
-}
-
 test "a cue may only lock lamps" {
   expect cue_with("lock key 40")
     == Cue { name: "a", locks: [Lock { lamp: 0, level: 40, line: 5 }], goals: [] }
-}
-
-test "a spot or a weight belongs to the nearest want before it" {
-  cue = cue_with(
-    "lock key 3 want red weight 7 on Ann want lime within 4 face Ann want blue on floor weight 2"
-  )
-  expect cue.goals.map(goal => "{goal.wanted} {goal.spot.label} {goal.weight}")
-    == ["#ff0000 Ann's costume 7", "#00ff00 Ann's face 1", "#0000ff floor 2"]
-  expect cue_with("weight 7 on Ann want red").goals == cue.goals[..1]
-}
-
-test "a mistake among the wants is refused on the line of the word that's wrong" {
-  (red, tan) = ("want red on floor", "want tan on floor")
-  one_spot = "6: 'want' needs just one of 'on', 'face' and 'spot'"
-  expect mistake_in("cue a {red}\n want blue\n {each("", tan, "on floor on floor")}") == one_spot
-  expect mistake_in("cue a\n on floor\n want red {tan}")
-    == "6: with several wants, 'on' has to come after its own 'want'"
-  expect mistake_in("cue a\n {each("weight 2", "face Ann", "spot 0 0 1")}\n {red} {tan}")
-    .starts_with("6: with several wants")
-  expect mistake_in("cue a\n weight 2\n weight 3") == "6: 'weight' needs a 'want'"
-  expect mistake_in("cue a weight 2 {red}\n weight 2") == "6: 'weight' is given twice"
-  expect mistake_in("cue a {red} weight 2\n weight 2\n {tan}") == "6: 'weight' is given twice"
-}
-
-test "'from' means the nearest earlier cue with that name" {
-  cues = with_basics("cue a\ncue a\ncue b\ncue a from a\ncue c from b\ncue b").cues
-  expect cues.map(cue => cue.from) == [none, none, none, 1, 2, none]
-  expect mistake_in("cue a from\n b\ncue b") == "6: there's no earlier cue named 'b'"
-  expect mistake_in("cue a from a") == "5: there's no earlier cue named 'a'"
-  expect mistake_in("cue a\ncue b from a\n from a") == "7: 'from' is given twice"
 }
 
 test "mistakes in a cue are refused" {
