@@ -4,6 +4,7 @@ import ./color { Color }
 import ./planning { Plan }
 import ./show { Show }
 import ./show_file
+import ./solids { Point }
 import ./syntax { Mistake }
 
 // Returns the mistake as "LINE: MESSAGE", or "none".
@@ -18,4 +19,9 @@ pub fn shown(rgb: [u8; 3]) -> Color { color.of_screen(colors.rgb(rgb[0], rgb[1],
 pub fn read_and_plan(source: Str) -> (Show, Plan) {
   entered = show_file.parse(source)
   (entered, planning.plan(entered, entered.cues[0]))
+}
+
+// Writes a point as a person would, to the centimeter.
+pub fn typed(point: Point) -> Text {
+  "{point.x.to_fixed(2)} {point.y.to_fixed(2)} {point.z.to_fixed(2)}"
 }

@@ -184,37 +184,6 @@ test "a show with odd words in it is refused or planned, and never crashes" (
   }
 }
 
-const out_of_view = "The spot is outside the picture."
-
-test "a cue says so if the usual seat doesn't take in its spot" with scenarios {
-  with_tool(() => {
-    write_file("edge.show", "{dream}cue Apron want gray spot 3.9 0 0.1")
-    expect run_command("edge.show out -w 16").stdout.count(out_of_view) == 1
-  })
-}
-
-test "a spot is either ringed, or the sheet and the card both say that it's out of view"
-    with scenarios {
-  // 3 m away, this seat sees 6 m across and 3.375 m from top to bottom.
-  (x, y) = (each(-3.1, -2.9, 0.0, 2.9, 3.1), each(-1.7, -1.6, 0.0, 1.6, 1.7))
-  is_in_view = x.abs() < 3.0 and y.abs() < 1.6875
-  with_tool(() => {
-    write_file(
-      "near.show",
-      """
-        fabric ash 20 20 20 20 20 20 20 20
-        stage size 8 4 4 floor ash backdrop ash
-        seat at 0 2 1 aim 0 2 4 angle 90
-        lamp key at 0 2 -2 aim 0 2 4 beam 120
-        cue a want gray spot {x} {2.0 + y} 4
-        """,
-    )
-    expect run_command("near.show out -w 16").stdout.contains(out_of_view) != is_in_view
-    drawn = read_file("out/cue-01.svg") else panic("no card")
-    expect drawn.contains("<circle") == is_in_view and drawn.contains(out_of_view) != is_in_view
-  })
-}
-
 // A suit is nearly a bundle of columns, and a column that's lit from the seat is on average π/4 as
 // bright as a flat cloth. That gives these costumes an L of 34, 47, 69 and 83.
 const grays = """
@@ -256,62 +225,6 @@ test "each cue's warnings follow its own levels and the show's 'alike'" with sce
 test "a suit that's lit from the seat is about as bright as a column" {
   dove = costumes.measure(show_file.parse(grays))[2]
   expect (dove.steps[0].y * 100.0).is_near(0.5 * math.pi / 4.0, 0.01)
-}
-
-test "from a low seat, 'on floor' is in a pool at center stage" with scenarios {
-  play = """
-    seat at 0 0.4 -10 aim 0 1.5 2 angle 50
-    lamp top at 0 4 2 aim 0 0 2 beam 30
-    cue Pool want #808080 on floor
-    """
-  expect_sheet(
-    play,
-    """
-      Cue 1: Pool
-        Levels    top 11
-        Wanted    #808080 on floor
-        Achieved  #7e7e7e
-        Miss      ΔE 0.6, reached
-      """,
-    hall,
-  )
-}
-
-test "from a side seat, 'on floor' and 'on backdrop' find their middles" with scenarios {
-  play = """
-    seat at 12 0.4 1 aim 0 1 3 angle 50
-    lamp top at 0 4 2 aim 0 0 2 beam 30
-    lamp pin at 0 2 0 aim 0 2 4 beam 4
-    box runner at 1.3 0 2 size 0.6 0.005 3 fabric white
-    cue Pool want #808080 on floor
-    cue Moon want #808080 on backdrop
-    """
-  expect_sheet(
-    play,
-    """
-      Cue 1: Pool
-        Levels    top 11, pin 0
-        Wanted    #808080 on floor
-        Achieved  #7e7e7e
-        Miss      ΔE 0.6, reached
-
-      Cue 2: Moon
-        Levels    top 0, pin 11
-        Wanted    #808080 on backdrop
-        Achieved  #7e7e7e
-        Miss      ΔE 0.6, reached
-      """,
-    hall,
-  )
-}
-
-test "'on floor' is refused if a mat covers the middle" with scenarios {
-  play = """
-    lamp top at 0 4 2 aim 0 0 2 beam 30
-    box mat at 0 0 2 size 0.4 0.005 0.4 fabric white
-    cue Pool want #808080 on floor
-    """
-  expect_refusal(play, 8, hall)
 }
 
 test "a lock under a cue that's commented out is refused" with scenarios {

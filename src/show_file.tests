@@ -1,5 +1,3 @@
-import random
-import ./color { Color }
 import ./helpers { mistake_of }
 
 const unlit = """
@@ -9,7 +7,7 @@ const unlit = """
   """
 
 // Tests add their own entries to this, from line 5.
-const basics = "lamp key at 0 4 -4 aim 0 1 2 beam 60\n{unlit}"
+pub const basics = "lamp key at 0 4 -4 aim 0 1 2 beam 60\n{unlit}"
 
 pub fn with_basics(more: Str) -> Show { parse("{basics}\n{more}") }
 
@@ -92,18 +90,6 @@ test "a wrong number in a spectrum that's continued is reported on its own line"
   expect mistake_in("filter a 1 2 3 4\n  5 6 7 {each("800", "8O")}").starts_with("6: ")
 }
 
-test "a cue's spot is on a costume, a face, scenery or whatever is seen toward a point" {
-  (place, label) = each(
-    ("on Ann", "Ann's costume"),
-    ("face Ann", "Ann's face"),
-    ("on backdrop", "backdrop"),
-    ("spot -2 0 2", "floor"),
-    ("spot 1 1 1.5", "Ann's costume"),
-  )
-  goal = cue_with("want gold {place}").goals[0]
-  expect goal.spot.label == label and goal.wanted == colors.rgb(255, 215, 0)
-}
-
 test "a cue may only lock lamps" {
   expect cue_with("lock key 40")
     == Cue { name: "a", locks: [Lock { lamp: 0, level: 40, line: 5 }], goals: [] }
@@ -123,19 +109,6 @@ test "mistakes in a cue are refused" {
   expect mistake_in("cue a want red spot 0 50 0") == "5: the seat sees nothing at that spot"
   expect mistake_in("cue a want red on backdrop\nbox flat at 0 0 1 size 2 3 0.1 fabric gray")
     .starts_with("5: that spot is hidden by flat")
-}
-
-test "a chest that's behind the actor's own head is refused, and so is a face behind her costume" {
-  ann = "actor Ann at 0 0 2 wears gray"
-  expect mistake_in("cue a want red on Ann\n{ann}\nseat at 0 9 0 aim 0 0 2")
-    .starts_with("5: that spot is hidden by Ann's face")
-  expect mistake_in("cue a want red face Ann\n{ann}\nseat at 0 0.1 1.7 aim 0 1 2")
-    .starts_with("5: that spot is hidden by Ann's costume")
-}
-
-test "from the wings, a sleeve stands for the chest" {
-  cue = cue_with("want red on Ann\nseat at 9 1 1 aim 1 1 1")
-  expect cue.goals[0].spot.label == "Ann's costume"
 }
 
 test "a stage has its own width, height, depth and fabrics" {
@@ -197,165 +170,4 @@ test "a number at its limit is accepted, and one beyond it is refused" {
   expect mistake_in("{entry} {limit}") == "none"
   refusal = mistake_in("{entry} {beyond}")
   expect refusal.starts_with("5: ") and refusal.ends_with(", not {beyond}")
-}
-
-fn typed(point: Point) -> Text {
-  "{point.x.to_fixed(2)} {point.y.to_fixed(2)} {point.z.to_fixed(2)}"
-}
-
-// The lamp is at the seat, so it lights all that's seen. Two more boxes touch the one in question.
-test "a spot at any corner or edge of a box is on a face that's open and lit" (seed: u32) {
-  var rng = random.new(seed)
-  eye = vec3(F64(rng.below(5) - 2), F64(1 + rng.below(4)), -6.0)
-  base = vec3(F64(rng.below(9) - 4) / 2.0, 0.0, 2.0)
-  size = vec3(F64(1 + rng.below(20)), F64(1 + rng.below(20)), F64(1 + rng.below(20))) / 10.0
-  offsets = [vec3(0.0, 0.0, 0.0), vec3(size.x, 0.0, 0.0), vec3(0.0, size.y, 0.0)]
-  var source = "seat at {typed(eye)} aim 0 1 2\nlamp eye at {typed(eye)} aim 0 1 2 beam 170\n"
-  for at, offset in offsets {
-    source += "box b{at} at {typed(base + offset)} size {typed(size)} fabric gray\n"
-  }
-
-  points = List.filled_by(27, at => {
-    (across, up, back) = (F64(at % 3 - 1), F64(at / 3 % 3), F64(at / 9 - 1))
-    base + vec3(across * size.x, up * size.y, back * size.z) / 2.0
-  })
-
-  for point in points { source += "cue a want red spot {typed(point)}\n" }
-  entered = with_basics(source)
-  for at, cue in entered.cues {
-    patch = cue.goals[0].spot.patch
-    expect patch.distance < (points[at] - eye).length() + 0.001
-    expect entered.steps_at(patch)[1].y > 0.0
-
-    outside = patch.point + patch.normal * 0.001
-    for thing in entered.set.things {
-      expect outside.max(thing.bounds.low).min(thing.bounds.high) != outside
-    }
-  }
-}
-
-test "a spot on an edge is on the face that's turned upward" {
-  goal = cue_with("want red spot {each(-3..=3)} 0 {each(0, 4)}\nseat at -9 3 -9 aim 0 0 0").goals[0]
-  expect goal.spot.label == "floor" and goal.spot.patch.normal.y == 1.0
-}
-
-test "a spot at the seat itself is refused" {
-  expect mistake_in("cue a want red spot 0 1 1\nseat at 0 1 1 aim 0 1 4")
-    == "5: the seat sees nothing at that spot"
-}
-
-test "a revolve that's flush with its platform is seen all over, from any seat" {
-  x = F64(each(-7..=7)) / 9.0
-  entered = with_basics("""
-    box platform at 0 0 2 size 5 0.8 3.5 fabric gray
-    column revolve at 0 0.7 2 size 3 0.1 fabric gray
-    cue a want red spot {x} 0.8 {2.0 + x}
-    {each("", "seat at 0.3 5 -2 aim 0 0.5 2")}
-    """)
-  expect entered.cues[0].goals[0].spot.label == "revolve"
-}
-
-test "a spot at a cone's tip is lit, and is on the cone only if that's blunt" (seed: u32) {
-  var rng = random.new(seed)
-  (width, label) = each((0.5, "backdrop"), (3.0, "tree"))
-  (eye, x) = ("{rng.below(3) - 1} {F64(5 + rng.below(20)) / 10.0} -12", rng.below(5) - 2)
-  entered = with_basics("""
-    seat at {eye} aim 0 1 2
-    cone tree at {x} 0 2 size {width} 1 fabric gray
-    cue a want red spot {x} 1 2
-    """)
-  spot = entered.cues[0].goals[0].spot
-  expect entered.steps_at(spot.patch)[0].y > 0.0 and spot.label == label
-}
-
-fn spot_in(source: Str) -> Spot? {
-  entered = parse(source) catch mistake {
-    expect mistake.message.starts_with("that spot is hidden by ")
-    return none
-  }
-
-  entered.cues[0].goals[0].spot
-}
-
-fn point_within(edit rng: random.Rng, reach: F64) -> Point {
-  vec3(rng.float() - 0.5, rng.float() - 0.5, rng.float() - 0.5) * (2.0 * reach)
-}
-
-test "the floor or backdrop is judged at its middle, or refused if the seat can't see that" (
-  seed: u32,
-) {
-  var rng = random.new(seed)
-  (height, depth) = (F64(1 + rng.below(8)), F64(1 + rng.below(8)))
-  (name, middle, outward) = each(
-    ("floor", vec3(0.0, 0.0, depth / 2.0), vec3(0.0, 1.0, 0.0)),
-    ("backdrop", vec3(0.0, height / 2.0, depth), vec3(0.0, 0.0, -1.0)),
-  )
-
-  for clearance in [-3.0, -0.05, 0.0, 0.01, 0.4, 3.0, 12.0] {
-    (aside, base) = (point_within(edit rng, 12.0), middle + point_within(edit rng, 0.8))
-    eye = middle + aside + outward * (clearance - aside.dot(outward))
-    source = """
-      {basics.replace("8 4 4", "8 {height} {depth}")}
-      seat at {eye.x} {eye.y} {eye.z} aim 0 1 2
-      box crate at {base.x} {base.y} {base.z} size 1 0.5 1 fabric gray
-      """
-    spot = spot_in("{source}\ncue a want red on {name}")
-
-    toward_eye = Ray.between(middle, eye) else panic("the seat is off the middle")
-    is_hidden = parse(source).set.things.any(thing => {
-      thing.name != name
-        and thing.bounds.hit(toward_eye) is some(hit)
-        and hit.distance < (eye - middle).length()
-    })
-
-    expect (spot is none) == (clearance <= 0.0 or is_hidden)
-    if spot is some(found) {
-      expect (found.patch.point - middle).length() < solids.tolerance
-      expect found.patch.normal == outward and found.label == name
-    }
-  }
-}
-
-// Rounding could put such a middle in the shadow from one seat and out of it from the next.
-test "a middle has the same light from every seat, even at a shadow's edge or a box's foot" {
-  (name, crate) = each(
-    ("floor", "0.5 1 2 size 1 0.1 1"),
-    ("floor", "0 1 2.5 size 1 0.1 1"),
-    ("floor", "0 0 2.3 size 1 1 0.6"),
-    ("floor", "0 0 1.7 size 1 1 0.6"),
-    ("floor", "0.3 0 2 size 0.6 1 1"),
-    ("floor", "-0.3 0 2 size 0.6 1 1"),
-    ("backdrop", "0.5 2.5 3 size 1 1 0.1"),
-  )
-
-  var lights = List<List<Color>>()
-  for at in 0..27 {
-    eye = vec3(F64(at % 3 * 5 - 5), [0.01, 0.4, 3.0][at / 3 % 3], [-9.0, 1.0, 3.5][at / 9])
-    entered = with_basics("""
-      seat at {typed(eye)} aim 0 1 2
-      lamp top at 0 4 2 aim 0 0 2 beam 180
-      box crate at {crate} fabric gray
-      cue a want red on {name}
-      """) catch _ {
-      continue
-    }
-
-    lights.push(entered.steps_at(entered.cues[0].goals[0].spot.patch))
-  }
-
-  expect lights.size >= 9 and lights.all(light => light == lights[0])
-}
-
-test "a floor's middle that's at the foot of a box is on the open side" {
-  (x, z) = each((0.0, 1.0), (0.0, -1.0), (1.0, 0.0), (-1.0, 0.0))
-  half = F64(each(1..=9)) / 10.0
-  eye = typed(vec3(-x, 2.0, 2.0 - z))
-  entered = with_basics("""
-    seat at {eye} aim 0 0 2
-    lamp eye at {eye} aim 0 0 2 beam 90
-    box crate at {typed(vec3(x * half, 0.0, 2.0 + z * half))} size {2.0 * half} 1 {2.0 * half}
-      fabric gray
-    cue a want red on floor
-    """)
-  expect entered.steps_at(entered.cues[0].goals[0].spot.patch)[1].y > 0.0
 }
