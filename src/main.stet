@@ -145,7 +145,7 @@ fn plans_of(entered: Show) -> List<Plan> {
   plans
 }
 
-fn pages_of(entered: Show) -> List<Page> {
+pub fn pages_of(entered: Show) -> List<Page> {
   // Each cue has a page, with its own plan and the whole cast.
   claim if succeeds { result.size == entered.cues.size }
   claim if succeeds {
