@@ -45,9 +45,9 @@ fn pools(left_level: Int, third_name: Str, third_setting: Str) -> Text {
 pub const pools_and_exit: Text = pools(10, "exit", "lock 5")
 pub const pools_and_door: Text = pools(45, "door", "level 1")
 
-fn run_play(play: Str, venue: Str) -> CommandResult {
+pub fn run_play(play: Str, venue: Str = studio, options: Str = "--width 64") -> CommandResult {
   write_file("play.show", "{venue}\n{play}\n")
-  run_command("play.show out --width 64")
+  run_command("play.show out {options}")
 }
 
 pub fn expect_sheet(play: Str, due: Str, venue: Str = studio) {

@@ -1,6 +1,6 @@
 // The command's options, files and exit codes. Each of a show's rules has its tests in rules/.
 import server/scenarios { CommandResult, read_file, read_file_bytes, run_command, write_file }
-import ./command { dream, with_tool }
+import ./command { center_seat, dream, studio, with_tool }
 
 fn is_picture(path: Str) -> Bool {
   read_file_bytes(path) is some(file) and file.starts_with("P6\n32 18\n255\n")
@@ -34,10 +34,51 @@ test "a wrong command exits with 2, and lost output with 3" with scenarios {
   })
 }
 
+test "a show file that isn't there is named, and no other is read in its place" with scenarios {
+  play = """
+    {center_seat}
+    lamp wash at 0 2 -2 aim 0 2 4 beam 60
+    cue One
+    """
+  with_tool(() => {
+    write_file("play.show", "{studio}\n{play}\n")
+    expect run_command("other.show out --width 64")
+      == CommandResult { exit_code: 2, stderr: "lamps: \"other.show\": no such file or folder\n" }
+  })
+}
+
 test "a picture never replaces the show file" with scenarios {
   with_tool(() => {
     write_file("lamp-01.svg", dream)
     expect run_command("lamp-01.svg . -w 32").exit_code == 2
     expect read_file("lamp-01.svg") == dream
+  })
+}
+
+test "a show file may have a byte order mark, CR LF, quoted names and its cues first"
+    with scenarios {
+  play = """
+    cue "Act 1, night"
+    cue Day
+    \tlock "front wash" 100
+    {studio}
+    {center_seat}
+    fabric plum 30 22 10 7 12 35 50 55
+    actor "Queen Mab" at -1 0 2 wears plum cut gown
+    actor Bob at 1 0 2 wears muslin
+    lamp "front wash" at 0 3 -4 aim 0 1 2 beam 90
+    """
+  due = """
+    Cue 1: Act 1, night
+      Levels    front wash 0
+      Warning   Queen Mab (plum) and Bob (muslin) look alike: ΔE94 0.0.
+
+    Cue 2: Day
+      Levels    front wash 100 (locked)
+    """
+  with_tool(() => {
+    write_file("play.show", "\u{feff}{play}\n".replace("\n", "\r\n"))
+    expect run_command("play.show out --width 64")
+      == CommandResult { exit_code: 0, stdout: "{due}\n" }
   })
 }

@@ -1,6 +1,6 @@
 // Lamps' ranges and locks. What a plan does with them is in planning.tests.
 import server/scenarios { CommandResult, read_file_bytes, run_command, write_file }
-import ../command { dream, with_tool }
+import ../command { center_seat, dream, expect_refusal, with_tool }
 import ../dimmer { Dimmer, Span }
 import ../show { Cue, Lock }
 import ../show_file { cue_with, second_lamp }
@@ -29,4 +29,15 @@ test "an impossible lock in the last cue stops every picture" with scenarios {
 
     expect read_file_bytes("out/lamp-01.svg") is none
   })
+}
+
+test "a cue may lock a lamp at the end of its range, but not beyond it" with scenarios {
+  play = """
+    {center_seat}
+    lamp wash at 0 2 -2 aim 0 2 4 beam 60 range 20 70
+    cue One lock wash 70
+    cue Two from One
+      lock wash 71
+    """
+  expect_refusal(play, 9)
 }

@@ -170,6 +170,34 @@ test "wants are solved as usual, and 'within' counts from the scaled level" with
     """)
 }
 
+test "a scale stops at the ends of a range, and doesn't move a locked lamp" with scenarios {
+  play = """
+    {center_seat}
+    lamp wash at 0 2 -2 aim 0 2 4 beam 60 range 20 70 level 50
+    lamp door at 3 4 1 aim 3 0 1 beam 20 level 45
+    lamp exit at -3 4 1 aim -3 0 1 beam 20 lock 5
+    cue Out scale 0
+    cue Up scale 200
+    cue Creep scale 10 within 10 want #ffffff on backdrop
+    """
+  expect_sheet(play, """
+    Cue 1: Out
+      Levels    wash 20, door 0, exit 5 (locked)
+      Scale     0%
+
+    Cue 2: Up
+      Levels    wash 70, door 90, exit 5 (locked)
+      Scale     200%
+
+    Cue 3: Creep
+      Levels    wash 30, door 5, exit 5 (locked)
+      Scale     10%
+      Wanted    #ffffff on backdrop
+      Achieved  #8a8a89
+      Miss      ΔE 42.5, out of reach
+    """)
+}
+
 test "a blackout has one warning, and no scale brings it back" with scenarios {
   play = """
     {center_seat}

@@ -4,7 +4,7 @@ import colors
 import random
 import vectors { vec3 }
 import server/scenarios { read_file, run_command, write_file }
-import ../command { dream, with_tool }
+import ../command { center_seat, dream, expect_sheet, with_tool }
 import ../helpers { typed }
 import ../show_file { cue_with, mistake_in, with_basics }
 
@@ -96,6 +96,31 @@ test "a revolve that's flush with its platform is seen all over, from any seat" 
     {each("", "seat at 0.3 5 -2 aim 0 0.5 2")}
     """)
   expect entered.cues[0].goals[0].spot.label == "revolve"
+}
+
+test "a door shows in its wall, and the foot of the backdrop counts as floor" with scenarios {
+  play = """
+    {center_seat}
+    fabric oak 8 10 14 22 34 42 46 48
+    box wall at -2 0 3 size 3 3 0.2 fabric muslin
+    box door at -2 0 3 size 1 2 0.2 fabric oak
+    lamp key at 0 4 -2 aim 0 1 3 beam 120 power 150
+    cue Door want #a08060 spot -2 1 2.9
+    cue Foot want #808080 spot 2 0 4
+    """
+  expect_sheet(play, """
+    Cue 1: Door
+      Levels    key 55
+      Wanted    #a08060 on door
+      Achieved  #996d3e
+      Miss      ΔE 13.2, out of reach
+
+    Cue 2: Foot
+      Levels    key 49
+      Wanted    #808080 on floor
+      Achieved  #80807e
+      Miss      ΔE 0.7, reached
+    """)
 }
 
 const out_of_view = "The spot is outside the picture."

@@ -1,6 +1,6 @@
 // A cue's wanted colors and their weights: how they're read, and what the sheet says of them.
-import server/scenarios
-import ../command { center_seat, expect_refusal, expect_sheet, pools_and_exit }
+import server/scenarios { CommandResult }
+import ../command { center_seat, expect_refusal, expect_sheet, pools_and_exit, run_play, with_tool }
 import ../show_file { cue_with, mistake_in }
 
 test "a wanted color that's beyond a screen is clipped" {
@@ -51,6 +51,60 @@ test "a weight can't be 0" with scenarios {
       want #808080 spot 2 2 4
     """
   expect_refusal(play, 11)
+}
+
+test "named colors are sought on round scenery, with a bulb and stacked filters" with scenarios {
+  play = """
+    {center_seat}
+    bulb tungsten 20 30 42 55 68 80 91 100
+    ball moon at -2 1 2 size 1 fabric muslin
+    column post at 0 0 2 size 0.6 3 fabric muslin
+    cone tree at 2 0 2 size 1.2 2 fabric muslin
+    lamp warm at -2 3 -3 aim 0 1 2 beam 100 power 150 bulb tungsten
+    lamp deep at 2 3 -3 aim 0 1 2 beam 100 power 200 filter steel filter steel
+    cue Moon want tan on moon
+    cue Post want gray on post
+    cue Tree want forestgreen on tree
+    """
+  expect_sheet(play, """
+    Cue 1: Moon
+      Levels    warm 39, deep 12
+      Wanted    #d2b48c on moon
+      Achieved  #d6b28c
+      Miss      ΔE 2.3, out of reach
+
+    Cue 2: Post
+      Levels    warm 20, deep 14
+      Wanted    #808080 on post
+      Achieved  #877a7e
+      Miss      ΔE 5.6, out of reach
+
+    Cue 3: Tree
+      Levels    warm 36, deep 0
+      Wanted    #228b22 on tree
+      Achieved  #977a50
+      Miss      ΔE 58.1, out of reach
+    """)
+}
+
+test "an achieved color that's beyond a screen is marked, and its miss is the true one"
+    with scenarios {
+  play = """
+    {center_seat}
+    lamp glare at 0 2 -2 aim 0 2 4 beam 60 power 400 range 50 100
+    cue Noon want #ffffff on backdrop
+    """
+  due = """
+    Cue 1: Noon
+      Levels    glare 50
+      Wanted    #ffffff on backdrop
+      Achieved  #ffffff (beyond a screen)
+      Miss      ΔE 22.5, out of reach
+    """
+  with_tool(() => {
+    expect run_play(play, options: "-w 16 -f ppm")
+      == CommandResult { exit_code: 0, stdout: "{due}\n" }
+  })
 }
 
 test "one cue lights a face and the sky, and a lamp that lights neither rests" with scenarios {
