@@ -3,14 +3,11 @@
 // Reads a show, writes its pictures to the folder and prints its cue sheet.
 import cli
 import io
-import parallel
 import system
 import ./card
-import ./costumes
-import ./planning { Plan }
 import ./render { Layer, Picture, Width }
 import ./sheet { Page }
-import ./show { Cue, Show }
+import ./show { Show }
 import ./show_file
 import ./syntax { Mistake }
 
@@ -92,72 +89,6 @@ fn write_pictures(options: Options, entered: Show, pages: [Page]) {
   }
 }
 
-fn base_of(cue: Cue, plans: [Plan]) -> Plan? {
-  claim if cue.from is some(at) {
-    result is some(base) and identical(base, plans[at])
-  } else {
-    result is none
-  }
-
-  plans[try cue.from]
-}
-
-fn plans_of(entered: Show) -> List<Plan> {
-  // Each cue has its own plan, which builds on the plan of the cue that it's from.
-  claim if succeeds { result.size == entered.cues.size }
-  claim if succeeds {
-    every at, cue in entered.cues {
-      planning.can_all_hold(entered.lamps, cue.locks)
-        and if planning.plan(entered, cue, base_of(cue, result)) returns due {
-          identical(result[at], due)
-        }
-    }
-  }
-
-  // Locks are checked first, since a proof can't follow a parallel loop that may fail.
-  for cue in entered.cues { planning.check_locks(entered, cue) }
-
-  // The cues that start afresh needn't wait for each other.
-  afresh = parallel.filled_by(entered.cues.size, at => {
-    if entered.cues[at].from is not none { return none }
-    some(planning.plan(entered, entered.cues[at]) catch _ { panic("its locks were checked") })
-  })
-
-  var plans = List<Plan>()
-  for at, cue in entered.cues {
-    invariant plans.size == at
-    invariant every done in 0..at {
-      if entered.cues[done].from is some(from) { from < done }
-    }
-
-    invariant every done in 0..at {
-      earlier = entered.cues[done]
-      if planning.plan(entered, earlier, base_of(earlier, plans)) returns due {
-        identical(plans[done], due)
-      }
-    }
-
-    base = base_of(cue, plans)
-    made = afresh[at] else planning.plan(entered, cue, base)
-    plans.push(made)
-  }
-
-  plans
-}
-
-pub fn pages_of(entered: Show) -> List<Page> {
-  // Each cue has a page, with its own plan and the whole cast.
-  claim if succeeds { result.size == entered.cues.size }
-  claim if succeeds {
-    every at, made in plans_of(entered) {
-      identical(result[at], sheet.page(entered, at, made, costumes.measure(entered)))
-    }
-  }
-
-  (plans, worn) = (plans_of(entered), costumes.measure(entered))
-  parallel.filled_by(plans.size, at => sheet.page(entered, at, plans[at], worn))
-}
-
 fn run(options: Options) {
   // A show with a mistake in it writes nothing.
   claim if fails Mistake(_) { write_pictures never called and io.write_stdout never called }
@@ -165,7 +96,7 @@ fn run(options: Options) {
   // The pictures are drawn from the pages of the show that was read.
   claim before write_pictures(_, entered, pages) {
     (any show_file.parse(_) returned parsed { identical(entered, parsed) })
-      and identical(pages, pages_of(entered))
+      and identical(pages, sheet.pages_of(entered))
   }
 
   // The sheet is printed from those same pages.
@@ -179,7 +110,7 @@ fn run(options: Options) {
   entered = show_file.parse(syntax.text_of(file))
 
   // Every cue is planned before anything is written, since planning can still find a mistake.
-  pages = pages_of(entered)
+  pages = sheet.pages_of(entered)
 
   {
     write_pictures(options, entered, pages)

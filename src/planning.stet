@@ -1,11 +1,11 @@
-// Works out a cue's levels, and what they achieve.
+// Works out each cue's levels, and what they achieve.
 import parallel
 import ./color { Color }
 import ./dimmer { Dimmer, Level, Span }
+import ./locking
 import ./mixing { Mixer }
-import ./show { Cue, Goal, Lamp, Lock, Show }
+import ./show { Cue, Goal, Lamp, Show }
 import ./solver
-import ./syntax { Mistake }
 
 // Leaving the cue's other wants aside, levels that it allows were found to miss by `miss_alone`,
 // and none miss by less than `least_miss`.
@@ -32,12 +32,53 @@ pub fn Plan.shares(self, full: Level) -> List<F64> {
   @levels().map(level => F64(level) / F64(full))
 }
 
-pub spec fn can_all_hold(lamps: [Lamp], locks: [Lock]) -> Bool {
-  every lock in locks {
-    lock.lamp < lamps.size
-      and lamps[lock.lamp].dimmer.allows(lock.level)
-      and every other in locks { other.lamp != lock.lamp or other.level == lock.level }
+pub fn plans_of(entered: Show) -> List<Plan> {
+  // Each cue has its own plan, which builds on the plan of the cue that it's from.
+  claim if succeeds { result.size == entered.cues.size }
+  claim if succeeds {
+    every at, cue in entered.cues {
+      locking.can_all_hold(entered.lamps, cue.locks)
+        and if plan(entered, cue, base_of(cue, result)) returns due { identical(result[at], due) }
+    }
   }
+
+  // Locks are checked first, since a proof can't follow a parallel loop that may fail.
+  for cue in entered.cues { locking.check_locks(entered.lamps, cue.locks) }
+
+  // The cues that start afresh needn't wait for each other.
+  afresh = parallel.filled_by(entered.cues.size, at => {
+    if entered.cues[at].from is not none { return none }
+    some(plan(entered, entered.cues[at]) catch _ { panic("its locks were checked") })
+  })
+
+  var plans = List<Plan>()
+  for at, cue in entered.cues {
+    invariant plans.size == at
+    invariant every done in 0..at {
+      if entered.cues[done].from is some(from) { from < done }
+    }
+
+    invariant every done in 0..at {
+      earlier = entered.cues[done]
+      if plan(entered, earlier, base_of(earlier, plans)) returns due { identical(plans[done], due) }
+    }
+
+    base = base_of(cue, plans)
+    made = afresh[at] else plan(entered, cue, base)
+    plans.push(made)
+  }
+
+  plans
+}
+
+fn base_of(cue: Cue, plans: [Plan]) -> Plan? {
+  claim if cue.from is some(at) {
+    result is some(base) and identical(base, plans[at])
+  } else {
+    result is none
+  }
+
+  plans[try cue.from]
 }
 
 // Where a lamp rests in a cue that doesn't lock it.
@@ -54,13 +95,6 @@ spec fn rest_of(at: Int, lamps: [Lamp], cue: Cue, base: Plan?) -> Int {
   }
 
   if cue.scale is some(percent) { dimmer.scaled_in(own.range, unscaled, percent) } else { unscaled }
-}
-
-// Fails just when `plan` would, without the search.
-pub fn check_locks(entered: Show, cue: Cue) {
-  claim succeeds == can_all_hold(entered.lamps, cue.locks)
-
-  _ = with_locks(entered.lamps, cue.locks)
 }
 
 // An unlocked lamp that adds any light to any spot has all of its range that's near enough to where
@@ -90,7 +124,7 @@ pub fn plan(entered: Show, cue: Cue, base: Plan? = none) -> Plan {
   require (base is none) == (cue.from is none)
 
   // A cue is refused only if its locks ask for the impossible.
-  claim succeeds == can_all_hold(entered.lamps, cue.locks)
+  claim succeeds == locking.can_all_hold(entered.lamps, cue.locks)
   claim if succeeds { result.settings.size == entered.lamps.size }
 
   // Each level is within its lamp's range, and a lamp that's locked for the show keeps its level.
@@ -256,38 +290,11 @@ fn solve_alone(mixer: Mixer, dimmers: [Dimmer], max_move: Level?) -> solver.Solu
   solver.solve(alone, spans_to_search(dimmers, max_move, alone), threshold: color.just_noticeable)
 }
 
-// Says that these are the lamps' own dimmers, changed only by the locks.
-spec fn are_locked(dimmers: [Dimmer], lamps: [Lamp], locks: [Lock]) -> Bool {
-  dimmers.size == lamps.size
-    and (every at in 0..lamps.size {
-      dimmers[at].range == lamps[at].dimmer.range
-        and (dimmers[at] == lamps[at].dimmer
-          or not lamps[at].dimmer.is_locked and any lock in locks { lock.lamp == at })
-    })
-    and every lock in locks {
-      lock.lamp < lamps.size
-        and dimmers[lock.lamp].is_locked
-        and dimmers[lock.lamp].level == lock.level
-    }
-}
-
-fn with_locks(lamps: [Lamp], locks: [Lock]) -> List<Dimmer> {
-  claim succeeds == can_all_hold(lamps, locks)
-  claim if succeeds { are_locked(result, lamps, locks) }
-
-  var dimmers = lamps.map(lamp => lamp.dimmer)
-  for done, lock in locks {
-    invariant are_locked(dimmers, lamps, locks[..done])
-
-    dimmers[lock.lamp] = dimmers[lock.lamp].locked_at(lock.level)
-      else fail refusal(lock, lamps[lock.lamp].name, dimmers[lock.lamp])
-  }
-
-  dimmers
-}
-
+// Returns each lamp's dimmer, resting where this cue puts it. The order matters. Locks come first,
+// so that neither `from` nor `scale` moves a locked lamp. `from` comes before `scale`, so that it's
+// the earlier cue's level that is scaled. `within` then counts from the result.
 fn dimmers_of(entered: Show, cue: Cue, base: Plan?) -> List<Dimmer> {
-  dimmers = with_locks(entered.lamps, cue.locks)
+  dimmers = locking.with_locks(entered.lamps, cue.locks)
   List.filled_by(dimmers.size, at => {
     unscaled = if base is some(earlier) and not dimmers[at].is_locked {
       Dimmer { ..dimmers[at], level: earlier.settings[at].level }
@@ -297,16 +304,6 @@ fn dimmers_of(entered: Show, cue: Cue, base: Plan?) -> List<Dimmer> {
 
     unscaled.scaled(cue.scale else 100)
   })
-}
-
-fn refusal(lock: Lock, name: Str, held: Dimmer) -> Mistake {
-  reason = if held.is_locked {
-    "is already locked at {held.level}"
-  } else {
-    "only goes from {held.range.low} to {held.range.high}"
-  }
-
-  Mistake { line: lock.line, message: "lamp '{name}' {reason}" }
 }
 
 // A lamp that adds nothing to any spot is there to light something else, so it isn't moved.

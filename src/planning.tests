@@ -1,6 +1,7 @@
 import random
 import ./helpers { read_and_plan }
 import ./render
+import ./syntax
 
 // Tests add their own entries to this, from line 10.
 const rig = """
@@ -78,12 +79,12 @@ test "a color is out of reach only if the search made sure" {
 }
 
 test "an impossible lock is refused" {
-  expect planned("cue a lock blue 81") fails Mistake {
+  expect planned("cue a lock blue 81") fails syntax.Mistake {
     line: 10,
     message: "lamp 'blue' only goes from 5 to 80",
   }
 
-  expect planned("cue a lock red 1\n lock red 2") fails Mistake {
+  expect planned("cue a lock red 1\n lock red 2") fails syntax.Mistake {
     line: 11,
     message: "lamp 'red' is already locked at 1",
   }

@@ -1,4 +1,5 @@
 // The cue sheet, to print and take to the theater.
+import parallel
 import ./color { Color }
 import ./costumes { Costume, Looks }
 import ./dimmer { Scale }
@@ -47,6 +48,19 @@ spec fn names_both(warning: Str, first: Costume, second: Costume) -> Bool {
   warning.starts_with(
     "{first.wearer} ({first.fabric}) and {second.wearer} ({second.fabric}) look alike"
   )
+}
+
+pub fn pages_of(entered: Show) -> List<Page> {
+  // Each cue has a page, with its own plan and the whole cast.
+  claim if succeeds { result.size == entered.cues.size }
+  claim if succeeds {
+    every at, made in planning.plans_of(entered) {
+      identical(result[at], page(entered, at, made, costumes.measure(entered)))
+    }
+  }
+
+  (plans, worn) = (planning.plans_of(entered), costumes.measure(entered))
+  parallel.filled_by(plans.size, at => page(entered, at, plans[at], worn))
 }
 
 pub fn page(entered: Show, index: Size, made: Plan, worn: [Costume]) -> Page {

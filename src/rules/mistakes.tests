@@ -2,8 +2,8 @@
 // belong to one rule, such as a bad `scale`, are with that rule's tests.
 import server/scenarios { CommandResult, read_file_bytes, run_command, write_file }
 import ../command { dream, with_tool }
-import ../main { pages_of }
 import ../render
+import ../sheet { pages_of }
 import ../show_file { mistake_in, parse, unlit }
 import ../syntax { Mistake }
 

@@ -6,7 +6,7 @@ import server/scenarios { run_command, write_file }
 import ../color
 import ../command { dream, expect_sheet, front_light, hall, with_tool }
 import ../costumes
-import ../main { pages_of }
+import ../sheet { pages_of }
 import ../show_file
 
 test "the sheet warns of the costumes that turn red together" with scenarios {
