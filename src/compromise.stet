@@ -4,12 +4,12 @@
 // than it helps the others. So this moves them all together, by Newton's method.
 import ./color
 import ./dimmer { Level, Span }
-import ./mixing { Mixer, is_within, nearest_level }
+import ./mixing { Mixer, are_in_spans, nearest_level }
 
 // Returns levels with a small total miss, though others may have less. Like `Mixer.estimate`, it
 // lets the levels be fractions, and then rounds the coarsest lamp first.
 pub fn estimate(mixers: [Mixer], spans: [Span], start: [Level]) -> List<Level> {
-  claim is_within(result, spans)
+  claim are_in_spans(result, spans)
 
   if mixers is [only] { return only.estimate(spans, start) }
 

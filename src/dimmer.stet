@@ -28,19 +28,19 @@ pub fn Dimmer.choices(self) -> Span {
   if @is_locked { Span.only(@level) } else { @range }
 }
 
-// Returns the choices that are at most `max_move` from where the lamp rests.
-pub fn Dimmer.choices_within(self, max_move: Level?) -> Span {
+// Returns the choices that a cue's `within` leaves, counting from where the lamp rests.
+pub fn Dimmer.choices_within(self, within: Level?) -> Span {
   claim every level: Level {
-    result.has(level) == (@allows(level) and is_near(level, @level, max_move))
+    result.has(level) == (@allows(level) and is_near(level, @level, within))
   }
 
   all = @choices()
-  most = max_move else return all
+  most = within else return all
   Span { low: @level - min(most, @level - all.low), high: @level + min(most, all.high - @level) }
 }
 
-pub spec fn is_near(level: Int, rest: Int, max_move: Level?) -> Bool {
-  if max_move is some(most) { rest - most <= level <= rest + most } else { true }
+pub spec fn is_near(level: Int, rest: Int, within: Level?) -> Bool {
+  if within is some(most) { rest - most <= level <= rest + most } else { true }
 }
 
 // Returns the level in the range that's nearest to this percentage of `level`, with a half rounded

@@ -45,14 +45,14 @@ pub fn total_miss(mixers: [Mixer], levels: [Level]) -> F64 {
   total
 }
 
-pub spec fn is_within(levels: [Level], spans: [Span]) -> Bool {
+pub spec fn are_in_spans(levels: [Level], spans: [Span]) -> Bool {
   levels.size == spans.size and every lamp in 0..spans.size { spans[lamp].has(levels[lamp]) }
 }
 
 // Returns levels that come close, though others may come closer. It lets the levels be fractions,
 // and then rounds the coarsest lamp first, so that the finer ones can make up for its rounding.
 pub fn Mixer.estimate(self, spans: [Span], start: [Level]) -> List<Level> {
-  claim is_within(result, spans)
+  claim are_in_spans(result, spans)
 
   var free = copy spans, levels = start.map(level => F64(level))
   for lamp in List.filled_by(spans.size, lamp => lamp).sorted_by(lamp => -@coarseness(lamp)) {

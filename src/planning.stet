@@ -111,7 +111,7 @@ spec fn are_all_choices(
       every level: Level {
         spans[at].has(level)
           == (lamp.dimmer.range.has(level)
-            and dimmer.is_near(level, rest_of(at, lamps, cue, base), cue.max_move)
+            and dimmer.is_near(level, rest_of(at, lamps, cue, base), cue.within)
             and ((any mixer in mixers { mixer.steps.get(at) != color.black })
               or level == rest_of(at, lamps, cue, base)))
       }
@@ -156,7 +156,7 @@ pub fn plan(entered: Show, cue: Cue, base: Plan? = none) -> Plan {
     every at in 0..entered.lamps.size {
       moved = (result.settings[at].level - rest_of(at, entered.lamps, cue, base)).abs()
       if every lock in cue.locks { lock.lamp != at } {
-        (if cue.max_move is some(most) { moved <= most })
+        (if cue.within is some(most) { moved <= most })
           and (moved == 0
             or any goal in cue.goals { entered.steps_at(goal.spot.patch)[at] != color.black })
       }
@@ -183,7 +183,7 @@ pub fn plan(entered: Show, cue: Cue, base: Plan? = none) -> Plan {
   // The search is given all that the cue allows, and its answer and its doubt are passed on.
   claim if succeeds and not cue.goals.is_empty() {
     mixers = mixers_of(entered, cue.goals)
-    spans = spans_to_search(dimmers_of(entered, cue, base), cue.max_move, mixers)
+    spans = spans_to_search(dimmers_of(entered, cue, base), cue.within, mixers)
     solution = solver.solve(mixers, spans)
     are_all_choices(spans, entered.lamps, cue, base, mixers)
       and result.levels() == solution.levels
@@ -194,15 +194,15 @@ pub fn plan(entered: Show, cue: Cue, base: Plan? = none) -> Plan {
   // A want's verdict rests on a search for that color alone, among levels that the cue allows.
   claim if succeeds and not cue.goals.is_empty() {
     (mixers, dimmers) = (mixers_of(entered, cue.goals), dimmers_of(entered, cue, base))
-    spans = spans_to_search(dimmers, cue.max_move, mixers)
+    spans = spans_to_search(dimmers, cue.within, mixers)
     every at, mixer in mixers {
       alone = if mixers.size == 1 {
         solver.solve(mixers, spans)
       } else {
-        solve_alone(mixer, dimmers, cue.max_move)
+        solve_alone(mixer, dimmers, cue.within)
       }
 
-      mixing.is_within(alone.levels, spans)
+      mixing.are_in_spans(alone.levels, spans)
         and identical(result.outcomes[at].miss_alone, mixer.miss_at(alone.levels))
         and identical(result.outcomes[at].least_miss, alone.least_miss)
     }
@@ -215,10 +215,10 @@ pub fn plan(entered: Show, cue: Cue, base: Plan? = none) -> Plan {
   }
 
   mixers = mixers_of(entered, cue.goals)
-  solution = solver.solve(mixers, spans_to_search(dimmers, cue.max_move, mixers))
+  solution = solver.solve(mixers, spans_to_search(dimmers, cue.within, mixers))
   outcomes = parallel.filled_by(mixers.size, at => {
     mixer = mixers[at]
-    alone = if mixers.size == 1 { solution } else { solve_alone(mixer, dimmers, cue.max_move) }
+    alone = if mixers.size == 1 { solution } else { solve_alone(mixer, dimmers, cue.within) }
     Outcome {
       goal: cue.goals[at],
       achieved: mixer.color_at(solution.levels),
@@ -275,19 +275,19 @@ fn mixers_of(entered: Show, goals: [Goal]) -> List<Mixer> {
 }
 
 // Searches for one color as if the cue wanted no other, until it's known whether that's in reach.
-fn solve_alone(mixer: Mixer, dimmers: [Dimmer], max_move: Level?) -> solver.Solution {
+fn solve_alone(mixer: Mixer, dimmers: [Dimmer], within: Level?) -> solver.Solution {
   // Each lamp that lights this spot has all its choices, and the miss isn't weighted.
   claim any solver.solve(mixers, spans, _, _) returned solution {
     identical(result, solution)
       and mixers.size == 1
       and identical(mixers[0], Mixer { ..mixer, weight: 1.0 })
       and every at, each in dimmers {
-        mixer.steps[at] == color.black or spans[at] == each.choices_within(max_move)
+        mixer.steps[at] == color.black or spans[at] == each.choices_within(within)
       }
   }
 
   alone = [Mixer { ..mixer, weight: 1.0 }]
-  solver.solve(alone, spans_to_search(dimmers, max_move, alone), threshold: color.just_noticeable)
+  solver.solve(alone, spans_to_search(dimmers, within, alone), threshold: color.just_noticeable)
 }
 
 // Returns each lamp's dimmer, resting where this cue puts it. The order matters. Locks come first,
@@ -307,12 +307,12 @@ fn dimmers_of(entered: Show, cue: Cue, base: Plan?) -> List<Dimmer> {
 }
 
 // A lamp that adds nothing to any spot is there to light something else, so it isn't moved.
-fn spans_to_search(dimmers: [Dimmer], max_move: Level?, mixers: [Mixer]) -> List<Span> {
+fn spans_to_search(dimmers: [Dimmer], within: Level?, mixers: [Mixer]) -> List<Span> {
   List.filled_by(dimmers.size, at => {
     if mixers.all(mixer => mixer.steps[at] == color.black) {
       Span.only(dimmers[at].level)
     } else {
-      dimmers[at].choices_within(max_move)
+      dimmers[at].choices_within(within)
     }
   })
 }

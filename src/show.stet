@@ -18,14 +18,14 @@ pub type Weight = Int where 1 <= it <= 100
 pub data Goal { spot: Spot, wanted: colors.Color, weight: Weight }
 
 // Each lamp rests at the level that the cue at position `from` gave it, or else at its own. Unless
-// it's locked, that rest is scaled by `scale`, and it stays within `max_move` of the result.
+// it's locked, that rest is scaled by `scale`, and `within` is the most it may move from there.
 pub data Cue {
   name: Text,
   locks: List<Lock>,
   goals: List<Goal>,
   from: Size? = none,
   scale: Scale? = none,
-  max_move: Level? = none,
+  within: Level? = none,
 }
 
 // `full` is the level at which a lamp gives all its light. Two costumes look alike if their ΔE94 is

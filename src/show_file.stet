@@ -89,9 +89,9 @@ spec fn wants_as_typed(goals: [Goal], phrases: Phrases) -> Bool {
   goals.size == wants.size and every at, goal in goals { wants[at].has_color(goal.wanted) }
 }
 
-spec fn moves_as_typed(max_move: Level?, phrases: Phrases) -> Bool {
+spec fn moves_as_typed(within: Level?, phrases: Phrases) -> Bool {
   every phrase in phrases.rest {
-    phrase.key != "within" or max_move is some(most) and phrase.has_number(0, most)
+    phrase.key != "within" or within is some(most) and phrase.has_number(0, most)
   }
 }
 
@@ -120,7 +120,7 @@ spec fn has_cue(cues: [Cue], lamps: [Lamp], entry: Entry) -> Bool {
       and wants_as_typed(cue.goals, phrases)
       and builds_as_typed(cue.from, cues[..at], phrases)
       and scales_as_typed(cue.scale, phrases)
-      and moves_as_typed(cue.max_move, phrases)
+      and moves_as_typed(cue.within, phrases)
   }
 }
 
@@ -416,7 +416,7 @@ fn Draft.add_cue(edit self, entry: Entry) {
     goals: @goals_of(phrases),
     from: @base_of(phrases),
     scale: scale_of(phrases),
-    max_move: @max_move_of(phrases),
+    within: @within_of(phrases),
   })
 }
 
@@ -436,7 +436,7 @@ fn scale_of(phrases: Phrases) -> Scale? {
   Scale(given.whole(0, 0, 200))
 }
 
-fn Draft.max_move_of(self, phrases: Phrases) -> Level? {
+fn Draft.within_of(self, phrases: Phrases) -> Level? {
   claim if succeeds { moves_as_typed(result, phrases) }
 
   given = try phrases.optional("within")

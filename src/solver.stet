@@ -3,7 +3,7 @@
 import ./color { Color }
 import ./compromise
 import ./dimmer { Level, Span }
-import ./mixing { Mixer, is_within, total_miss }
+import ./mixing { Mixer, are_in_spans, total_miss }
 
 // No allowed levels miss by less than `least_miss`. That's these levels' own miss, unless the
 // search ran out of splits.
@@ -34,7 +34,7 @@ spec fn have_lamps(mixers: [Mixer], count: Int) -> Bool {
 spec fn has_no_nan(mixers: [Mixer], spans: [Span]) -> Bool {
   have_lamps(mixers, spans.size)
     and (every levels: List<Level> {
-      if is_within(levels, spans) { not total_miss(mixers, levels).is_nan() }
+      if are_in_spans(levels, spans) { not total_miss(mixers, levels).is_nan() }
     })
     and every part: List<Span> {
       if is_inside(part, spans) { not survey(mixers, part).floor.is_nan() }
@@ -45,7 +45,7 @@ spec fn has_no_nan(mixers: [Mixer], spans: [Span]) -> Bool {
 spec fn is_ruled_out(mixers: [Mixer], levels: List<Level>, least: F64) -> Bool {
   have_lamps(mixers, levels.size)
     and (total_miss(mixers, levels) >= least or any part: List<Span> {
-      is_within(levels, part) and survey(mixers, part).floor >= least
+      are_in_spans(levels, part) and survey(mixers, part).floor >= least
     })
 }
 
@@ -56,12 +56,12 @@ pub fn solve(
   max_splits: Size = usual_splits,
   threshold: F64? = none,
 ) -> Solution {
-  claim is_within(result.levels, spans)
+  claim are_in_spans(result.levels, spans)
 
   // No mix is overlooked, even if the search is cut short. That floors are true is only tested.
   claim if has_no_nan(mixers, spans) {
     every levels: List<Level> {
-      if is_within(levels, spans) { is_ruled_out(mixers, levels, result.least_miss) }
+      if are_in_spans(levels, spans) { is_ruled_out(mixers, levels, result.least_miss) }
     }
   }
 
@@ -76,7 +76,7 @@ pub fn solve(
     invariant if has_no_nan(mixers, spans) { search.is_in_order(mixers) }
     invariant if has_no_nan(mixers, spans) {
       every levels: List<Level> {
-        if is_within(levels, spans) { search.covers(mixers, levels) }
+        if are_in_spans(levels, spans) { search.covers(mixers, levels) }
       }
     }
 
@@ -117,7 +117,7 @@ const least_gain = 0.01
 // No mix in these spans misses by less than the bar, if floors are true.
 spec fn has_none_under(bar: F64, mixers: [Mixer], spans: [Span]) -> Bool {
   have_lamps(mixers, spans.size) and every levels: List<Level> {
-    if is_within(levels, spans) and total_miss(mixers, levels) < bar {
+    if are_in_spans(levels, spans) and total_miss(mixers, levels) < bar {
       is_ruled_out(mixers, levels, bar)
     }
   }
@@ -131,9 +131,9 @@ spec fn is_touched_up(mixers: [Mixer], spans: [Span], levels: [Level]) -> Bool {
 
 // Moves one lamp at a time, for as long as any level of any lamp gains enough.
 fn touched_up(mixers: [Mixer], spans: [Span], take levels: List<Level>) -> List<Level> {
-  proved require is_within(levels, spans)
+  proved require are_in_spans(levels, spans)
 
-  claim is_within(result, spans) and is_touched_up(mixers, spans, result)
+  claim are_in_spans(result, spans) and is_touched_up(mixers, spans, result)
 
   while with_one_moved(mixers, spans, levels) is some(closer) { levels = closer }
 
@@ -141,9 +141,9 @@ fn touched_up(mixers: [Mixer], spans: [Span], take levels: List<Level>) -> List<
 }
 
 fn with_one_moved(mixers: [Mixer], spans: [Span], levels: [Level]) -> List<Level>? {
-  proved require is_within(levels, spans)
+  proved require are_in_spans(levels, spans)
 
-  claim if result is some(closer) { is_within(closer, spans) }
+  claim if result is some(closer) { are_in_spans(closer, spans) }
   claim if result is none { is_touched_up(mixers, spans, levels) }
 
   bar = total_miss(mixers, levels) - least_gain
@@ -164,7 +164,7 @@ fn freeing(lamp: Int, spans: [Span], levels: [Level]) -> List<Span> {
 }
 
 fn any_mix_under(bar: F64, mixers: [Mixer], spans: [Span]) -> List<Level>? {
-  claim if result is some(levels) { is_within(levels, spans) }
+  claim if result is some(levels) { are_in_spans(levels, spans) }
   claim if result is none { has_none_under(bar, mixers, spans) }
 
   region = survey(mixers, spans)
@@ -181,7 +181,7 @@ type Search { best: List<Level>, best_miss: F64, waiting: Heap<Region> }
 fn Search.least_miss(self) -> F64 { min(@best_miss, @waiting.peek()?.floor else @best_miss) }
 
 spec fn Search.keeps_to(self, spans: [Span]) -> Bool {
-  is_within(@best, spans) and every region in @waiting.items() { is_inside(region.spans, spans) }
+  are_in_spans(@best, spans) and every region in @waiting.items() { is_inside(region.spans, spans) }
 }
 
 spec fn Search.is_in_order(self, mixers: [Mixer]) -> Bool {
@@ -198,7 +198,7 @@ spec fn is_surveyed(region: Region, mixers: [Mixer]) -> Bool {
 
 spec fn Search.covers(self, mixers: [Mixer], levels: List<Level>) -> Bool {
   is_ruled_out(mixers, levels, @best_miss)
-    or any region in @waiting.items() { is_within(levels, region.spans) }
+    or any region in @waiting.items() { are_in_spans(levels, region.spans) }
 }
 
 // Tries the middle of a part of the whole, and keeps the part if it may hold a closer mix.
@@ -210,7 +210,7 @@ fn Search.consider(edit self, mixers: [Mixer], part: [Span], whole: [Span]) {
   claim if has_no_nan(mixers, whole) { @is_in_order(mixers) }
   claim if has_no_nan(mixers, whole) {
     every levels: List<Level> {
-      if is_within(levels, part) or (old self).covers(mixers, levels) { @covers(mixers, levels) }
+      if are_in_spans(levels, part) or (old self).covers(mixers, levels) { @covers(mixers, levels) }
     }
   }
 
@@ -232,7 +232,7 @@ fn Search.consider(edit self, mixers: [Mixer], part: [Span], whole: [Span]) {
 
 // An estimate can settle in the wrong valley, so this starts from three places.
 fn first_guess(mixers: [Mixer], spans: [Span]) -> List<Level> {
-  claim is_within(result, spans)
+  claim are_in_spans(result, spans)
 
   var best = compromise.estimate(mixers, spans, middles(spans))
   for start in [spans.map(span => span.low), spans.map(span => span.high)] {
@@ -244,7 +244,7 @@ fn first_guess(mixers: [Mixer], spans: [Span]) -> List<Level> {
 }
 
 fn middles(spans: [Span]) -> List<Level> {
-  claim is_within(result, spans)
+  claim are_in_spans(result, spans)
 
   spans.map(span => span.middle())
 }
@@ -255,9 +255,9 @@ fn halves(mixers: [Mixer], spans: [Span]) -> (List<Span>, List<Span>)? {
 
   // No mix falls between the halves.
   claim every levels: List<Level> {
-    if is_within(levels, spans) {
+    if are_in_spans(levels, spans) {
       match result {
-        some((lower, upper)) => is_within(levels, lower) or is_within(levels, upper)
+        some((lower, upper)) => are_in_spans(levels, lower) or are_in_spans(levels, upper)
         none => levels == middles(spans)
       }
     }

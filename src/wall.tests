@@ -27,7 +27,7 @@ pub data Cue {
   wants: List<Want>,
   from: Int? = none,
   scale: Int? = none,
-  max_move: Int? = none,
+  within: Int? = none,
 }
 
 pub data Wall { full: Int, paint: Spectrum, lamps: List<Lamp>, cues: List<Cue> }
@@ -52,7 +52,7 @@ pub fn Wall.typed(self) -> Text {
     }
 
     if cue.scale is some(percent) { text += "  scale {percent}\n" }
-    if cue.max_move is some(most) { text += "  within {most}\n" }
+    if cue.within is some(most) { text += "  within {most}\n" }
     for lamp, lock in cue.locks {
       if lock is some(level) { text += "  lock l{lamp} {level}\n" }
     }
@@ -129,7 +129,7 @@ pub fn Wall.mixes(self, cue: Cue, on_sheet: [List<Int>]) -> List<List<Int>> {
 
     allowed = lamp.levels().filter(level => {
       if is_free {
-        (level - rest).abs() <= (cue.max_move else @full)
+        (level - rest).abs() <= (cue.within else @full)
       } else {
         level == (cue.locks[at] else rest)
       }
@@ -224,7 +224,7 @@ fn any_cue(rig: Wall, index: Int, edit rng: Rng) -> Cue {
     wants: List.filled_by([0, 1, 1, 2, 2, 4][rng.below(6)], _ => any_want(rig, levels, edit rng)),
     from: if index > 0 and rng.below(2) == 0 { rng.below(index) } else { none },
     scale: if rng.below(2) == 0 { any_scale(edit rng) } else { none },
-    max_move: if rng.below(3) == 0 { rng.below(min(rig.full, 3) + 1) } else { none },
+    within: if rng.below(3) == 0 { rng.below(min(rig.full, 3) + 1) } else { none },
   }
 }
 
