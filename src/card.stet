@@ -5,10 +5,12 @@ import markup
 import vectors { vec2 }
 import ./color
 import ./dimmer { Level }
-import ./markers
-import ./planning { Plan }
+import ./findings { Finding }
+import ./markers { Marker }
+import ./planning { Outcome }
 import ./png
 import ./render { Picture }
+import ./seat { Seat }
 import ./sheet { Page }
 import ./show { Lamp, Show }
 
@@ -47,7 +49,7 @@ pub fn of_cue(entered: Show, page: Page, picture: Picture) -> Text {
   }
 
   // However far off a wanted color is, the card is given what was achieved, and the miss.
-  claim every outcome in page.plan.outcomes {
+  claim every outcome in page.plan.outcomes() {
     Card.add_line(text: "Miss: {sheet.miss_text(outcome)}") called
       and any Card.add_tiles(_, _, tiles) returned _ {
         any tile in tiles {
@@ -58,8 +60,8 @@ pub fn of_cue(entered: Show, page: Page, picture: Picture) -> Text {
 
   claim if page.from is some(title) { Card.add_line(text: "From {title}") called }
   claim if page.scale is some(percent) { Card.add_line(text: "Scale {percent}%") called }
-  claim if sheet.total_text(page.plan) is some(total) {
-    Card.add_line(text: "Total: {total}") called
+  claim if page.plan.wants is :several(tradeoff) {
+    Card.add_line(text: "Total: {findings.total_text(tradeoff)}") called
   }
 
   claim every warning in page.warnings { Card.add_line(text: "Warning: {warning}") called }
@@ -72,13 +74,10 @@ pub fn of_cue(entered: Show, page: Page, picture: Picture) -> Text {
 
   if page.from is some(title) { card.add_line("From {title}", ink) }
   if page.scale is some(percent) { card.add_line("Scale {percent}%", ink) }
-  card.add_markers(entered, page.plan)
-  for at in 0..page.plan.outcomes.size { card.add_outcome(entered, page.plan, at) }
-  if sheet.total_text(page.plan) is some(total) {
-    card.bottom += margin / 2
-    card.add_line("Total: {total}", ink)
-    card.add_doubt(page.plan)
-  }
+
+  found = findings.of(page.plan, entered.view)
+  card.add_markers(found, entered.view)
+  for finding in found { card.add_finding(finding) }
 
   card.add_tiles("Costumes", page.costumes.map(((costume, look)) => {
     Tile { fill: look.on_screen(), heading: costume.wearer, detail: costume.fabric }
@@ -122,18 +121,32 @@ fn Card.new(picture: Picture, title: Str) -> Card {
   Card { parts: [top], bottom: picture_height + 48 }
 }
 
-fn Card.add_markers(edit self, entered: Show, made: Plan) {
+// A spot that's out of view isn't marked, so the numbers on the picture may skip it.
+fn Card.add_markers(edit self, found: [Finding], view: Seat) {
   size = vec2(F64(width), F64(picture_height))
-  spots = made.outcomes.map(outcome => {
-    entered.view.place_of(outcome.goal.spot.patch.point).map(place => place * size)
-  })
+  var in_view = List<Marker>()
+  for finding in found {
+    :want(outcome, number) = finding else continue
+    place = view.place_of(outcome.goal.spot.patch.point) else continue
+    in_view.push(Marker { spot: place * size, number })
+  }
 
-  @parts.append(markers.drawn(spots, size))
+  @parts.append(markers.drawn(in_view, size))
 }
 
-fn Card.add_outcome(edit self, entered: Show, made: Plan, at: Size) {
-  (outcome, is_alone) = (made.outcomes[at], made.outcomes.size == 1)
-  name = if is_alone { "Spot" } else { "Spot {at + 1}" }
+fn Card.add_finding(edit self, finding: Finding) {
+  match finding {
+    :want(outcome, number) => @add_outcome(outcome, number)
+    :total(total) => {
+      @bottom += margin / 2
+      @add_line("Total: {total}", ink)
+    }
+    :note(note) => @add_line(note, amber)
+  }
+}
+
+fn Card.add_outcome(edit self, outcome: Outcome, number: Int?) {
+  name = if number is some(given) { "Spot {given}" } else { "Spot" }
   @add_tiles("{name}, on {outcome.goal.spot.label}", [
     Tile { fill: outcome.goal.wanted, heading: "Wanted", detail: "{outcome.goal.wanted}" },
     Tile {
@@ -146,12 +159,6 @@ fn Card.add_outcome(edit self, entered: Show, made: Plan, at: Size) {
     "Miss: {sheet.miss_text(outcome)}",
     if outcome.verdict() is :reached { ink } else { amber },
   )
-  if is_alone { @add_doubt(made) }
-  if sheet.view_text(entered, outcome) is some(note) { @add_line(note, amber) }
-}
-
-fn Card.add_doubt(edit self, made: Plan) {
-  if sheet.doubt_text(made) is some(doubt) { @add_line(doubt, amber) }
 }
 
 fn Card.add_tiles(edit self, heading: Str, tiles: [Tile]) {

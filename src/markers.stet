@@ -1,28 +1,26 @@
-// Rings a cue's spots on its picture, and numbers them if there are several.
+// Rings a cue's spots on its picture, and puts any numbers beside them.
 import markup
 import math { tau }
 import vectors { Vec2, vec2 }
 
 pub type Place = Vec2<F64>
+pub data Marker { spot: Place, number: Int? }
 
 // A ring or a number's badge fits in a circle this wide, with a little room to spare.
 const spacing = 25.0
 
-// A spot that's out of view is none. It isn't drawn, but it still uses up its number.
-pub fn drawn(spots: [Place?], picture_size: Place) -> List<Html> {
-  in_view = spots.filter_map(spot => spot)
-  if spots.size == 1 { return in_view.map(ring) }
-
-  var taken = copy in_view, leaders = List<Html>(), badges = List<Html>()
-  for at, seen in spots {
-    spot = seen else continue
-    place = room_beside(spot, taken, picture_size)
+pub fn drawn(markers: [Marker], picture_size: Place) -> List<Html> {
+  spots = markers.map(marker => marker.spot)
+  var taken = copy spots, leaders = List<Html>(), badges = List<Html>()
+  for marker in markers {
+    number = marker.number else continue
+    place = room_beside(marker.spot, taken, picture_size)
     taken.push(place)
-    leaders.push(leader(spot, place))
-    badges.push(badge(place, at + 1))
+    leaders.push(leader(marker.spot, place))
+    badges.push(badge(place, number))
   }
 
-  leaders + in_view.map(ring) + badges
+  leaders + spots.map(ring) + badges
 }
 
 // Returns the nearest place in the picture that's clear, or else the one that's least crowded.

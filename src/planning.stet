@@ -11,12 +11,39 @@ import ./solver
 // and none miss by less than `least_miss`.
 pub data Outcome { goal: Goal, achieved: Color, miss: F64, miss_alone: F64, least_miss: F64 }
 
+// A search that was cut short may leave it unknown whether the color can be reached.
+pub table Verdict | words: Str {
+  reached         | "reached"
+  traded_off      | "traded off"
+  not_reached     | "not reached"
+  out_of_reach    | "out of reach"
+}
+
+pub fn Outcome.verdict(self) -> Verdict {
+  if @miss <= color.just_noticeable { return :reached }
+  if @miss_alone <= color.just_noticeable { return :traded_off }
+  if @least_miss > color.just_noticeable { :out_of_reach } else { :not_reached }
+}
+
+// `total` adds up the outcomes' weighted misses, and no levels that the cue allows give less than
+// `least_total`.
+pub data Tradeoff { outcomes: List<Outcome>, total: F64, least_total: F64 } where outcomes.size >= 2
+
+// What came of a cue's wants. A lone want is traded against no other, so it has no total.
+pub type Wants = nothing | one(Outcome) | several(Tradeoff)
+
 pub data Setting { level: Level, is_locked: Bool }
 
-// There's a setting for each of the show's lamps, and an outcome for each color that the cue wants.
-// `total` adds up their weighted misses, and no levels that the cue allows give less than
-// `least_total`.
-pub data Plan { settings: List<Setting>, outcomes: List<Outcome>, total: F64, least_total: F64 }
+// There's a setting for each of the show's lamps.
+pub data Plan { settings: List<Setting>, wants: Wants }
+
+pub fn Plan.outcomes(self) -> List<Outcome> {
+  match @wants {
+    :nothing => []
+    :one(outcome) => [outcome]
+    :several(tradeoff) => tradeoff.outcomes
+  }
+}
 
 pub fn Plan.levels(self) -> List<Level> {
   claim result.size == @settings.size and every at, level in result { level == @settings[at].level }
@@ -164,10 +191,10 @@ pub fn plan(entered: Show, cue: Cue, base: Plan? = none) -> Plan {
   }
 
   // Each wanted color gets an outcome, which is about the levels that the plan really has.
-  claim if succeeds { result.outcomes.size == cue.goals.size }
+  claim if succeeds { result.outcomes().size == cue.goals.size }
   claim if succeeds {
     every at, goal in cue.goals {
-      outcome = result.outcomes[at]
+      outcome = result.outcomes()[at]
       identical(outcome.goal, goal)
         and identical(
           outcome.achieved,
@@ -180,59 +207,50 @@ pub fn plan(entered: Show, cue: Cue, base: Plan? = none) -> Plan {
     }
   }
 
-  // The search is given all that the cue allows, and its answer and its doubt are passed on.
-  claim if succeeds and not cue.goals.is_empty() {
-    mixers = mixers_of(entered, cue.goals)
+  // The search for a lone want is given all that the cue allows, and its answer and its doubt are
+  // passed on.
+  claim if succeeds and cue.goals is [goal] {
+    mixer = mixer_of(entered, goal, 1.0)
+    spans = spans_to_search(dimmers_of(entered, cue, base), cue.within, [mixer])
+    solution = solver.solve([mixer], spans)
+    are_all_choices(spans, entered.lamps, cue, base, [mixer])
+      and result.levels() == solution.levels
+      and mixing.are_in_spans(solution.levels, spans)
+      and result.wants is :one(outcome)
+      and identical(outcome.miss_alone, mixer.miss_at(solution.levels))
+      and identical(outcome.least_miss, solution.least_miss)
+  }
+
+  // The same goes for several wants, and their total.
+  claim if succeeds and cue.goals.size >= 2 {
+    mixers = weighted_mixers(entered, cue.goals)
     spans = spans_to_search(dimmers_of(entered, cue, base), cue.within, mixers)
     solution = solver.solve(mixers, spans)
     are_all_choices(spans, entered.lamps, cue, base, mixers)
       and result.levels() == solution.levels
-      and identical(result.total, mixing.total_miss(mixers, solution.levels))
-      and identical(result.least_total, solution.least_miss)
+      and result.wants is :several(tradeoff)
+      and identical(tradeoff.total, mixing.total_miss(mixers, solution.levels))
+      and identical(tradeoff.least_total, solution.least_miss)
   }
 
-  // A want's verdict rests on a search for that color alone, among levels that the cue allows.
-  claim if succeeds and not cue.goals.is_empty() {
-    (mixers, dimmers) = (mixers_of(entered, cue.goals), dimmers_of(entered, cue, base))
+  // Each of their verdicts rests on a search for that color alone, among levels that the cue
+  // allows.
+  claim if succeeds and cue.goals.size >= 2 {
+    (mixers, dimmers) = (weighted_mixers(entered, cue.goals), dimmers_of(entered, cue, base))
     spans = spans_to_search(dimmers, cue.within, mixers)
     every at, mixer in mixers {
-      alone = if mixers.size == 1 {
-        solver.solve(mixers, spans)
-      } else {
-        solve_alone(mixer, dimmers, cue.within)
-      }
-
+      alone = solve_alone(mixer, dimmers, cue.within)
       mixing.are_in_spans(alone.levels, spans)
-        and identical(result.outcomes[at].miss_alone, mixer.miss_at(alone.levels))
-        and identical(result.outcomes[at].least_miss, alone.least_miss)
+        and identical(result.outcomes()[at].miss_alone, mixer.miss_at(alone.levels))
+        and identical(result.outcomes()[at].least_miss, alone.least_miss)
     }
   }
 
   dimmers = dimmers_of(entered, cue, base)
-  if cue.goals.is_empty() {
-    settings = settings_of(dimmers, dimmers.map(each => each.level))
-    return Plan { settings, outcomes: [], total: 0.0, least_total: 0.0 }
-  }
-
-  mixers = mixers_of(entered, cue.goals)
-  solution = solver.solve(mixers, spans_to_search(dimmers, cue.within, mixers))
-  outcomes = parallel.filled_by(mixers.size, at => {
-    mixer = mixers[at]
-    alone = if mixers.size == 1 { solution } else { solve_alone(mixer, dimmers, cue.within) }
-    Outcome {
-      goal: cue.goals[at],
-      achieved: mixer.color_at(solution.levels),
-      miss: mixer.miss_at(solution.levels),
-      miss_alone: mixer.miss_at(alone.levels),
-      least_miss: alone.least_miss,
-    }
-  })
-
-  Plan {
-    settings: settings_of(dimmers, solution.levels),
-    outcomes,
-    total: mixing.total_miss(mixers, solution.levels),
-    least_total: solution.least_miss,
+  match cue.goals {
+    [] => Plan { settings: settings_of(dimmers, dimmers.map(each => each.level)), wants: :nothing }
+    [goal] => plan_one(entered, goal, dimmers, cue.within)
+    else => plan_several(entered, cue.goals, dimmers, cue.within)
   }
 }
 
@@ -258,20 +276,72 @@ pub proof fn other_cues_change_no_level(entered: Show, others: List<Cue>, cue: C
   }
 }
 
-// A lone want's weight is left out, so that it can't even change how a tie is rounded.
-fn mixers_of(entered: Show, goals: [Goal]) -> List<Mixer> {
+// Returns each lamp's dimmer, resting where this cue puts it. The order matters. Locks come first,
+// so that neither `from` nor `scale` moves a locked lamp. `from` comes before `scale`, so that it's
+// the earlier cue's level that is scaled. `within` then counts from the result.
+fn dimmers_of(entered: Show, cue: Cue, base: Plan?) -> List<Dimmer> {
+  dimmers = locking.with_locks(entered.lamps, cue.locks)
+  List.filled_by(dimmers.size, at => {
+    unscaled = if base is some(earlier) and not dimmers[at].is_locked {
+      Dimmer { ..dimmers[at], level: earlier.settings[at].level }
+    } else {
+      dimmers[at]
+    }
+
+    unscaled.scaled(cue.scale else 100)
+  })
+}
+
+fn plan_one(entered: Show, goal: Goal, dimmers: [Dimmer], within: Level?) -> Plan {
+  // A lone want's weight is left out, so that it can't even change how a tie is rounded.
+  mixer = mixer_of(entered, goal, 1.0)
+  solution = solver.solve([mixer], spans_to_search(dimmers, within, [mixer]))
+  Plan {
+    settings: settings_of(dimmers, solution.levels),
+    wants: :one(outcome_at(solution.levels, goal, mixer, solution)),
+  }
+}
+
+fn plan_several(entered: Show, goals: [Goal], dimmers: [Dimmer], within: Level?) -> Plan {
+  mixers = weighted_mixers(entered, goals)
+  solution = solver.solve(mixers, spans_to_search(dimmers, within, mixers))
+  outcomes = parallel.filled_by(mixers.size, at => {
+    outcome_at(solution.levels, goals[at], mixers[at], solve_alone(mixers[at], dimmers, within))
+  })
+
+  total = mixing.total_miss(mixers, solution.levels)
+  Plan {
+    settings: settings_of(dimmers, solution.levels),
+    wants: :several(Tradeoff { outcomes, total, least_total: solution.least_miss }),
+  }
+}
+
+// `alone` is from a search for just this color, with no weight, so its total is this want's miss.
+fn outcome_at(levels: [Level], goal: Goal, mixer: Mixer, alone: solver.Solution) -> Outcome {
+  Outcome {
+    goal,
+    achieved: mixer.color_at(levels),
+    miss: mixer.miss_at(levels),
+    miss_alone: mixer.miss_at(alone.levels),
+    least_miss: alone.least_miss,
+  }
+}
+
+fn mixer_of(entered: Show, goal: Goal, weight: F64) -> Mixer {
+  claim identical(result.steps, entered.steps_at(goal.spot.patch))
+    and identical(result.wanted, color.of_screen(goal.wanted))
+    and identical(result.weight, weight)
+
+  Mixer { steps: entered.steps_at(goal.spot.patch), wanted: color.of_screen(goal.wanted), weight }
+}
+
+fn weighted_mixers(entered: Show, goals: [Goal]) -> List<Mixer> {
   claim result.size == goals.size
   claim every at, goal in goals {
-    identical(result[at].steps, entered.steps_at(goal.spot.patch))
-      and identical(result[at].wanted, color.of_screen(goal.wanted))
-      and identical(result[at].weight, if goals.size == 1 { 1.0 } else { F64(goal.weight) })
+    identical(result[at], mixer_of(entered, goal, F64(goal.weight)))
   }
 
-  goals.map(goal => Mixer {
-    steps: entered.steps_at(goal.spot.patch),
-    wanted: color.of_screen(goal.wanted),
-    weight: if goals.size == 1 { 1.0 } else { F64(goal.weight) },
-  })
+  goals.map(goal => mixer_of(entered, goal, F64(goal.weight)))
 }
 
 // Searches for one color as if the cue wanted no other, until it's known whether that's in reach.
@@ -290,22 +360,6 @@ fn solve_alone(mixer: Mixer, dimmers: [Dimmer], within: Level?) -> solver.Soluti
   solver.solve(alone, spans_to_search(dimmers, within, alone), threshold: color.just_noticeable)
 }
 
-// Returns each lamp's dimmer, resting where this cue puts it. The order matters. Locks come first,
-// so that neither `from` nor `scale` moves a locked lamp. `from` comes before `scale`, so that it's
-// the earlier cue's level that is scaled. `within` then counts from the result.
-fn dimmers_of(entered: Show, cue: Cue, base: Plan?) -> List<Dimmer> {
-  dimmers = locking.with_locks(entered.lamps, cue.locks)
-  List.filled_by(dimmers.size, at => {
-    unscaled = if base is some(earlier) and not dimmers[at].is_locked {
-      Dimmer { ..dimmers[at], level: earlier.settings[at].level }
-    } else {
-      dimmers[at]
-    }
-
-    unscaled.scaled(cue.scale else 100)
-  })
-}
-
 // A lamp that adds nothing to any spot is there to light something else, so it isn't moved.
 fn spans_to_search(dimmers: [Dimmer], within: Level?, mixers: [Mixer]) -> List<Span> {
   List.filled_by(dimmers.size, at => {
@@ -322,18 +376,4 @@ fn settings_of(dimmers: [Dimmer], levels: [Level]) -> List<Setting> {
     level: levels[at],
     is_locked: dimmers[at].is_locked,
   })
-}
-
-// A search that was cut short may leave it unknown whether the color can be reached.
-pub table Verdict | words: Str {
-  reached         | "reached"
-  traded_off      | "traded off"
-  not_reached     | "not reached"
-  out_of_reach    | "out of reach"
-}
-
-pub fn Outcome.verdict(self) -> Verdict {
-  if @miss <= color.just_noticeable { return :reached }
-  if @miss_alone <= color.just_noticeable { return :traded_off }
-  if @least_miss > color.just_noticeable { :out_of_reach } else { :not_reached }
 }

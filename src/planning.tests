@@ -1,7 +1,7 @@
 import random
 import ./helpers { read_and_plan }
 import ./render
-import ./syntax
+import ./syntax { Mistake }
 
 // Tests add their own entries to this, from line 10.
 const rig = """
@@ -18,7 +18,7 @@ const rig = """
 
 fn planned(more: Str) -> Plan { read_and_plan("{rig}\n{more}").1 }
 
-fn outcome_of(more: Str) -> Outcome { planned(more).outcomes[0] }
+fn outcome_of(more: Str) -> Outcome { planned(more).outcomes()[0] }
 
 test "a cue that wants no color has its locks, and the other lamps rest" {
   expect planned("cue a lock green 70").levels() == [0, 70, 5, 33]
@@ -79,12 +79,12 @@ test "a color is out of reach only if the search made sure" {
 }
 
 test "an impossible lock is refused" {
-  expect planned("cue a lock blue 81") fails syntax.Mistake {
+  expect planned("cue a lock blue 81") fails Mistake {
     line: 10,
     message: "lamp 'blue' only goes from 5 to 80",
   }
 
-  expect planned("cue a lock red 1\n lock red 2") fails syntax.Mistake {
+  expect planned("cue a lock red 1\n lock red 2") fails Mistake {
     line: 11,
     message: "lamp 'red' is already locked at 1",
   }
@@ -93,7 +93,7 @@ test "an impossible lock is refused" {
 test "the picture shows the achieved color at the spot" {
   (entered, made) =
     read_and_plan("{rig}\nfull 255\ncue a want {each("tan", "cyan", "navy")} spot 0.5 2.5 4")
-  outcome = made.outcomes[0]
+  outcome = made.outcomes()[0]
   layers = entered.lamps.map(lamp => render.layer(entered.set, entered.view, lamp.beam, 64))
   picture = render.blend(layers, made.shares(entered.full), 64)
   place = entered.view.place_of(outcome.goal.spot.patch.point) else panic("out of view")
@@ -130,7 +130,7 @@ test "a bare bulb lights the spot that's straight behind it" {
       cue a want gray spot 0 0 2
       """,
   )
-  expect made.levels() == [7] and made.outcomes[0].verdict() == :reached
+  expect made.levels() == [7] and made.outcomes()[0].verdict() == :reached
 }
 
 // People type round numbers, which put a spot right on a beam's edge or level with its lamp. In
@@ -167,5 +167,5 @@ test "a spot where two lit surfaces meet is lit" {
     cue a want gray spot {spot}
     {flats}
     """)
-  expect made.outcomes[0].verdict() == :reached
+  expect made.outcomes()[0].verdict() == :reached
 }

@@ -3,6 +3,7 @@ import parallel
 import ./color { Color }
 import ./costumes { Costume, Looks }
 import ./dimmer { Scale }
+import ./findings { Finding }
 import ./planning { Outcome, Plan, Setting }
 import ./show { Lamp, Show }
 
@@ -117,45 +118,6 @@ pub fn miss_text(outcome: Outcome) -> Text {
   "ΔE {outcome.miss.to_fixed(1)}, {outcome.verdict().words}"
 }
 
-pub fn total_text(made: Plan) -> Text? {
-  claim (result is none) == (made.outcomes.size < 2)
-  claim if result is some(total) { total == "ΔE {made.total.to_fixed(1)}" }
-
-  if made.outcomes.size < 2 { none } else { "ΔE {made.total.to_fixed(1)}" }
-}
-
-// A miss is printed to a tenth, so a smaller doubt than this isn't worth a note.
-const notable_doubt = 0.05
-
-// A total is promised to be the very smallest, so any doubt about that gets a note.
-pub fn doubt_text(made: Plan) -> Text? {
-  claim (result is none)
-    == if made.outcomes.size < 2 {
-      made.total - made.least_total < 0.05
-    } else {
-      made.total <= made.least_total
-    }
-
-  claim if result is some(note) { note.starts_with("The search was cut short.") }
-
-  is_sure = if made.outcomes.size < 2 {
-    made.total - made.least_total < notable_doubt
-  } else {
-    made.total <= made.least_total
-  }
-
-  if is_sure { return none }
-
-  least = (made.least_total * 10.0).floor() / 10.0
-  bound = if least > 0.0 { ", but none below ΔE {least.to_fixed(1)}" } else { "" }
-  "The search was cut short. Other levels may come closer{bound}."
-}
-
-pub fn view_text(entered: Show, outcome: Outcome) -> Text? {
-  if entered.view.place_of(outcome.goal.spot.patch.point) is not none { return none }
-  "The spot is outside the picture. Another 'seat' could show it."
-}
-
 fn warnings(worn: [Costume], looks: Looks) -> List<Text> {
   // In a blackout, a line for each pair would bury the rest of the sheet.
   if worn.size > 2 and looks.alike.size == worn.size * (worn.size - 1) / 2 {
@@ -199,18 +161,12 @@ fn outcome_rows(outcome: Outcome) -> Text {
     + row("Miss", miss_text(outcome))
 }
 
-fn doubt_row(made: Plan) -> Text {
-  claim if doubt_text(made) is some(doubt) { result == row("Note", doubt) }
-
-  if doubt_text(made) is some(doubt) { row("Note", doubt) } else { "" }
-}
-
-// With no total, a doubt comes right after the miss that it's about.
-fn note_rows(entered: Show, made: Plan, outcome: Outcome) -> Text {
-  claim made.outcomes.size != 1 or result.contains(doubt_row(made))
-
-  doubt = if made.outcomes.size == 1 { doubt_row(made) } else { "" }
-  if view_text(entered, outcome) is some(note) { doubt + row("Note", note) } else { doubt }
+fn rows_of(finding: Finding) -> Text {
+  match finding {
+    :want(outcome, _) => outcome_rows(outcome)
+    :total(total) => row("Total", total)
+    :note(note) => row("Note", note)
+  }
 }
 
 pub fn Page.printed(self, entered: Show) -> Text {
@@ -218,26 +174,18 @@ pub fn Page.printed(self, entered: Show) -> Text {
   claim result.starts_with("{@title}\n{row("Levels", levels_text(entered.lamps, @plan.settings))}")
   claim if @from is some(title) { result.contains(row("From", title)) }
   claim if @scale is some(percent) { result.contains(row("Scale", "{percent}%")) }
-  claim every outcome in @plan.outcomes { result.contains(outcome_rows(outcome)) }
-  claim if total_text(@plan) is some(total) { result.contains(row("Total", total)) }
-  claim @plan.outcomes.is_empty() or result.contains(doubt_row(@plan))
+  claim every outcome in @plan.outcomes() { result.contains(outcome_rows(outcome)) }
+  claim if @plan.wants is :several(tradeoff) {
+    result.contains(row("Total", findings.total_text(tradeoff)))
+  }
+
+  claim if findings.doubt_text(@plan) is some(doubt) { result.contains(row("Note", doubt)) }
   claim every warning in @warnings { result.contains(row("Warning", warning)) }
 
   var text = "{@title}\n{row("Levels", levels_text(entered.lamps, @plan.settings))}"
   if @from is some(title) { text += row("From", title) }
   if @scale is some(percent) { text += row("Scale", "{percent}%") }
-
-  for at, outcome in @plan.outcomes {
-    invariant every done in @plan.outcomes[..at] { text.contains(outcome_rows(done)) }
-    invariant if at > 0 and @plan.outcomes.size == 1 { text.contains(doubt_row(@plan)) }
-
-    text += outcome_rows(outcome)
-    text += note_rows(entered, @plan, outcome)
-  }
-
-  if total_text(@plan) is some(total) { text += row("Total", total) }
-  if @plan.outcomes.size > 1 { text += doubt_row(@plan) }
-  prove @plan.outcomes.is_empty() or text.contains(doubt_row(@plan))
+  for finding in findings.of(@plan, entered.view) { text += rows_of(finding) }
   for warning in @warnings { text += row("Warning", warning) }
   text
 }

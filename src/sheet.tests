@@ -1,4 +1,6 @@
+import ./findings { doubt_text }
 import ./helpers { read_and_plan }
+import ./planning { Tradeoff, Wants }
 
 // The lamp is at its standard throw from the spot, so the spot is as bright as the lamp's level.
 fn one_lamp(cue: Str) -> (Show, Plan) {
@@ -33,25 +35,31 @@ test "a color that's out of reach shows what's achieved, and the miss" {
 
 test "a search that was cut short, and a color that a screen clips, are both pointed out" {
   (entered, made) = one_lamp("want white spot 0 2 4")
-  outcome = made.outcomes[0]
+  outcome = made.outcomes()[0]
   doubtful = Outcome { ..outcome, achieved: outcome.achieved * 4.0, least_miss: 1.99 }
-  expect page(entered, 0, Plan { ..made, outcomes: [doubtful], least_total: 1.99 }, [])
-      .printed(entered)
-      .lines()[3..]
+  expect page(entered, 0, Plan { ..made, wants: :one(doubtful) }, []).printed(entered).lines()[3..]
     == [
       "  Achieved  #ffffff (beyond a screen)",
       "  Miss      ΔE 23.9, not reached",
       "  Note      The search was cut short. Other levels may come closer, but none below ΔE 1.9.",
     ]
-  expect doubt_text(Plan { ..made, least_total: 0.0 })
+  expect doubt_text(Plan { ..made, wants: :one(Outcome { ..outcome, least_miss: 0.0 }) })
     == "The search was cut short. Other levels may come closer."
 }
 
 test "a doubt gets a note from ΔE 0.05, and a miss counts as reached up to 2.3" {
   (_, made) = one_lamp("want white spot 0 2 4")
-  outcome = made.outcomes[0]
-  expect doubt_text(Plan { ..made, total: 5.0, least_total: 4.951 }) is none
-  expect doubt_text(Plan { ..made, total: 5.0, least_total: 4.949 }) is not none
+  outcome = made.outcomes()[0]
+  expect doubt_text(Plan {
+    ..made,
+    wants: :one(Outcome { ..outcome, miss: 5.0, least_miss: 4.951 }),
+  }) is none
+
+  expect doubt_text(Plan {
+    ..made,
+    wants: :one(Outcome { ..outcome, miss: 5.0, least_miss: 4.949 }),
+  }) is not none
+
   expect miss_text(Outcome { ..outcome, miss: 2.3, least_miss: 2.3 }) == "ΔE 2.3, reached"
   expect miss_text(Outcome { ..outcome, miss: 2.31, least_miss: 2.3 }) == "ΔE 2.3, not reached"
   expect miss_text(Outcome { ..outcome, miss: 2.31, least_miss: 2.31 }) == "ΔE 2.3, out of reach"
@@ -62,7 +70,13 @@ test "a doubt gets a note from ΔE 0.05, and a miss counts as reached up to 2.3"
 
 fn labels_when_in_doubt(cue: Str, doubt: F64) -> Text {
   (entered, made) = one_lamp(cue)
-  doubtful = page(entered, 0, Plan { ..made, least_total: made.total - doubt }, [])
+  wants: Wants = match made.wants {
+    :nothing => :nothing
+    :one(outcome) => :one(Outcome { ..outcome, least_miss: outcome.miss - doubt })
+    :several(tradeoff) => :several(Tradeoff { ..tradeoff, least_total: tradeoff.total - doubt })
+  }
+
+  doubtful = page(entered, 0, Plan { ..made, wants }, [])
   Page { ..doubtful, warnings: ["!"] }.printed(entered)
     .lines()[2..]
     .map(line => if line.contains("cut short") { "Doubt" } else { line[..12].trim() })

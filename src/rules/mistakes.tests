@@ -180,7 +180,7 @@ test "a show with odd words in it is refused or planned, and never crashes" (
     entered = show_file.parse(source)
     for page in pages_of(entered) {
       expect page.costumes.all(((_, look)) => look.lab().is_finite())
-      expect page.plan.outcomes.all(outcome => outcome.miss.is_finite())
+      expect page.plan.outcomes().all(outcome => outcome.miss.is_finite())
     }
 
     for lamp in entered.lamps { _ = render.layer(entered.set, entered.view, lamp.beam, 16) }
