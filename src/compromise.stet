@@ -11,8 +11,6 @@ import ./mixing { Mixer, are_in_spans, nearest_level }
 pub fn estimate(mixers: [Mixer], spans: [Span], start: [Level]) -> List<Level> {
   claim are_in_spans(result, spans)
 
-  if mixers is [only] { return only.estimate(spans, start) }
-
   var free = List
     .filled_by(spans.size, lamp => lamp)
     .filter(lamp => spans[lamp].low < spans[lamp].high)

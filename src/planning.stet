@@ -212,25 +212,25 @@ pub fn plan(entered: Show, cue: Cue, base: Plan? = none) -> Plan {
   claim if succeeds and cue.goals is [goal] {
     mixer = mixer_of(entered, goal, 1.0)
     spans = spans_to_search(dimmers_of(entered, cue, base), cue.within, [mixer])
-    solution = solver.solve([mixer], spans)
+    solution = solver.solve_one(mixer, spans)
     are_all_choices(spans, entered.lamps, cue, base, [mixer])
       and result.levels() == solution.levels
       and mixing.are_in_spans(solution.levels, spans)
       and result.wants is :one(outcome)
       and identical(outcome.miss_alone, mixer.miss_at(solution.levels))
-      and identical(outcome.least_miss, solution.least_miss)
+      and identical(outcome.least_miss, solution.least_total)
   }
 
   // The same goes for several wants, and their total.
   claim if succeeds and cue.goals.size >= 2 {
     mixers = weighted_mixers(entered, cue.goals)
     spans = spans_to_search(dimmers_of(entered, cue, base), cue.within, mixers)
-    solution = solver.solve(mixers, spans)
+    solution = solver.solve_several(mixers, spans)
     are_all_choices(spans, entered.lamps, cue, base, mixers)
       and result.levels() == solution.levels
       and result.wants is :several(tradeoff)
       and identical(tradeoff.total, mixing.total_miss(mixers, solution.levels))
-      and identical(tradeoff.least_total, solution.least_miss)
+      and identical(tradeoff.least_total, solution.least_total)
   }
 
   // Each of their verdicts rests on a search for that color alone, among levels that the cue
@@ -242,7 +242,7 @@ pub fn plan(entered: Show, cue: Cue, base: Plan? = none) -> Plan {
       alone = solve_alone(mixer, dimmers, cue.within)
       mixing.are_in_spans(alone.levels, spans)
         and identical(result.outcomes()[at].miss_alone, mixer.miss_at(alone.levels))
-        and identical(result.outcomes()[at].least_miss, alone.least_miss)
+        and identical(result.outcomes()[at].least_miss, alone.least_total)
     }
   }
 
@@ -295,7 +295,7 @@ fn dimmers_of(entered: Show, cue: Cue, base: Plan?) -> List<Dimmer> {
 fn plan_one(entered: Show, goal: Goal, dimmers: [Dimmer], within: Level?) -> Plan {
   // A lone want's weight is left out, so that it can't even change how a tie is rounded.
   mixer = mixer_of(entered, goal, 1.0)
-  solution = solver.solve([mixer], spans_to_search(dimmers, within, [mixer]))
+  solution = solver.solve_one(mixer, spans_to_search(dimmers, within, [mixer]))
   Plan {
     settings: settings_of(dimmers, solution.levels),
     wants: :one(outcome_at(solution.levels, goal, mixer, solution)),
@@ -304,7 +304,7 @@ fn plan_one(entered: Show, goal: Goal, dimmers: [Dimmer], within: Level?) -> Pla
 
 fn plan_several(entered: Show, goals: [Goal], dimmers: [Dimmer], within: Level?) -> Plan {
   mixers = weighted_mixers(entered, goals)
-  solution = solver.solve(mixers, spans_to_search(dimmers, within, mixers))
+  solution = solver.solve_several(mixers, spans_to_search(dimmers, within, mixers))
   outcomes = parallel.filled_by(mixers.size, at => {
     outcome_at(solution.levels, goals[at], mixers[at], solve_alone(mixers[at], dimmers, within))
   })
@@ -312,7 +312,7 @@ fn plan_several(entered: Show, goals: [Goal], dimmers: [Dimmer], within: Level?)
   total = mixing.total_miss(mixers, solution.levels)
   Plan {
     settings: settings_of(dimmers, solution.levels),
-    wants: :several(Tradeoff { outcomes, total, least_total: solution.least_miss }),
+    wants: :several(Tradeoff { outcomes, total, least_total: solution.least_total }),
   }
 }
 
@@ -323,7 +323,7 @@ fn outcome_at(levels: [Level], goal: Goal, mixer: Mixer, alone: solver.Solution)
     achieved: mixer.color_at(levels),
     miss: mixer.miss_at(levels),
     miss_alone: mixer.miss_at(alone.levels),
-    least_miss: alone.least_miss,
+    least_miss: alone.least_total,
   }
 }
 
@@ -347,17 +347,17 @@ fn weighted_mixers(entered: Show, goals: [Goal]) -> List<Mixer> {
 // Searches for one color as if the cue wanted no other, until it's known whether that's in reach.
 fn solve_alone(mixer: Mixer, dimmers: [Dimmer], within: Level?) -> solver.Solution {
   // Each lamp that lights this spot has all its choices, and the miss isn't weighted.
-  claim any solver.solve(mixers, spans, _, _) returned solution {
+  claim any solver.solve_one(sought, spans, _, _) returned solution {
     identical(result, solution)
-      and mixers.size == 1
-      and identical(mixers[0], Mixer { ..mixer, weight: 1.0 })
+      and identical(sought, Mixer { ..mixer, weight: 1.0 })
       and every at, each in dimmers {
         mixer.steps[at] == color.black or spans[at] == each.choices_within(within)
       }
   }
 
-  alone = [Mixer { ..mixer, weight: 1.0 }]
-  solver.solve(alone, spans_to_search(dimmers, within, alone), threshold: color.just_noticeable)
+  alone = Mixer { ..mixer, weight: 1.0 }
+  spans = spans_to_search(dimmers, within, [alone])
+  solver.solve_one(alone, spans, threshold: color.just_noticeable)
 }
 
 // A lamp that adds nothing to any spot is there to light something else, so it isn't moved.

@@ -1,23 +1,23 @@
 // Finds the whole-number levels that bring spots closest to their wanted colors, by branch and
-// bound. A miss here is the total of the spots' weighted misses.
+// bound. A total is the sum of the spots' weighted misses.
 import ./color { Color }
 import ./compromise
 import ./dimmer { Level, Span }
 import ./mixing { Mixer, are_in_spans, total_miss }
 
-// No allowed levels miss by less than `least_miss`. That's these levels' own miss, unless the
+// No allowed levels give less than `least_total`. That's these levels' own total, unless the
 // search ran out of splits.
-pub data Solution { levels: List<Level>, least_miss: F64 }
+pub data Solution { levels: List<Level>, least_total: F64 }
 
 // Exact answers are as hard as subset sum, so with many lamps the search has to stop somewhere.
 const usual_splits = 100_000
 
-// A choice of levels for each lamp. None of its mixes misses by less than `floor`.
-data Region { spans: List<Span>, floor: F64, middle_miss: F64 }
+// A choice of levels for each lamp. None of its mixes totals less than `floor`.
+data Region { spans: List<Span>, floor: F64, middle_total: F64 }
 
 // When the color is in reach, many floors are 0, and the regions' middles break the tie.
 fn is_more_promising(first: Region, second: Region) -> Bool {
-  (first.floor, first.middle_miss) < (second.floor, second.middle_miss)
+  (first.floor, first.middle_total) < (second.floor, second.middle_total)
 }
 
 spec fn is_inside(part: [Span], whole: [Span]) -> Bool {
@@ -30,7 +30,7 @@ spec fn have_lamps(mixers: [Mixer], count: Int) -> Bool {
   every mixer in mixers { mixer.steps.size == count }
 }
 
-// No miss or floor in these spans is NaN, which can't be put in order.
+// No total or floor in these spans is NaN, which can't be put in order.
 spec fn has_no_nan(mixers: [Mixer], spans: [Span]) -> Bool {
   have_lamps(mixers, spans.size)
     and (every levels: List<Level> {
@@ -41,7 +41,7 @@ spec fn has_no_nan(mixers: [Mixer], spans: [Span]) -> Bool {
     }
 }
 
-// The mix misses by at least this much, or lies in a region whose floor says that it does.
+// The mix totals at least this much, or lies in a region whose floor says that it does.
 spec fn is_ruled_out(mixers: [Mixer], levels: List<Level>, least: F64) -> Bool {
   have_lamps(mixers, levels.size)
     and (total_miss(mixers, levels) >= least or any part: List<Span> {
@@ -49,27 +49,71 @@ spec fn is_ruled_out(mixers: [Mixer], levels: List<Level>, least: F64) -> Bool {
     })
 }
 
-// With a `threshold`, it stops as soon as it knows which side of that the least miss is on.
-pub fn solve(
-  mixers: [Mixer],
+// No mix is overlooked, even if the search is cut short. That floors are true is only tested.
+spec fn overlooks_no_mix(least_total: F64, mixers: [Mixer], spans: [Span]) -> Bool {
+  if has_no_nan(mixers, spans) {
+    every levels: List<Level> {
+      if are_in_spans(levels, spans) { is_ruled_out(mixers, levels, least_total) }
+    }
+  } else {
+    true
+  }
+}
+
+// With a `threshold`, it stops as soon as it knows which side of that the least total is on. The
+// levels aren't touched up, since that would change those of shows that are already planned.
+pub fn solve_one(
+  mixer: Mixer,
   spans: [Span],
   max_splits: Size = usual_splits,
   threshold: F64? = none,
 ) -> Solution {
   claim are_in_spans(result.levels, spans)
+  claim overlooks_no_mix(result.least_total, [mixer], spans)
 
-  // No mix is overlooked, even if the search is cut short. That floors are true is only tested.
-  claim if has_no_nan(mixers, spans) {
-    every levels: List<Level> {
-      if are_in_spans(levels, spans) { is_ruled_out(mixers, levels, result.least_miss) }
-    }
-  }
+  guess = best_of(starts(spans).map(start => mixer.estimate(spans, start)), [mixer])
+  search_from(guess, [mixer], spans, max_splits, threshold)
+}
 
-  // With several spots, that goes for each change to one lamp too, up to a small gain.
-  claim mixers.size < 2 or is_touched_up(mixers, spans, result.levels)
+pub fn solve_several(mixers: [Mixer], spans: [Span], max_splits: Size = usual_splits) -> Solution {
+  claim are_in_spans(result.levels, spans)
+  claim overlooks_no_mix(result.least_total, mixers, spans)
 
-  guess = first_guess(mixers, spans)
-  var search = Search { best_miss: total_miss(mixers, guess), best: guess, waiting: Heap() }
+  // No change to one lamp is overlooked either, up to a small gain.
+  claim is_touched_up(mixers, spans, result.levels)
+
+  found = search_from(first_compromise(mixers, spans), mixers, spans, max_splits, none)
+  Solution { ..found, levels: touched_up(mixers, spans, found.levels) }
+}
+
+fn first_compromise(mixers: [Mixer], spans: [Span]) -> List<Level> {
+  claim are_in_spans(result, spans)
+
+  best_of(starts(spans).map(start => compromise.estimate(mixers, spans, start)), mixers)
+}
+
+// An estimate can settle in the wrong valley, so one is made from each of three places.
+fn starts(spans: [Span]) -> List<List<Level>> {
+  [middles(spans), spans.map(span => span.low), spans.map(span => span.high)]
+}
+
+fn best_of(guesses: [List<Level>], mixers: [Mixer]) -> List<Level> {
+  guesses.min_by(guess => total_miss(mixers, guess)) else panic("each start gives a guess")
+}
+
+fn search_from(
+  take guess: List<Level>,
+  mixers: [Mixer],
+  spans: [Span],
+  max_splits: Size,
+  threshold: F64?,
+) -> Solution {
+  proved require are_in_spans(guess, spans)
+
+  claim are_in_spans(result.levels, spans)
+  claim overlooks_no_mix(result.least_total, mixers, spans)
+
+  var search = Search { best_total: total_miss(mixers, guess), best: guess, waiting: Heap() }
   search.consider(mixers, spans, spans)
   for _ in 0..max_splits {
     invariant search.keeps_to(spans)
@@ -80,22 +124,22 @@ pub fn solve(
       }
     }
 
-    if threshold is some(bar) and (search.best_miss <= bar or search.least_miss() > bar) { break }
+    if threshold is some(bar) and (search.best_total <= bar or search.least_total() > bar) { break }
 
     region = search.waiting.pop(is_more_promising) else break
-    if region.floor >= search.best_miss { break }
+    if region.floor >= search.best_total { break }
 
     // A single mix has no halves, but it's the region's middle, which has been tried.
     prove if has_no_nan(mixers, spans) {
-      is_surveyed(region, mixers) and region.middle_miss >= search.best_miss
+      is_surveyed(region, mixers) and region.middle_total >= search.best_total
     }
 
     prove if has_no_nan(mixers, spans) {
-      total_miss(mixers, middles(region.spans)) >= search.best_miss
+      total_miss(mixers, middles(region.spans)) >= search.best_total
     }
 
     prove if has_no_nan(mixers, spans) {
-      is_ruled_out(mixers, middles(region.spans), search.best_miss)
+      is_ruled_out(mixers, middles(region.spans), search.best_total)
     }
 
     (lower, upper) = halves(mixers, region.spans) else continue
@@ -103,18 +147,13 @@ pub fn solve(
     search.consider(mixers, upper, spans)
   }
 
-  least_miss = search.least_miss()
-
-  // One spot isn't touched up, since that would change the levels of shows that are already
-  // planned.
-  levels = if mixers.size > 1 { touched_up(mixers, spans, search.best) } else { search.best }
-  Solution { levels, least_miss }
+  Solution { least_total: search.least_total(), levels: search.best }
 }
 
 // Chasing smaller gains than this could take very long on a fine desk.
 const least_gain = 0.01
 
-// No mix in these spans misses by less than the bar, if floors are true.
+// No mix in these spans totals less than the bar, if floors are true.
 spec fn has_none_under(bar: F64, mixers: [Mixer], spans: [Span]) -> Bool {
   have_lamps(mixers, spans.size) and every levels: List<Level> {
     if are_in_spans(levels, spans) and total_miss(mixers, levels) < bar {
@@ -169,16 +208,16 @@ fn any_mix_under(bar: F64, mixers: [Mixer], spans: [Span]) -> List<Level>? {
 
   region = survey(mixers, spans)
   if region.floor >= bar { return none }
-  if region.middle_miss < bar { return middles(spans) }
+  if region.middle_total < bar { return middles(spans) }
 
   (lower, upper) = try halves(mixers, spans)
   any_mix_under(bar, mixers, lower) else any_mix_under(bar, mixers, upper)
 }
 
 // The best mix so far, and the regions that may still hold a better one.
-type Search { best: List<Level>, best_miss: F64, waiting: Heap<Region> }
+type Search { best: List<Level>, best_total: F64, waiting: Heap<Region> }
 
-fn Search.least_miss(self) -> F64 { min(@best_miss, @waiting.peek()?.floor else @best_miss) }
+fn Search.least_total(self) -> F64 { min(@best_total, @waiting.peek()?.floor else @best_total) }
 
 spec fn Search.keeps_to(self, spans: [Span]) -> Bool {
   are_in_spans(@best, spans) and every region in @waiting.items() { is_inside(region.spans, spans) }
@@ -186,9 +225,11 @@ spec fn Search.keeps_to(self, spans: [Span]) -> Bool {
 
 spec fn Search.is_in_order(self, mixers: [Mixer]) -> Bool {
   is_heap(@waiting.items(), is_more_promising)
-    and not @best_miss.is_nan()
+    and not @best_total.is_nan()
     and every region in @waiting.items() {
-      is_surveyed(region, mixers) and not region.floor.is_nan() and region.middle_miss >= @best_miss
+      is_surveyed(region, mixers)
+        and not region.floor.is_nan()
+        and region.middle_total >= @best_total
     }
 }
 
@@ -197,7 +238,7 @@ spec fn is_surveyed(region: Region, mixers: [Mixer]) -> Bool {
 }
 
 spec fn Search.covers(self, mixers: [Mixer], levels: List<Level>) -> Bool {
-  is_ruled_out(mixers, levels, @best_miss)
+  is_ruled_out(mixers, levels, @best_total)
     or any region in @waiting.items() { are_in_spans(levels, region.spans) }
 }
 
@@ -216,31 +257,18 @@ fn Search.consider(edit self, mixers: [Mixer], part: [Span], whole: [Span]) {
 
   region = survey(mixers, part)
   prove if has_no_nan(mixers, whole) { not region.floor.is_nan() }
-  prove if has_no_nan(mixers, whole) { not region.middle_miss.is_nan() }
+  prove if has_no_nan(mixers, whole) { not region.middle_total.is_nan() }
   prove if has_no_nan(mixers, whole) { is_surveyed(region, mixers) }
   prove if has_no_nan(mixers, whole) {
     is_strict_weak_order(@waiting.items() + [region], is_more_promising)
   }
 
-  if region.middle_miss < @best_miss {
+  if region.middle_total < @best_total {
     @best = middles(part)
-    @best_miss = region.middle_miss
+    @best_total = region.middle_total
   }
 
-  if region.floor < @best_miss { @waiting.push(region, is_more_promising) }
-}
-
-// An estimate can settle in the wrong valley, so this starts from three places.
-fn first_guess(mixers: [Mixer], spans: [Span]) -> List<Level> {
-  claim are_in_spans(result, spans)
-
-  var best = compromise.estimate(mixers, spans, middles(spans))
-  for start in [spans.map(span => span.low), spans.map(span => span.high)] {
-    guess = compromise.estimate(mixers, spans, start)
-    if total_miss(mixers, guess) < total_miss(mixers, best) { best = guess }
-  }
-
-  best
+  if region.floor < @best_total { @waiting.push(region, is_more_promising) }
 }
 
 fn middles(spans: [Span]) -> List<Level> {
@@ -304,14 +332,14 @@ fn survey(mixers: [Mixer], spans: [Span]) -> Region {
 
   claim never panics
   claim result.spans == spans
-  claim identical(result.middle_miss, total_miss(mixers, middles(spans)))
+  claim identical(result.middle_total, total_miss(mixers, middles(spans)))
 
   planes = mixers.map(mixer => plane_under(mixer, spans))
-  var middle_miss = 0.0, all = 0.0, positive = 0.0
+  var middle_total = 0.0, all = 0.0, positive = 0.0
   for at, plane in planes {
-    invariant identical(middle_miss, mixing.total_of_first(at, mixers, middles(spans)))
+    invariant identical(middle_total, mixing.total_of_first(at, mixers, middles(spans)))
 
-    middle_miss += mixers[at].weight * plane.middle_miss
+    middle_total += mixers[at].weight * plane.middle_miss
     all += mixers[at].weight * plane.height
     if plane.is_positive { positive += mixers[at].weight * plane.height }
   }
@@ -328,7 +356,7 @@ fn survey(mixers: [Mixer], spans: [Span]) -> Region {
     positive += drop_over(span, slope_of_positive)
   }
 
-  Region { spans, floor: max(all, positive), middle_miss }
+  Region { spans, floor: max(all, positive), middle_total }
 }
 
 fn slope_along(step: Color, slopes: Color) -> F64 {

@@ -29,10 +29,10 @@ fn small_rig(lamps: [SmallLamp], wanted: [u8; 3]) -> (Mixer, List<Span>) {
 
 test "no mix comes closer than the solution" (lamps: [SmallLamp; 4], wanted: [u8; 3]) {
   (mixer, spans) = small_rig(lamps, wanted)
-  solution = solve([mixer], spans)
+  solution = solve_one(mixer, spans)
   least = least_miss_of_all([mixer], spans)
   expect mixer.miss_at(solution.levels).is_near(least, 1e-9)
-  expect solution.least_miss.is_near(least, 1e-9)
+  expect solution.least_total.is_near(least, 1e-9)
 }
 
 test "a search that's cut short never overstates the least miss" (
@@ -41,7 +41,7 @@ test "a search that's cut short never overstates the least miss" (
   splits: Few,
 ) {
   (mixer, spans) = small_rig(lamps, wanted)
-  expect solve([mixer], spans, splits).least_miss <= least_miss_of_all([mixer], spans) + 1e-9
+  expect solve_one(mixer, spans, splits).least_total <= least_miss_of_all([mixer], spans) + 1e-9
 }
 
 test "a search with a threshold finds which side of it the least miss is on" (
@@ -51,8 +51,9 @@ test "a search with a threshold finds which side of it the least miss is on" (
   (mixer, spans) = small_rig(lamps, wanted)
   least = least_miss_of_all([mixer], spans)
   for margin in [1e-6, 3.0] {
-    expect mixer.miss_at(solve([mixer], spans, threshold: least + margin).levels) <= least + margin
-    bound = solve([mixer], spans, threshold: least - margin).least_miss
+    expect mixer.miss_at(solve_one(mixer, spans, threshold: least + margin).levels)
+      <= least + margin
+    bound = solve_one(mixer, spans, threshold: least - margin).least_total
     expect least - margin < bound <= least + 1e-9
   }
 }
@@ -62,7 +63,7 @@ test "no mix in a region is under its floor" (lamps: [SmallLamp; 3], wanted: [u8
   (mixer, spans) = small_rig(lamps, wanted)
   region = survey([mixer], spans)
   expect region.floor <= least_miss_of_all([mixer], spans) + 1e-9
-  expect region.middle_miss == mixer.miss_at(middles(spans))
+  expect region.middle_total == mixer.miss_at(middles(spans))
 }
 
 const gels: [Spectrum; 5] = [
@@ -82,9 +83,9 @@ fn large_rig(count: Size, edit rng: random.Rng) -> Mixer {
 test "three lamps at full size match the plain model" {
   var rng = random.new(each(1, 2, 3))
   (mixer, spans) = (large_rig(3, edit rng), [Span { low: 0, high: 100 }; 3])
-  solution = solve([mixer], spans)
+  solution = solve_one(mixer, spans)
   expect mixer.miss_at(solution.levels).is_near(least_miss_of_all([mixer], spans), 1e-9)
-  expect solution.least_miss == mixer.miss_at(solution.levels)
+  expect solution.least_total == mixer.miss_at(solution.levels)
 }
 
 test "a large rig finds a color that it can make" {
@@ -92,12 +93,12 @@ test "a large rig finds a color that it can make" {
   rig = large_rig(24, edit rng)
   made = List.filled_by(24, _ => Level(rng.below(101)))
   mixer = Mixer { ..rig, wanted: rig.color_at(made) }
-  expect mixer.miss_at(solve([mixer], [Span { low: 0, high: 100 }; 24], 1000).levels) < 0.1
+  expect mixer.miss_at(solve_one(mixer, [Span { low: 0, high: 100 }; 24], 1000).levels) < 0.1
 }
 
 test "with no lamps, the spot stays black" {
-  solution = solve([Mixer { steps: [], wanted: shown([255, 255, 255]) }], [])
-  expect solution.levels.is_empty() and solution.least_miss.is_near(100.0, 1e-3)
+  solution = solve_one(Mixer { steps: [], wanted: shown([255, 255, 255]) }, [])
+  expect solution.levels.is_empty() and solution.least_total.is_near(100.0, 1e-3)
 }
 
 test "a line stays under its curve, and touches it" (amounts: [u8; 3]) {
@@ -128,8 +129,8 @@ test "no level of one free lamp is under the floor, whatever the others add" (se
 test "a search of six lamps leaves no doubt that's worth a note" {
   var rng = random.new(u32(each(0..20)))
   mixer = large_rig(6, edit rng)
-  solution = solve([mixer], [Span { low: 0, high: 255 }; 6])
-  expect mixer.miss_at(solution.levels) - solution.least_miss < 0.05
+  solution = solve_one(mixer, [Span { low: 0, high: 255 }; 6])
+  expect mixer.miss_at(solution.levels) - solution.least_total < 0.05
 }
 
 // Each lamp misses some of the spots. Half of the colors can be made, if the others are ignored.
@@ -161,11 +162,11 @@ test "with several spots, no mix has a smaller total than the solution or the fl
   for (lamps, room) in [(1, 200), (2, 20), (4, 5)] {
     spans = any_spans(Size(lamps), Size(room), edit rng)
     mixers = several_spots(2 + rng.below(4), spans, edit rng)
-    (solution, least) = (solve(mixers, spans), least_miss_of_all(mixers, spans))
+    (solution, least) = (solve_several(mixers, spans), least_miss_of_all(mixers, spans))
     expect total_miss(mixers, solution.levels).is_near(least, 1e-9)
-    expect solution.least_miss == total_miss(mixers, solution.levels)
+    expect solution.least_total == total_miss(mixers, solution.levels)
     expect survey(mixers, spans).floor <= least + 1e-9
-    expect solve(mixers, spans, rng.below(30)).least_miss <= least + 1e-9
+    expect solve_several(mixers, spans, rng.below(30)).least_total <= least + 1e-9
   }
 }
 
@@ -174,7 +175,7 @@ test "a large rig finds four colors that it can make at once, before any search"
   spans = [Span { low: 0, high: each(255, 65_535) }; 12]
   made = spans.map(span => Level(rng.below(span.high)))
   mixers = several_spots(4, spans, edit rng).map(rig => Mixer { ..rig, wanted: rig.color_at(made) })
-  levels = first_guess(mixers, spans)
+  levels = first_compromise(mixers, spans)
   expect mixers.all(mixer => mixer.miss_at(levels) < 1.0)
 }
 
@@ -195,5 +196,5 @@ test "however short the search, no change to one lamp lowers the total by 0.05" 
   mixers = several_spots(2 + rng.below(4), spans, edit rng)
   from_darkness = touched_up(mixers, spans, spans.map(span => span.low))
   expect most_that_one_lamp_gains(mixers, spans, from_darkness) < 0.05
-  expect most_that_one_lamp_gains(mixers, spans, solve(mixers, spans, 0).levels) < 0.05
+  expect most_that_one_lamp_gains(mixers, spans, solve_several(mixers, spans, 0).levels) < 0.05
 }
