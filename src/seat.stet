@@ -5,6 +5,8 @@ import ./solids { Box, Point, Ray }
 // A view is this tall for each unit of its width.
 pub const aspect = 9.0 / 16.0
 
+pub const usual_angle = 34.0
+
 // One meter ahead, the view is `width` meters wide.
 pub type Seat { pub readonly eye: Point, forward: Point, right: Point, up: Point, width: F64 }
 
@@ -18,6 +20,20 @@ pub fn Seat.new(gaze: Ray, angle: F64) -> Seat {
     right,
     up: gaze.direction.cross(right),
     width: 2.0 * (angle / 2.0).to_radians().tan(),
+  }
+}
+
+// Returns a seat in the middle of the house, far enough back to take in the whole backdrop of a
+// stage of this size.
+pub fn Seat.usual(size: Point) -> Seat {
+  corners = [vec3(size.x / 2.0, 0.0, size.z), vec3(size.x / 2.0, size.y, size.z)]
+  var distance = 1.5 * max(size.x, size.y / aspect)
+  loop {
+    gaze = Ray.between(vec3(0.0, 0.7 * size.y, -distance), vec3(0.0, 0.38 * size.y, size.z / 2.0))
+      else panic("the seat is in front of the stage")
+    view = Seat.new(gaze, usual_angle)
+    if corners.all(corner => view.place_of(corner) is not none) { return view }
+    distance *= 1.05
   }
 }
 

@@ -37,15 +37,12 @@ const usual_skin: Spectrum = [18, 22, 27, 31, 38, 50, 55, 57]
 // Across a stage, it takes several times the least noticeable difference to tell two colors apart.
 const usual_alike_below = 10.0
 
-const usual_view_angle = 34.0
-
 // A show, as far as it's been read.
 type Draft {
   full: Level = 100,
   alike_below: F64 = usual_alike_below,
   spectra: Map<(Keyword, Text), Spectrum> = Map(),
-  gaze: Ray? = none,
-  view_angle: F64 = usual_view_angle,
+  seat: Seat? = none,
   set: Stage = Stage { things: [] },
   lamps: List<Lamp> = [],
   cues: List<Cue> = [],
@@ -259,31 +256,15 @@ fn Draft.add_stage(edit self, entry: Entry) {
     @set.things.push(stage.surface(name, slab, middle, facing, reflects))
   }
 
-  @gaze = usual_gaze(size)
-}
-
-// Unless the show has a seat, it's seen from far enough back to take in the whole backdrop.
-fn usual_gaze(size: Point) -> Ray {
-  corners = [vec3(size.x / 2.0, 0.0, size.z), vec3(size.x / 2.0, size.y, size.z)]
-  var distance = 1.5 * max(size.x, size.y / seat.aspect)
-  loop {
-    gaze = Ray.between(vec3(0.0, 0.7 * size.y, -distance), vec3(0.0, 0.38 * size.y, size.z / 2.0))
-      else panic("the seat is in front of the stage")
-    view = Seat.new(gaze, usual_view_angle)
-    if corners.all(corner => view.place_of(corner) is not none) { return gaze }
-    distance *= 1.05
-  }
+  @seat = Seat.usual(size)
 }
 
 fn Draft.add_seat(edit self, entry: Entry) {
   phrases = entry.read("seat", ["at X Y Z", "aim X Y Z", "angle DEGREES"])
-  @gaze = aim_of(phrases)
-  @view_angle = phrases.number_or("angle", usual_view_angle, 1.0, 179.0)
+  @seat = Seat.new(aim_of(phrases), phrases.number_or("angle", seat.usual_angle, 1.0, 179.0))
 }
 
-fn Draft.view(self) -> Seat {
-  Seat.new(@gaze else panic("the stage is read first"), @view_angle)
-}
+fn Draft.view(self) -> Seat { @seat else panic("the stage is read first") }
 
 fn box_of(base: Point, size: Phrase) -> Solid { :box(Box.standing_on(base, size_of(size))) }
 
