@@ -2,11 +2,10 @@
 // for a costume that's plainly lit, and a thin strip that shows or is lit gets many. The rays
 // depend on neither the pictures' size nor the cues, so those can't change the answer.
 import ./color { Color }
-import ./show { Show }
+import ./frame { Frame, rays_per_round }
+import ./show { Lamp, Show }
+import ./solids { Point }
 import ./stage { Patch, Stage, Thing }
-
-// A frame's rays are most even when their count is a power of 2 times a power of 3.
-const rays_per_round = 32 * 81
 
 // On an actor of usual height, a round has a ray for about every 4 cm².
 const rounds_to_find_light = 6     // Even a collar that's 1 cm high has then had a dozen.
@@ -22,10 +21,85 @@ const samples_per_white = 4000.0
 // Returns the color that one level of each lamp adds to the costume. Only the part that's in sight
 // of the seat counts, unless that's none of it.
 pub fn average_steps(entered: Show, actor: Thing) -> List<Color> {
-  tallies = sample(entered, actor, entered.set.between(entered.view.eye, actor.bounds))
+  tallies = sample(entered, actor, entered.set.possible_obstacles(entered.view.eye, actor.bounds))
     else sample(entered, actor, Stage { things: [actor] })
     else panic("some of a costume shows from every side")
   tallies.map(tally => tally.average() / F64(entered.full))
+}
+
+// Returns a tally for each lamp, or none if `in_view` shows none of the costume.
+fn sample(entered: Show, actor: Thing, in_view: Stage) -> List<Tally>? {
+  window = Frame.around(actor.bounds, entered.view)
+  shading =
+    entered.lamps.map(lamp => entered.set.possible_obstacles(lamp.beam.axis.from, actor.bounds))
+  var survey = Survey.new(entered.lamps, actor)
+  while not survey.is_finished() {
+    patches = patches_in_sight(actor, window, survey.rounds, in_view, entered.view.eye)
+    survey.add_round(patches, entered.lamps, shading)
+  }
+
+  if survey.samples == 0 { none } else { survey.tallies }
+}
+
+// Returns where one round of rays meets the costume, except for places that are hidden from the
+// eye.
+fn patches_in_sight(
+  actor: Thing,
+  window: Frame,
+  round: Int,
+  in_view: Stage,
+  eye: Point,
+) -> List<Patch> {
+  var patches = List<Patch>()
+  for at in 0..rays_per_round {
+    patch = actor.seen_along(window.ray(round, at)) else continue
+    if patch.is_costume and in_view.shows(actor, patch.point, eye) { patches.push(patch) }
+  }
+
+  patches
+}
+
+// What's known of a costume so far. There's a tally for each lamp, and `samples` counts the
+// patches.
+type Survey { tallies: List<Tally>, rounds: Int = 0, samples: Int = 0 }
+
+fn Survey.new(lamps: [Lamp], actor: Thing) -> Survey {
+  Survey {
+    tallies: lamps.map(lamp => Tally {
+      strength: brightness_of(lamp.beam.strongest_on(actor.bounds)),
+    }),
+  }
+}
+
+// `shading` has the things that could be in each lamp's way.
+fn Survey.add_round(edit self, patches: [Patch], lamps: [Lamp], shading: [Stage]) {
+  @rounds += 1
+  @samples += patches.size
+  for at, lamp in lamps {
+    if @tallies[at].is_settled() { continue }
+    for patch in patches { @tallies[at].add(lamp.beam.color_of(patch, shading[at])) }
+  }
+}
+
+// Sampling ends when the color is sure. It gives up on a costume that isn't found, or on light that
+// never settles.
+fn Survey.is_finished(self) -> Bool {
+  if @samples == 0 {
+    @rounds == rounds_to_find_costume
+  } else {
+    @is_sure() or @rounds == max_rounds
+  }
+}
+
+fn Survey.is_sure(self) -> Bool {
+  unsettled = @tallies.filter(tally => not tally.is_settled())
+  unsettled.is_empty() or @rounds >= rounds_to_find_light and is_doubt_faint(unsettled, @samples)
+}
+
+// Says whether the light that's still in doubt is too little to see.
+fn is_doubt_faint(unsettled: [Tally], samples: Int) -> Bool {
+  faint = F64(samples) / samples_per_white
+  unsettled.sum(tally => tally.brightest) < faint and unsettled.all(tally => tally.strength < faint)
 }
 
 // One lamp's light at full, on the patches that were sampled. `brightest` is the most that it gave
@@ -48,44 +122,4 @@ fn Tally.is_settled(self) -> Bool {
   // Beyond white, a few percent would be too much.
   glare = max(brightness_of(@average()), 1.0).sqrt()
   brightness_of(@total) > @brightest * enough_lit_samples * glare
-}
-
-// Says whether the light that's still in doubt is too little to see.
-fn is_doubt_faint(unsettled: [Tally], samples: Int) -> Bool {
-  faint = F64(samples) / samples_per_white
-  unsettled.sum(tally => tally.brightest) < faint and unsettled.all(tally => tally.strength < faint)
-}
-
-// Returns a tally for each lamp, or none if `in_view` shows none of the costume.
-fn sample(entered: Show, actor: Thing, in_view: Stage) -> List<Tally>? {
-  frame = entered.view.frame_around(actor.bounds)
-  shading = entered.lamps.map(lamp => entered.set.between(lamp.beam.axis.from, actor.bounds))
-  var samples = 0
-  var tallies = entered.lamps.map(lamp => Tally {
-    strength: brightness_of(lamp.beam.strongest_on(actor.bounds)),
-  })
-
-  for round in 1..=max_rounds {
-    var patches = List<Patch>()
-    for number in (round - 1) * rays_per_round..round * rays_per_round {
-      patch = actor.seen_along(frame.ray(number)) else continue
-      if patch.is_costume and in_view.shows(actor, patch.point, entered.view.eye) {
-        patches.push(patch)
-      }
-    }
-
-    samples += patches.size
-    if samples == 0 and round == rounds_to_find_costume { return none }
-
-    for at, lamp in entered.lamps {
-      if tallies[at].is_settled() { continue }
-      for patch in patches { tallies[at].add(lamp.beam.color_of(patch, shading[at])) }
-    }
-
-    unsettled = tallies.filter(tally => not tally.is_settled())
-    if unsettled.is_empty() { break }
-    if round >= rounds_to_find_light and is_doubt_faint(unsettled, samples) { break }
-  }
-
-  tallies
 }

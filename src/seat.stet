@@ -1,6 +1,6 @@
 // The place in the house that the stage is seen from.
 import vectors { Vec2, vec2, vec3 }
-import ./solids { Box, Point, Ray }
+import ./solids { Point, Ray }
 
 // A view is this tall for each unit of its width.
 pub const aspect = 9.0 / 16.0
@@ -8,19 +8,25 @@ pub const aspect = 9.0 / 16.0
 pub const usual_angle = 34.0
 
 // One meter ahead, the view is `width` meters wide.
-pub type Seat { pub readonly eye: Point, forward: Point, right: Point, up: Point, width: F64 }
+pub type Seat {
+  pub readonly eye: Point,
+  pub readonly forward: Point,
+  right: Point,
+  up: Point,
+  width: F64,
+}
 
 // The angle is the view's whole width, in degrees.
 pub fn Seat.new(gaze: Ray, angle: F64) -> Seat {
+  (right, up) = right_and_up(gaze.direction)
+  width = 2.0 * (angle / 2.0).to_radians().tan()
+  Seat { eye: gaze.from, forward: gaze.direction, right, up, width }
+}
+
+pub fn right_and_up(forward: Point) -> (Point, Point) {
   // Someone who looks straight up or down has the stage's own right on their right.
-  right = vec3(0.0, 1.0, 0.0).cross(gaze.direction).normalize() else vec3(1.0, 0.0, 0.0)
-  Seat {
-    eye: gaze.from,
-    forward: gaze.direction,
-    right,
-    up: gaze.direction.cross(right),
-    width: 2.0 * (angle / 2.0).to_radians().tan(),
-  }
+  right = vec3(0.0, 1.0, 0.0).cross(forward).normalize() else vec3(1.0, 0.0, 0.0)
+  (right, forward.cross(right))
 }
 
 // Returns a seat in the middle of the house, far enough back to take in the whole backdrop of a
@@ -58,52 +64,4 @@ pub fn Seat.rays_around(self, point: Point) -> List<Ray> {
   if (point - @eye).length() < solids.tolerance { return [] }
 
   solids.points_around(point).filter_map(beside => Ray.between(@eye, beside))
-}
-
-// A rectangle that faces an eye. `corner` is measured from the eye, and `across` and `up` are its
-// sides.
-pub type Frame { eye: Point, corner: Point, across: Point, up: Point }
-
-// Returns a frame that just holds the box, whether or not that's in view. An eye that's too near to
-// take it all in steps back first.
-pub fn Seat.frame_around(self, box: Box) -> Frame {
-  gaze = Ray.between(@eye, box.center()) else Ray { from: @eye, direction: @forward }
-  Seat { forward, right, up, .. } = Seat.new(gaze, 90.0)
-  is_too_near = (box.center() - @eye).length() < box.diagonal()
-  eye = if is_too_near { box.center() - forward * box.diagonal() } else { @eye }
-
-  var low = vec2(0.0, 0.0), high = vec2(0.0, 0.0)
-  for corner in box.corners() {
-    offset = corner - eye
-    place = vec2(offset.dot(right), offset.dot(up)) / offset.dot(forward)
-    low = low.min(place)
-    high = high.max(place)
-  }
-
-  size = high - low
-  Frame {
-    eye,
-    corner: forward + right * low.x + up * low.y,
-    across: right * size.x,
-    up: up * size.y,
-  }
-}
-
-// The rays follow Halton's sequence. However many are taken, they cover the frame evenly, and no
-// two are in one row or column, so even a thin strip gets its share.
-pub fn Frame.ray(self, number: Int) -> Ray {
-  toward = @corner + @across * mirrored(number, 2) + @up * mirrored(number, 3)
-  Ray { from: @eye, direction: toward.normalize_or_zero() }
-}
-
-// Reflects a number's digits about the point. In base 10, that would turn 123 into 0.321.
-fn mirrored(number: Int, base: Int) -> F64 {
-  var rest = number, digits = 0, whole = 1
-  while rest > 0 {
-    digits = digits * base + rest % base
-    whole *= base
-    rest /= base
-  }
-
-  F64(digits) / F64(whole)
 }

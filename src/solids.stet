@@ -46,7 +46,9 @@ pub fn Solid.hit(self, ray: Ray) -> Hit? {
   }
 }
 
-// Every solid is convex, so a ray can meet one from within only if it starts there.
+// Says whether the point is inside. A ray from there first crosses the surface on its way out, and
+// one from outside on its way in. Any direction would do, but a ray that goes straight up is on its
+// way out just when the normal's y is positive.
 pub fn Solid.holds(self, point: Point) -> Bool {
   @hit(Ray { from: point, direction: axes[1] }) is some(hit) and hit.normal.y > 0.0
 }

@@ -133,7 +133,7 @@ fn Stage.is_in_front(self, seen: Sighting, other: Sighting) -> Bool {
 }
 
 // Leaves out things that can't come between the point and any part of the box.
-pub fn Stage.between(self, point: Point, box: Box) -> Stage {
+pub fn Stage.possible_obstacles(self, point: Point, box: Box) -> Stage {
   ray = Ray.between(box.center(), point) else return self
   reach = ((box.high - box.low) / 2.0).map(half => half + 2.0 * solids.tolerance)
   Stage {
