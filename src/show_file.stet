@@ -7,7 +7,8 @@ import ./seat { Seat }
 import ./show { Cue, Goal, Lamp, Lock, Show, Spot, Weight }
 import ./solids { Ball, Box, Point, Ray, Solid, Taper }
 import ./spectrum { Percent, Spectrum }
-import ./stage { Cut, Fabric, Figure, Sighting, Stage, Thing }
+import ./spots
+import ./stage { Cut, Fabric, Figure, Stage, Thing }
 import ./syntax { Entry, Mistake, Phrase, Phrases }
 
 // Entries may come in any order, so each kind is read in a round after those that it refers to.
@@ -243,19 +244,8 @@ fn aim_of(phrases: Phrases) -> Ray {
 fn Draft.add_stage(edit self, entry: Entry) {
   phrases = entry.read("stage", ["size WIDTH HEIGHT DEPTH", "floor NAME", "backdrop NAME"])
   size = size_of(phrases.required("size"))
-  (side, thickness) = (size.x / 2.0, 0.1)
-  floor = Box { low: vec3(-side, -thickness, 0.0), high: vec3(side, 0.0, size.z) }
-  backdrop = Box { low: vec3(-side, 0.0, size.z), high: vec3(side, size.y, size.z + thickness) }
-  surfaces = [
-    ("floor", floor, vec3(0.0, 0.0, size.z / 2.0), vec3(0.0, 1.0, 0.0)),
-    ("backdrop", backdrop, vec3(0.0, size.y / 2.0, size.z), vec3(0.0, 0.0, -1.0)),
-  ]
-
-  for (name, slab, middle, facing) in surfaces {
-    reflects = @spectrum_named(:fabric, phrases.required(name))
-    @set.things.push(stage.surface(name, slab, middle, facing, reflects))
-  }
-
+  @set.things.push(stage.floor(size, @spectrum_named(:fabric, phrases.required("floor"))))
+  @set.things.push(stage.backdrop(size, @spectrum_named(:fabric, phrases.required("backdrop"))))
   @seat = Seat.usual(size)
 }
 
@@ -469,54 +459,39 @@ fn Draft.goal_of(self, section: Phrases) -> Goal {
   }
 
   [place] = places else fail want.mistake("'want' needs just one of 'on', 'face' and 'spot'")
-  seen = @sighting_of(place)
+  spot = @spot_of(place)
   weight = if section.optional("weight") is some(given) { given.whole(0, 1, 100) } else { 1 }
-  Goal {
-    spot: Spot { patch: seen.patch, label: @set.describe(seen) },
-    wanted,
-    weight: Weight(weight),
+  Goal { spot, wanted, weight: Weight(weight) }
+}
+
+fn Draft.spot_of(self, place: Phrase) -> Spot {
+  finder = spots.Finder { set: @set, view: @view() }
+  {
+    match place.key {
+      "on" => finder.on(@thing_named(place))
+      "face" => finder.face(@thing_named(place))
+      else => finder.toward(point_of(place))
+    }
+  } catch spots.Refusal(refusal) {
+    fail mistake_for(refusal, place)
   }
 }
 
-// Nothing is ever between the seat and a spot, though the spot may be outside the picture.
-fn Draft.sighting_of(self, place: Phrase) -> Sighting {
-  if place.key == "spot" { return @seen_toward(point_of(place), place) }
-
-  at = @set.things.find_where(thing => thing.name == place.name())
+fn Draft.thing_named(self, place: Phrase) -> Size {
+  @set.things.find_where(thing => thing.name == place.name())
     else fail place.mistake_at(0, "there's no actor or scenery named '{place.name()}'")
-  thing = @set.things[at]
-  point = match thing.role {
-    :actor(actor) if place.key == "face" => actor.face
-    :scenery if place.key == "face" => fail place.mistake_at(0, "'{thing.name}' isn't an actor")
-    else => thing.middle
-  }
+}
 
-  if thing.facing is some(facing) and facing.dot(@view().eye - point) < solids.tolerance {
-    fail hidden(place, "{thing.name} itself, since the seat is level with it or on its other side")
+fn mistake_for(refusal: spots.Refusal, place: Phrase) -> Mistake {
+  match refusal {
+    :nothing_there => place.mistake("the seat sees nothing at that spot")
+    :hidden_by(other) => hidden(place, other)
+    :turned_away(name) =>
+      hidden(place, "{name} itself, since the seat is level with it or on its other side")
+    :not_an_actor(name) => place.mistake_at(0, "'{name}' isn't an actor")
   }
-
-  // From a steep seat, an actor's own head can hide her chest, or her costume her face.
-  var seen = @seen_toward(point, place)
-  means_costume = thing.role is :actor(_) and place.key == "on"
-  if seen.thing != at or seen.patch.is_costume != means_costume {
-    fail hidden(place, @set.describe(seen))
-  }
-
-  // Every seat gets the very same point, in case a shadow's edge runs through the middle.
-  if thing.facing is some(facing) { seen.patch.point = @set.open_beside(point, facing) }
-  seen
 }
 
 fn hidden(place: Phrase, cause: Str) -> Mistake {
   place.mistake("that spot is hidden by {cause}. Pick another with: spot X Y Z")
-}
-
-// Round numbers often put a point right on an edge, where a ray could slip past, or meet a face
-// that's covered. So this looks just beside it, and of the faces that meet there takes the top one.
-fn Draft.seen_toward(self, point: Point, place: Phrase) -> Sighting {
-  around = @view().rays_around(point).filter_map(ray => @set.seen_along(ray))
-  nearest = around.map(seen => seen.patch.distance).min() else F64.infinity()
-  meeting = around.filter(seen => seen.patch.distance < nearest + solids.tolerance)
-  meeting.max_by(seen => seen.patch.normal.y)
-    else fail place.mistake("the seat sees nothing at that spot")
 }

@@ -7,28 +7,38 @@ pub data Fabric { name: Text, reflects: Spectrum }
 
 data Part { solid: Solid, reflects: Spectrum, is_costume: Bool = false }
 
-pub type Role = scenery | actor(Actor)
-pub data Actor { costume: Text, face: Point }
+pub type Role = scenery | surface(Surface) | actor(Actor)
 
-// A piece of scenery or an actor. A cue that names it is judged where the seat sees it when looking
-// at its `middle`. If it has a `facing`, the middle is on its surface, which is turned that way.
+// The floor and the backdrop are slabs, of which just this one side is meant to be seen.
+pub data Surface { middle: Point, normal: Point, reflects: Spectrum }
+
+pub data Actor { costume: Text, chest: Point, face: Point }
+
 pub type Thing {
   pub readonly name: Text,
   pub readonly role: Role,
-  pub readonly middle: Point,
-  pub readonly facing: Point? = none,
   pub readonly bounds: Box,
   parts: List<Part>,
 }
 
 pub fn scenery(name: Str, solid: Solid, reflects: Spectrum) -> Thing {
-  bounds = solid.bounds()
-  Thing { name, role: :scenery, middle: bounds.center(), bounds, parts: [Part { solid, reflects }] }
+  Thing { name, role: :scenery, bounds: solid.bounds(), parts: [Part { solid, reflects }] }
 }
 
-// The floor and the backdrop are slabs, of which just one side is meant to be seen.
-pub fn surface(name: Str, slab: Box, middle: Point, facing: Point, reflects: Spectrum) -> Thing {
-  Thing { ..scenery(name, :box(slab), reflects), middle, facing }
+const slab_thickness = 0.1
+
+pub fn floor(stage_size: Point, reflects: Spectrum) -> Thing {
+  (side, depth) = (stage_size.x / 2.0, stage_size.z)
+  slab = Box { low: vec3(-side, -slab_thickness, 0.0), high: vec3(side, 0.0, depth) }
+  top = Surface { middle: vec3(0.0, 0.0, depth / 2.0), normal: vec3(0.0, 1.0, 0.0), reflects }
+  Thing { ..scenery("floor", :box(slab), reflects), role: :surface(top) }
+}
+
+pub fn backdrop(stage_size: Point, reflects: Spectrum) -> Thing {
+  (side, height, depth) = (stage_size.x / 2.0, stage_size.y, stage_size.z)
+  slab = Box { low: vec3(-side, 0.0, depth), high: vec3(side, height, depth + slab_thickness) }
+  front = Surface { middle: vec3(0.0, height / 2.0, depth), normal: vec3(0.0, 0.0, -1.0), reflects }
+  Thing { ..scenery("backdrop", :box(slab), reflects), role: :surface(front) }
 }
 
 pub type Cut = gown | suit
@@ -44,8 +54,8 @@ pub fn actor(name: Str, figure: Figure) -> Thing {
     bounds = bounds.joined_with(solid.bounds())
   }
 
-  role = Role.actor(Actor { costume: figure.costume.name, face })
-  Thing { name, role, middle: figure.point(0.0, 0.68), bounds, parts }
+  role = Role.actor(Actor { costume: figure.costume.name, chest: figure.point(0.0, 0.68), face })
+  Thing { name, role, bounds, parts }
 }
 
 // A figure's measures are all shares of its height.
@@ -155,9 +165,9 @@ pub fn Stage.blocks(self, ray: Ray, length: F64) -> Bool {
 }
 
 // Returns a point just beside one on a surface, and on the open side of anything that stands there.
-pub fn Stage.open_beside(self, point: Point, facing: Point) -> Point {
+pub fn Stage.open_beside(self, point: Point, normal: Point) -> Point {
   solids.points_around(point).min_by(beside => {
-    lifted = beside + facing * solids.tolerance
+    lifted = beside + normal * solids.tolerance
     @things.count(thing => thing.parts.any(part => part.solid.holds(lifted)))
   }) else panic("there are points on every side")
 }
@@ -165,7 +175,7 @@ pub fn Stage.open_beside(self, point: Point, facing: Point) -> Point {
 pub fn Stage.describe(self, seen: Sighting) -> Text {
   thing = @things[seen.thing]
   match thing.role {
-    :scenery => thing.name
+    :scenery | :surface(_) => thing.name
     :actor(_) => "{thing.name}'s {if seen.patch.is_costume { "costume" } else { "face" }}"
   }
 }

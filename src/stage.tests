@@ -16,7 +16,8 @@ test "an actor has a bare head above a costume" {
   expect figure.seen_along(from_the_front(0.0, 1.9)) is some(head)
     and not head.is_costume
     and head.reflects == [30; 8]
-  expect figure.seen_along(from_the_front(0.0, figure.middle.y)) is some(chest)
+  :actor(body) = figure.role else panic("not an actor")
+  expect figure.seen_along(from_the_front(0.0, body.chest.y)) is some(chest)
     and chest.is_costume
     and chest.reflects == silk.reflects
 }

@@ -143,6 +143,17 @@ test "a middle has the same light from every seat, even at a shadow's edge or a 
   expect lights.size >= 9 and lights.all(light => light == lights[0])
 }
 
+// From here, a ray that passes just under the middle meets the edge of the slab.
+test "a middle has the same light from a far seat that's barely clear of its surface" {
+  (name, eye) = each(("floor", "0 0.000002 -1000"), ("backdrop", "1000 2 3.9999985"))
+  lights = ["", "seat at {eye} aim 0 1 2"].map(seat => {
+    entered = parse("{basics.replace("8 4 4", "2 4 4")}\n{seat}\ncue a want red on {name}")
+    entered.steps_at(entered.cues[0].goals[0].spot.patch)
+  })
+
+  expect lights[0] == lights[1]
+}
+
 test "a floor's middle that's at the foot of a box is on the open side" {
   (x, z) = each((0.0, 1.0), (0.0, -1.0), (1.0, 0.0), (-1.0, 0.0))
   half = F64(each(1..=9)) / 10.0
