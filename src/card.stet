@@ -39,6 +39,12 @@ pub fn of_lamp(entered: Show, index: Size, picture: Picture) -> Text {
   card.svg()
 }
 
+spec fn shows_achieved(tiles: [Tile], outcome: Outcome) -> Bool {
+  any tile in tiles {
+    tile.heading == "Achieved" and tile.detail == sheet.achieved_text(outcome)
+  }
+}
+
 pub fn of_cue(entered: Show, page: Page, picture: Picture) -> Text {
   // Each lamp gets a tile, with the level that the sheet gives it.
   claim any Card.add_tiles(_, heading, tiles) returned _ {
@@ -51,11 +57,7 @@ pub fn of_cue(entered: Show, page: Page, picture: Picture) -> Text {
   // However far off a wanted color is, the card is given what was achieved, and the miss.
   claim every outcome in page.plan.outcomes() {
     Card.add_line(text: "Miss: {sheet.miss_text(outcome)}") called
-      and any Card.add_tiles(_, _, tiles) returned _ {
-        any tile in tiles {
-          tile.heading == "Achieved" and tile.detail == sheet.achieved_text(outcome)
-        }
-      }
+      and any Card.add_tiles(_, _, tiles) returned _ { shows_achieved(tiles, outcome) }
   }
 
   claim if page.from is some(title) { Card.add_line(text: "From {title}") called }
@@ -77,7 +79,25 @@ pub fn of_cue(entered: Show, page: Page, picture: Picture) -> Text {
 
   found = findings.of(page.plan, entered.view)
   card.add_markers(found, entered.view)
-  for finding in found { card.add_finding(finding) }
+  for at, finding in found {
+    invariant every done in found[..at] {
+      if done is :want(outcome, _) {
+        any Card.add_tiles(_, _, tiles) returned _ { shows_achieved(tiles, outcome) }
+      }
+    }
+
+    invariant every done in found[..at] {
+      if done is :want(outcome, _) {
+        Card.add_line(text: "Miss: {sheet.miss_text(outcome)}") called
+      }
+    }
+
+    invariant every done in found[..at] {
+      if done is :total(total) { Card.add_line(text: "Total: {total}") called }
+    }
+
+    card.add_finding(finding)
+  }
 
   card.add_tiles("Costumes", page.costumes.map(((costume, look)) => {
     Tile { fill: look.on_screen(), heading: costume.wearer, detail: costume.fabric }

@@ -174,6 +174,7 @@ pub fn Page.printed(self, entered: Show) -> Text {
   claim result.starts_with("{@title}\n{row("Levels", levels_text(entered.lamps, @plan.settings))}")
   claim if @from is some(title) { result.contains(row("From", title)) }
   claim if @scale is some(percent) { result.contains(row("Scale", "{percent}%")) }
+  claim every finding in findings.of(@plan, entered.view) { result.contains(rows_of(finding)) }
   claim every outcome in @plan.outcomes() { result.contains(outcome_rows(outcome)) }
   claim if @plan.wants is :several(tradeoff) {
     result.contains(row("Total", findings.total_text(tradeoff)))
@@ -185,7 +186,14 @@ pub fn Page.printed(self, entered: Show) -> Text {
   var text = "{@title}\n{row("Levels", levels_text(entered.lamps, @plan.settings))}"
   if @from is some(title) { text += row("From", title) }
   if @scale is some(percent) { text += row("Scale", "{percent}%") }
-  for finding in findings.of(@plan, entered.view) { text += rows_of(finding) }
+
+  found = findings.of(@plan, entered.view)
+  for at, finding in found {
+    invariant every done in found[..at] { text.contains(rows_of(done)) }
+
+    text += rows_of(finding)
+  }
+
   for warning in @warnings { text += row("Warning", warning) }
   text
 }
