@@ -85,6 +85,7 @@ pub fn plans_of(entered: Show) -> List<Plan> {
       if entered.cues[done].from is some(from) { from < done }
     }
 
+    // Each plan so far is its own cue's, whether it was made afresh or in turn.
     invariant every done in 0..at {
       earlier = entered.cues[done]
       if plan(entered, earlier, base_of(earlier, plans)) returns due { identical(plans[done], due) }
