@@ -1,39 +1,64 @@
 # Three Lamps, One Stage
 
-Plan a show's lighting at home. You describe the lamps, filters, fabrics and actors in a text file. The command renders each lamp by itself, band by band through the spectrum, and finds the dimmer levels that bring each cue's spots closest to the colors you want. It draws every cue with its colored shadows, and warns when two costumes look alike.
+This command lets you plan a show's lighting at home, before your evening in the theater. You describe the lamps, filters, fabrics and actors in a text file, and say which colors you want in each cue. It finds the dimmer levels that come closest, draws every cue with its colored shadows, and warns you when two costumes look alike. It renders each lamp by itself, band by band through the spectrum, so it can tell when fabrics that differ in daylight will match under a filter.
 
-    stet build
-    tmp/main examples/dream.show out/dream
+## A first show
 
-That writes `lamp-01.svg`, `cue-01.svg` and so on to the folder, to open in a browser. It also prints a cue sheet, with entries like this:
-
-    Cue 4: Puck turns blue
-      Levels    red 5, green 0, blue 90
-      Wanted    #4169e1 on Puck's costume
-      Achieved  #353455
-      Miss      ΔE 54.2, out of reach
-      Warning   Titania (ivory) and Oberon (teal) look alike: ΔE94 7.8.
-
-ΔE is how different two colors look. Black and white are 100 apart, and a miss of up to 2.3 is too small to see, so it counts as reached. A wanted color that's beyond a screen is clipped to the one on its Wanted line, and the miss is measured from that.
-
-`--format ppm` writes plain pictures with no captions. `--width` is in pixels, from 16 to 3840, and is usually 960. The exit code is 1 for a mistake in the show, 2 for a wrong command or an unreadable show, and 3 if the output couldn't be written.
-
-## The show file
+This is examples/first.show. It has two actors, two lamps and two cues.
 
     # Percent at   420 460 500 540 580 620 660 700 nm
     filter amber     5   8  22  55  82  88  90  90
     filter steel    70  72  55  35  20  15  18  25
     fabric muslin   82  84  85  85  85  85  85  85
     fabric plum     30  22  10   7  12  35  50  55
+    fabric wine      5   4   5   6  12  36  50  55
 
     stage size 8 4 4  floor muslin  backdrop muslin
-    actor Ann   at 0 0 2     wears plum  cut gown
-    lamp warm   at -3 3 -3   aim 0 1 2  beam 50  power 250  filter amber  range 10 100
-    lamp cool   at 3 3 -3    aim 0 1 2  beam 50  power 400  filter steel
+    actor Ann   at -0.5 0 2   wears plum  cut gown
+    actor Bea   at 0.5 0 2    wears wine  cut gown
+    lamp warm   at -3 3 -3    aim 0 1 2  beam 50  power 250  filter amber  range 10 100
+    lamp cool   at 3 3 -3     aim 0 1 2  beam 50  power 400  filter steel
 
     cue "Late afternoon"
       want #e0b098  face Ann
-      lock cool 60
+
+    cue "Sunset"
+      want orangered  on backdrop
+      lock cool 0
+
+From the project's folder, build the command, and give it the show and a folder for the pictures:
+
+    stet build
+    tmp/main examples/first.show out/first
+
+It prints this cue sheet:
+
+    Cue 1: Late afternoon
+      Levels    warm 48, cool 66
+      Wanted    #e0b098 on Ann's face
+      Achieved  #deb197
+      Miss      ΔE 1.7, reached
+
+    Cue 2: Sunset
+      Levels    warm 47, cool 0 (locked)
+      Wanted    #ff4500 on backdrop
+      Achieved  #cc9814
+      Miss      ΔE 59.4, out of reach
+      Warning   Ann (plum) and Bea (wine) look alike: ΔE94 5.6.
+
+The first cue gets the color that it wants on Ann's face. The second can't make the backdrop that red, and its amber light makes the two gowns look alike.
+
+ΔE is how different two colors look. Black and white are 100 apart, and a miss of up to 2.3 is too small to see, so it counts as reached. ΔE94 is a similar measure, which is used for costumes. A wanted color that's beyond a screen is clipped to the one on its Wanted line, and the miss is measured from that.
+
+The command also writes four pictures to out/first, which you can open in a browser. `lamp-01.svg` and `lamp-02.svg` show each lamp alone at full. `cue-01.svg` and `cue-02.svg` show the stage at each cue's levels. These pictures are called cards, because each has a caption below it with its levels, colors and warnings.
+
+For a larger show, with scenery and nine cues, try examples/dream.show.
+
+## Options and exit codes
+
+`--format ppm` writes plain pictures with no captions. `--width` is in pixels, from 16 to 3840, and is usually 960. The exit code is 1 for a mistake in the show, 2 for a wrong command or an unreadable show, and 3 if the output couldn't be written.
+
+## The show file
 
 An entry starts at the left margin, and indented lines continue it. Entries may come in any order, and cues are numbered as they come. A `#` at the start of a word begins a comment, except in `want #e0b098`. Put quotes around a name that has spaces.
 
@@ -59,7 +84,9 @@ A point is X Y Z in meters, from the middle of the stage's front edge: X to the 
 | `alike 10` | Costumes look alike below this ΔE94. |
 | `seat at POINT aim POINT [angle 34]` | Where the stage is seen from, and the view's width in degrees. It's usually the middle of the house. |
 
-A want is judged at one point:
+## Where a want is judged
+
+A want is judged at one point, which is called its spot:
 
 | Spot | Where it's judged |
 |-|-|
@@ -73,7 +100,7 @@ If the seat can't see that point, the cue is refused. That includes a seat that'
 
 ## Several wants, and building on a cue
 
-The example's sixth cue lights a face and the backdrop at once, and stays near the cue before it:
+The sixth cue of examples/dream.show lights a face and the backdrop at once, and stays near the cue before it:
 
     cue "The lovers wake"
       from "Dawn"  within 20
@@ -109,7 +136,7 @@ If the search was cut short, a note after the Total says so. Even then, no chang
 
 ## The same look, dimmer or brighter
 
-The example ends with its sixth cue at half, and a blackout:
+The same show ends with its sixth cue at half, and a blackout:
 
     cue "The lovers leave"
       from "The lovers wake"  scale 50

@@ -82,3 +82,23 @@ test "a show file may have a byte order mark, CR LF, quoted names and its cues f
       == CommandResult { exit_code: 0, stdout: "{due}\n" }
   })
 }
+
+const readme: Str = embed "../README.md"
+const first_show: Str = embed "../examples/first.show"
+
+fn indented(text: Str) -> Text {
+  text.lines().map(line => if line.is_empty() { "\n" } else { "    {line}\n" }).join("")
+}
+
+test "README.md's first show runs as shown" with scenarios {
+  with_tool(() => {
+    write_file("first.show", first_show)
+    ran = run_command("first.show out -w 16")
+    expect ran.exit_code == 0
+    expect readme.contains("\n\n{indented(first_show)}\n")
+    expect readme.contains("\n\n{indented(ran.stdout)}\n")
+    for name in ["lamp-01", "lamp-02", "cue-01", "cue-02"] {
+      expect read_file("out/{name}.svg") is not none
+    }
+  })
+}
