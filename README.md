@@ -161,40 +161,86 @@ A costume's color is the average of the part that the seat can see. What scenery
 
 That color is within ΔE94 3 of the true average, and usually within 1. This holds even if only a strip shows or is lit, down to 1 cm wide, upright or level, on an actor of usual height. The limit is in proportion to her height. A thinner strip may be measured less well, or missed. The error can also be larger under a lamp that gives over 50 times the light that makes a white cloth fully white. The pictures' width makes no difference.
 
+## When the search is cut short
+
+There are usually too many mixes of levels to try them all. So the search works out a *lower bound* for a group of mixes, which is the least that any of them could total, and skips the group if that's no better than a mix that it has already found.
+
+Even so, with more than about six lamps on one spot, or four of the same color, the search may be cut short, and with 24 it often is. With four wants that share twelve lamps, it nearly always is. The cue then says so, and how much closer any levels could be.
+
+## How long it takes
+
+These times are on four cores.
+
+- examples/dream.show takes half a second.
+- A show of 24 lamps, 30 actors and 20 cues takes 8 seconds and 170 MB. Twice the width takes three or four times as much of each.
+- A costume that's just a sliver, or under a glaring lamp, adds a few tenths of a second.
+- Sixty chained cues of four wants each, on twelve lamps, take up to about 30 seconds.
+
 ## What's proved
 
-The proofs are about runs that don't crash. The gaps that several rules share come after the list.
+The compiler proves these rules for every show, in any run that doesn't crash. They rely on some jobs that are only tested, and the next section lists those.
 
-- **Filters.** A filter, or a stack of them, never adds light to any band. A lamp's beam has no more in any band than its bulb gives, or than any one of its filters lets through.
-- **Ranges and locks.** Each lamp has the range, level and lock that you typed, and each cue has its locks. Every level on the sheet is a whole number in its lamp's range. A lamp that's locked, for the show or for the cue, keeps its level, and only those lamps are marked as locked. In a cue that wants no color, the others rest. Once a cue has been read, it's refused only if its locks can't all hold.
-- **`from` and `within`.** `from` takes its levels from the nearest earlier cue with the name that you typed. An unlocked lamp is never further from its rest than your `within`, and doesn't move if it adds no light to any of the cue's spots.
-- **`scale`.** A cue has the scale that you typed, and none if you typed none. Each unlocked lamp rests at that percentage of where it otherwise would, with a half rounded up, as far as its range allows. `scale 100` gives the same levels as no scale. A scale can change another cue's levels only through `from`. That the rest of the other cue's entry and card stay the same is only tested.
-- **The smallest total.** No levels that the cue allows give a smaller total, or else the sheet says that the search was cut short. With one want, a gain under ΔE 0.05 needs no note. With several, changing one lamp can't gain more than 0.01, even if there's a note. All of this is proved only if the search's *floors* are right, as explained below.
-- **The achieved colors.** A cue wants the colors that you typed, in that order. Each achieved color and miss, and the total, are worked out from the levels on the sheet. "Reached" is said of every miss up to 2.3, and of no other. "Traded off" is said only if some levels that the cue allows would reach the color. "Out of reach" is said only if none would, but that too depends on the floors.
-- **Pictures.** A run that succeeds makes a picture for every cue and every lamp. The renderer is given the levels on the cue's sheet, or the one lamp at full.
-- **Warnings.** Every actor's costume is compared, at the cue's own levels. A cue warns about each pair whose measured colors are nearer than `alike`, and no others. If there are three or more costumes and all are alike, it has just one warning. Measuring the colors is only tested.
-- **The sheet and the card.** Each cue's levels, scale, achieved colors, misses, total and warnings are on the sheet, and are handed to the code that draws its card. Each level goes with its own lamp's name.
-- **Mistakes.** If the show is refused for a mistake, no file is written and no sheet is printed. That mistakes are found, with the right line numbers, and that good shows are accepted, are only tested.
+**Filters**
+- A filter, or a stack of them, never adds light to any band.
+- A lamp's beam has no more in any band than its bulb gives, or than any one of its filters lets through.
 
-Those rules depend on four jobs that are only tested:
+**Ranges and locks**
+- Each lamp has the range, level and lock that you typed, and each cue has its locks.
+- Every level on the sheet is a whole number in its lamp's range.
+- A lamp that's locked, for the show or for the cue, keeps its level. Only those lamps are marked as locked.
+- In a cue that wants no color, the unlocked lamps rest.
+- Once a cue has been read, it's refused only if its locks can't all hold.
 
-- **Reading the rest of the file.** That means splitting it into entries and words, and reading the spectra, scenery, actors, seat, `full` and `alike`, and each lamp's position, beam, bulb and filters. It also means the usual values, the order and number of the cues, which spot and weight go with which want, and that a cue has no lock, `from` or `within` that you didn't type.
-- **Light and color.** That means finding a spot, which lamps reach it, and the formulas for light, color and ΔE.
-- **The search's floors.** The search skips a group of mixes by working out its floor, the least that any of them could total. If a floor were too high, or a floor or a miss weren't a number, it could overlook better levels with no note.
-- **The rest of the output.** That means rendering and saving the pictures, putting each on the right card, and drawing the cards. On the sheet it means the cues' titles, the cue that a From line names, the Wanted lines, the number in the note that a search was cut short, and the remarks "beyond a screen" and "outside the picture". It also means the order of the lines after Levels, and that there are no extra lines.
+**`from`, `within` and `scale`**
+- `from` takes its levels from the nearest earlier cue with the name that you typed.
+- An unlocked lamp is never further from its rest than your `within`. It doesn't move at all if it adds no light to any of the cue's spots.
+- A cue has the scale that you typed, and none if you typed none.
+- Each unlocked lamp rests at that percentage of where it otherwise would, with a half rounded up, as far as its range allows.
+- `scale 100` gives the same levels as no scale.
+- A scale can change another cue's levels only through `from`.
+
+**The achieved colors**
+- A cue wants the colors that you typed, in that order.
+- Each achieved color and miss, and the total, are worked out from the levels on the sheet.
+- "Reached" is said of every miss up to 2.3, and of no other.
+- "Traded off" is said only if some levels that the cue allows would reach the color.
+
+**The closest levels, so long as the search's lower bounds are right**
+- No levels that the cue allows give a smaller total, or else the sheet says that the search was cut short. With one want, a gain under ΔE 0.05 needs no note.
+- With several wants, changing one lamp can't gain more than 0.01, even if there's a note.
+- "Out of reach" is said only if no levels that the cue allows would reach the color.
+
+**Warnings**
+- Every actor's costume is compared, at the cue's own levels.
+- A cue warns about each pair whose measured colors are nearer than `alike`, and about no others. If there are three or more costumes and all are alike, it has just one warning.
+
+**The sheet and the pictures**
+- Each cue's levels, scale, achieved colors, misses, total and warnings are on the sheet, and are handed to the code that draws its card. Each level goes with its own lamp's name.
+- A run that succeeds makes a picture for every cue and every lamp. The renderer is given the levels on the cue's sheet, or the one lamp at full.
+- If the show is refused for a mistake, no file is written and no sheet is printed.
 
 ## What's only tested
 
-- The whole command, against a plain model, on generated shows in which up to four lamps light a wall. Their cues have up to four wants, with weights, `from`, `scale` and `within`. No allowed mix has a smaller total, the sheet has just the model's lines, each card says what the sheet does, and each pixel is within one step of the model's.
-- The floors, against trying every mix, with up to five lamps. With more than about six lamps on one spot, or four of the same color, the search may be cut short, and with 24 it often is. With four wants that share twelve lamps, it nearly always is. The cue then says so, and how much closer any levels could be.
-- A costume's color, against its average in a close-up with and without scenery in the way, and against the formula for a column. Also against a fine average of what the seat sees, on generated stages with another actor in front, a strip of 1 or 2 cm in sight or lit, or a narrow beam.
-- Shadows, beams and the slant of surfaces, and the color formulas against published values.
-- That `on floor` and `on backdrop` are judged at their middles, with the same light from every seat, and refused if the seat can't see them.
-- That commenting out the first line of a cue, lamp or actor hands no line to another entry.
-- Spots on edges and corners, flush surfaces, and lamps that only just reach a spot or miss it.
-- That a card's words fit, in a font as wide as Arial Bold, and that eight spots' numbers stay clear of each other and of the rings.
-- That damaged shows don't crash it, and that other programs can read its SVG and PNG.
+These jobs aren't proved, so a fault in one of them could give a wrong answer despite the rules above.
 
-That some part of each costume was measured, whether in sight or hidden, is checked on every run.
+- **Reading the rest of the file** is only tested. That means splitting it into entries and words, and reading the spectra, scenery, actors, seat, `full` and `alike`, and each lamp's position, beam, bulb and filters. It also means the usual values, the order and number of the cues, which spot and weight go with which want, and that a cue has no lock, `from` or `within` that you didn't type.
+- **Finding mistakes** is only tested. So are their line numbers, and that good shows are accepted.
+- **Light and color** are only tested. That means finding a spot, which lamps reach it, measuring a costume's color, and the formulas for light, color and ΔE.
+- **The search's lower bounds** are only tested. If a bound were too high, or a bound or a miss weren't a number, the search could overlook better levels with no note, or wrongly say "out of reach".
+- **The pictures** are only tested. That means rendering and saving them, putting each on the right card, and drawing the cards.
+- **The rest of the sheet** is only tested. That means the cues' titles, the cue that a From line names, the Wanted lines, the number in the note that a search was cut short, and the remarks "beyond a screen" and "outside the picture". It also means the order of the lines after Levels, and that there are no extra lines.
+- **That a scale leaves other cues alone** is only tested for the parts of their entries and cards other than the levels.
 
-On four cores the example takes half a second. A show of 24 lamps, 30 actors and 20 cues takes 8 seconds and 170 MB. Twice the width takes three or four times as much of each. A costume that's just a sliver, or under a glaring lamp, adds a few tenths of a second. Sixty chained cues of four wants each, on twelve lamps, take up to about 30 seconds.
+### What the tests try
+
+- They compare the whole command with a plain model, on generated shows in which up to four lamps light a wall. The cues have up to four wants, with weights, `from`, `scale` and `within`. No allowed mix has a smaller total, the sheet has just the model's lines, each card says what the sheet does, and each pixel is within one step of the model's.
+- They check the search's lower bounds by trying every mix, with up to five lamps.
+- They compare a costume's color with its average in a close-up, with and without scenery in the way, and with the formula for a column. They also compare it with a fine average of what the seat sees, on generated stages with another actor in front, a strip of 1 or 2 cm in sight or lit, or a narrow beam.
+- They check shadows, beams and the slant of surfaces, and compare the color formulas with published values.
+- They check that `on floor` and `on backdrop` are judged at their middles, with the same light from every seat, and are refused if the seat can't see them.
+- They check that commenting out the first line of a cue, lamp or actor hands no line to another entry.
+- They try spots on edges and corners, flush surfaces, and lamps that only just reach a spot or miss it.
+- They check that a card's words fit, in a font as wide as Arial Bold, and that eight spots' numbers stay clear of each other and of the rings.
+- They check that damaged shows don't crash the command, and that other programs can read its SVG and PNG.
+
+The command itself checks, on every run, that some part of each costume was measured, whether in sight or hidden.

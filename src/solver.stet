@@ -12,7 +12,8 @@ pub data Solution { levels: List<Level>, least_total: F64 }
 // Exact answers are as hard as subset sum, so with many lamps the search has to stop somewhere.
 const usual_splits = 100_000
 
-// A choice of levels for each lamp. None of its mixes totals less than `floor`.
+// A choice of levels for each lamp. None of its mixes totals less than `floor`, which README.md
+// calls its lower bound.
 data Region { spans: List<Span>, floor: F64, middle_total: F64 }
 
 // When the color is in reach, many floors are 0, and the regions' middles break the tie.
